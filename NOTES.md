@@ -1,0 +1,14 @@
+# Notes
+
+## Open questions
+- **Should the driver resend what a reset throws away?** SPEC.md only says that it recovers. Here those packets fail, and their senders are told. That lets a sender put urgent packets first again, which matters most just after the link has slowed down.
+- **May one packet cross the limit?** Here it may: a packet is added while fewer bytes than the limit are waiting, whatever its size. Otherwise a packet that's larger than the limit could never go.
+
+## Rules that always hold
+1. The card never sees part of a packet's descriptor chain.
+2. Bytes accepted always equal bytes completed, failed or still waiting.
+3. No packet is added once the learned limit is reached.
+4. No packet is left waiting for a notification that never comes.
+5. Every accepted packet gets exactly one notice, in order, and only once the card has let go of its memory.
+6. What goes on the wire is what the sender gave, flattened or not.
+7. A hang or a change of link never stops the queue for good.
