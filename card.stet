@@ -1,0 +1,37 @@
+// The invented network card, as its driver sees it.
+//
+// The card sends packets from a ring of descriptors. Each descriptor points at one piece of a
+// packet, and a packet's descriptors make up its chain. The driver and the card each count
+// descriptors from the last reset, modulo 2^16, and descriptor n is in slot n % ring_size.
+
+pub module
+
+// The card sends jumbo frames of up to this many bytes.
+pub const max_packet_size = 9216
+
+// The card gathers a packet from at most this many descriptors.
+pub const max_chain_size = 8
+
+// A ring holds at least one longest chain. It's at most half the range of a count, so that a count
+// which has gone backward can be told from one that has gone forward.
+pub type RingSize = Int where max_chain_size <= it <= 1 << 15 and it.is_power_of_two()
+
+// A link's speed, in megabits a second.
+pub type Speed = Int where 1 <= it <= 100_000
+
+pub data Descriptor { address: u64, size: u16, is_last: Bool }
+
+pub port Card {
+  // Stops the card and empties its ring, which then has the given number of slots.
+  reset(ring_size: RingSize)
+
+  // Fills a slot that the card isn't using. This is cheap, and the card doesn't notice it.
+  write(slot: Size, descriptor: Descriptor)
+
+  // Tells the card how many descriptors have been written, which has to end a chain. This is the
+  // costly operation, and the card may read those descriptors and their memory from now on.
+  notify(written: u16)
+
+  // Returns how many descriptors the card has finished with.
+  status() -> u16
+}

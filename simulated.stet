@@ -1,0 +1,147 @@
+// A simulated card, with its wire, its clock and the memory that it reads.
+//
+// It panics if a driver breaks one of the card's rules. It reads a packet's memory at the last
+// moment, so memory that's reused too early shows up as a wrong packet on the wire.
+
+pub module
+
+import ./card { Card, Descriptor, RingSize, Speed, max_chain_size, max_packet_size }
+
+pub type Delay = Duration where 0s <= it <= 1h
+
+pub data Hardware {
+  speed: Speed = 1000,
+  memory_size: Size = 1 << 20,
+
+  // How long a notification takes to reach the card.
+  notify_delay: Delay = 2us,
+
+  // How long the card holds an interrupt back, so that one covers several packets.
+  interrupt_delay: Delay = 50us,
+
+  // Whether to keep a copy of each packet that's sent.
+  is_capturing: Bool = false,
+}
+
+// A packet that the card has been told about. All times in this module's Ints are in nanoseconds,
+// since a short packet takes much less than a microsecond.
+type Chain { descriptors: Int, size: Int, ready_at: Int }
+
+pub type SimulatedCard {
+  // An address is a position in this list.
+  pub memory: List<u8>,
+  pub readonly captured: List<List<u8>> = [],
+  pub readonly sent_bytes: Int = 0,
+  pub readonly notifications: Int = 0,
+
+  hardware: Hardware,
+  ring: List<Descriptor?> = [],
+  chains: Deque<Chain> = Deque(),
+  announced: Int = 0,
+  done: Int = 0,
+
+  clock: Int = 0,
+  wire_free_at: Int = 0,
+  interrupt_at: Int? = none,
+}
+
+pub fn SimulatedCard.new(hardware: Hardware = Hardware {}) -> SimulatedCard {
+  SimulatedCard { memory: List.filled(hardware.memory_size, u8(0)), hardware }
+}
+
+pub fn SimulatedCard.now(self) -> MonotonicTime {
+  MonotonicTime.distant_past() + @clock / 1000 * 1us
+}
+
+// Lets time pass until the card interrupts, or for `longest` if it doesn't. Returns whether it did.
+pub fn SimulatedCard.wait(edit self, longest: Duration) -> Bool {
+  require longest >= 0s
+
+  give_up_at = @clock + nanoseconds(longest)
+  while @next_finish() is some(finish)
+      and finish <= min(give_up_at, @interrupt_at else give_up_at) {
+    decreases @chains.size
+
+    @finish_packet(finish)
+  }
+
+  if @interrupt_at is some(time) and time <= give_up_at {
+    @clock = time
+    @interrupt_at = none
+    return true
+  }
+
+  @clock = give_up_at
+  false
+}
+
+// When the oldest packet will have left the wire.
+fn SimulatedCard.next_finish(self) -> Int? {
+  chain = try @chains.first()
+  max(@wire_free_at, chain.ready_at) + (chain.size * 8000).ceil_div(@hardware.speed)
+}
+
+fn SimulatedCard.finish_packet(edit self, time: Int) {
+  claim @chains.size < old @chains.size
+
+  chain = @chains.pop_front() else panic("only a packet that's queued can finish")
+  var packet = List<u8>()
+  for position in @done..@done + chain.descriptors {
+    piece = @ring[position % @ring.size].take() else panic("an announced slot is never empty")
+    start = Int(piece.address)
+    if @hardware.is_capturing { packet.extend(@memory[start..start + piece.size]) }
+  }
+
+  if @hardware.is_capturing { @captured.push(packet) }
+  @done += chain.descriptors
+  @sent_bytes += chain.size
+  @wire_free_at = time
+  if @interrupt_at is none {
+    @interrupt_at = time + nanoseconds(@hardware.interrupt_delay)
+  }
+}
+
+fn nanoseconds(duration: Duration) -> Int { duration.micros() * 1000 }
+
+pub SimulatedCard is Card {
+  fn reset(edit self, ring_size: RingSize) {
+    @ring = List.filled(ring_size, none)
+    @chains.clear()
+    @announced = 0
+    @done = 0
+  }
+
+  fn write(edit self, slot: Size, descriptor: Descriptor) {
+    if @ring[slot] is not none { panic("a descriptor was overwritten before it was sent") }
+    if descriptor.size == 0 { panic("a descriptor is empty") }
+    if i128(descriptor.address) + descriptor.size > @memory.size {
+      panic("a descriptor points outside memory")
+    }
+
+    @ring[slot] = descriptor
+  }
+
+  fn notify(edit self, written: u16) {
+    added = Int(written -% u16.wrap(@announced))
+    if @announced + added - @done > @ring.size { panic("the ring has overflowed") }
+
+    ready_at = @clock + nanoseconds(@hardware.notify_delay)
+    var descriptors = 0, size = 0
+    for position in @announced..@announced + added {
+      piece = @ring[position % @ring.size] else panic("the card was shown an unwritten slot")
+      descriptors += 1
+      size += piece.size
+      if descriptors > max_chain_size or size > max_packet_size { panic("a chain is too long") }
+      if piece.is_last {
+        @chains.push_back(Chain { descriptors, size, ready_at })
+        (descriptors, size) = (0, 0)
+      }
+    }
+
+    if descriptors > 0 { panic("the card was shown part of a chain") }
+    @announced += added
+    @notifications += 1
+  }
+
+  fn status(edit self) -> u16 { u16.wrap(@done) }
+}

@@ -1,0 +1,66 @@
+import sim
+import tasks
+
+// At a gigabit a second, 125 bytes take a microsecond.
+fn started_card() -> SimulatedCard {
+  var card = SimulatedCard(Hardware { memory_size: 2000, is_capturing: true })
+  with Card = edit card { Card.reset(8) }
+  card
+}
+
+fn piece(address: u64, size: u16, is_last: Bool = true) -> Descriptor {
+  Descriptor { address, size, is_last }
+}
+
+fn announce(edit card: SimulatedCard, descriptors: [Descriptor]) {
+  first = card.announced
+  with Card = edit card {
+    for at, descriptor in descriptors { Card.write((first + at) % 8, descriptor) }
+    Card.notify(u16(first + descriptors.size))
+  }
+}
+
+test "a chain is gathered into one packet" {
+  var card = started_card()
+  card.memory[..9].copy_from("wire the ")
+  announce(edit card, [piece(5, 4, is_last: false), piece(0, 4)])
+  expect card.wait(1ms)
+  expect card.captured.map(packet => packet.utf8_lossy()) == ["the wire"]
+  expect card.status() == 2
+}
+
+test "nothing is sent without a notification" {
+  var card = started_card()
+  with Card = edit card { Card.write(0, piece(0, 100)) }
+  expect not card.wait(1s)
+  expect card.sent_bytes == 0
+}
+
+test "an interrupt follows the first packet by its delay, and covers those in between" {
+  var card = started_card()
+  start = card.now()
+  announce(edit card, List.filled(8, piece(0, 1250)))
+  expect card.wait(1ms)
+  expect card.now() - start == 2us + 10us + 50us
+  expect card.status() == 6
+}
+
+// Whether the card panics when it's given these batches of descriptors, with no time to send any.
+fn is_refused(batches: [List<Descriptor>]) -> Bool {
+  sim.allow_panics(1)
+  tasks.isolated(() => {
+    var card = started_card()
+    for batch in batches { announce(edit card, batch) }
+    false
+  }) catch _ {
+    true
+  }
+}
+
+test "the card refuses part of a chain" {
+  expect is_refused([[piece(0, 4), piece(4, 4, is_last: false)]])
+}
+
+test "the card refuses a write to a slot that it's using" {
+  expect is_refused([List.filled(8, piece(0, 4)), [piece(0, 4)]])
+}
