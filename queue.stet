@@ -1,0 +1,111 @@
+// The packets that the card has been given, and the account of their bytes.
+
+pub module
+
+import ./card { Card, Descriptor, RingSize, max_chain_size, max_packet_size }
+
+// A piece of a packet, in memory that the card can read. It may be empty.
+pub data Fragment { address: u64, size: u32 }
+
+// A packet that can never be sent.
+pub type BadPacket = empty | too_large | too_many_pieces
+
+BadPacket is Shown {
+  fn text(self) -> Text {
+    match self {
+      :empty => "the packet is empty"
+      :too_large => "the packet has more than {max_packet_size} bytes"
+      :too_many_pieces => "the packet has more than {max_chain_size} pieces"
+    }
+  }
+}
+
+// A packet that isn't accepted stays with its sender, who can offer it again after the next poll.
+pub type Admission = accepted | ring_full
+
+// Tells a sender that the card has let go of a packet's memory.
+pub data Notice { tag: u64, size: Int }
+
+// Counts of bytes since the driver started.
+pub data Totals { accepted: Int = 0, completed: Int = 0, waiting: Int = 0 }
+
+type Entry { tag: u64, size: u16, descriptors: u8 }
+
+pub unique type Queue {
+  ring_size: RingSize,
+  entries: Deque<Entry>,
+  internal readonly totals: Totals = Totals {},
+
+  // Counts of descriptors since the card's last reset.
+  written: Int = 0,
+  announced: Int = 0,
+  retired: Int = 0,
+}
+
+internal fn Queue.new(ring_size: RingSize) -> Queue {
+  var entries = Deque<Entry>()
+  entries.reserve(ring_size)
+  Card.reset(ring_size)
+  Queue { ring_size, entries }
+}
+
+// Offers a packet. If it's accepted, its memory has to stay as it is until its notice, which will
+// have the same tag.
+pub fn Queue.add(edit self, tag: u64, fragments: [Fragment]) -> Admission fails BadPacket
+    uses card.Card {
+  Shape { size, pieces } = measure(fragments)
+  if pieces > max_chain_size { fail :too_many_pieces }
+  if @written - @retired + pieces > @ring_size { return :ring_full }
+
+  write_chain(fragments, pieces, @written, @ring_size)
+  @written += pieces
+  @entries.push_back(Entry { tag, size: u16(size), descriptors: u8(pieces) })
+  @totals.accepted += size
+  @totals.waiting += size
+  :accepted
+}
+
+// `pieces` counts the fragments that aren't empty.
+data Shape { size: Int, pieces: Int }
+
+fn measure(fragments: [Fragment]) -> Shape fails BadPacket {
+  var size = 0, pieces = 0
+  for fragment in fragments {
+    size += fragment.size
+    pieces += Int(fragment.size > 0)
+    if size > max_packet_size { fail :too_large }
+  }
+
+  if size == 0 { fail :empty }
+  Shape { size, pieces }
+}
+
+// Writes a descriptor for each fragment that isn't empty, starting with descriptor number `first`.
+fn write_chain(fragments: [Fragment], pieces: Int, first: Int, ring_size: RingSize) {
+  var count = 0
+  for Fragment { address, size } in fragments {
+    if size == 0 { continue }
+    descriptor = Descriptor { address, size: u16(size), is_last: count + 1 == pieces }
+    Card.write((first + count) & (ring_size - 1), descriptor)
+    count += 1
+  }
+}
+
+// Tells the card about every packet that it hasn't heard of, in one notification.
+internal fn Queue.announce(edit self) {
+  if @announced == @written { return }
+  Card.notify(u16.wrap(@written))
+  @announced = @written
+}
+
+// Gives notice of each packet whose whole chain is within the card's count of finished descriptors.
+internal fn Queue.complete(edit self, done: u16, edit notices: List<Notice>) {
+  finished = @retired + Int(done -% u16.wrap(@retired))
+  while @entries.first() is some(entry) and @retired + entry.descriptors <= finished {
+    notices.push(Notice { tag: entry.tag, size: entry.size })
+    @retired += entry.descriptors
+    @totals.waiting -= entry.size
+    @totals.completed += entry.size
+    @entries.pop_front()
+  }
+}

@@ -1,0 +1,57 @@
+// A driver and its simulated card, with the notices that it has given so far.
+
+import ../card { Card }
+import ../shortq { Admission, Driver, Fragment, Notice, Options }
+import ../simulated { Hardware, SimulatedCard }
+
+pub data Rig { card: SimulatedCard, driver: Driver, notices: List<Notice> = [], next_tag: u64 = 0 }
+
+pub const memory_size = 1 << 16
+pub const capturing = Hardware { memory_size, is_capturing: true }
+
+// No two nearby stretches of this look alike, so a wrong address shows on the wire.
+const pattern = List.filled_by(memory_size, at => u8.wrap(at % 251 + at / 251))
+
+pub fn Rig.new(options: Options = Options {}, hardware: Hardware = capturing) -> Rig {
+  var card = SimulatedCard(hardware)
+  card.memory[..memory_size].copy_from(pattern)
+  driver = with Card = edit card { Driver(options) }
+  Rig { card, driver }
+}
+
+// Offers some packets in one batch. Those that are accepted are tagged 0, 1, 2 and so on.
+pub fn Rig.send(edit self, packets: [List<Fragment>]) -> List<Admission> {
+  var answers = List<Admission>()
+  with Card = edit @card {
+    @driver.send((edit queue) => {
+      for packet in packets {
+        answer = queue.add(@next_tag, packet)
+        if answer is :accepted { @next_tag += 1 }
+        answers.push(answer)
+      }
+    })
+  }
+
+  answers
+}
+
+pub fn Rig.poll(edit self) {
+  with Card = edit @card { @driver.poll(edit @notices) }
+}
+
+// Answers interrupts until the card goes quiet.
+pub fn Rig.drain(edit self) {
+  while @card.wait(100ms) { @poll() }
+}
+
+// A packet whose fragments have these sizes, with gaps between them.
+pub fn packet(sizes: [Int], start: Int = 0) -> List<Fragment> {
+  List.filled_by(sizes.size, at => Fragment {
+    address: u64(start + sizes[..at].sum() + 7 * at),
+    size: u32(sizes[at]),
+  })
+}
+
+pub fn contents(fragments: [Fragment]) -> List<u8> {
+  fragments.flat_map(piece => copy pattern[Int(piece.address)..Int(piece.address) + piece.size])
+}
