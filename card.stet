@@ -28,6 +28,9 @@ pub port Card {
   // Fills a slot that the card isn't using. This is cheap, and the card doesn't notice it.
   write(slot: Size, descriptor: Descriptor)
 
+  // Copies bytes within the memory that the card reads, which Stet code can't reach by itself.
+  copy_memory(from: u64, to: u64, size: u16)
+
   // Tells the card how many descriptors have been written, which has to end a chain. This is the
   // costly operation, and the card may read those descriptors and their memory from now on.
   notify(written: u16)

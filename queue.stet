@@ -7,21 +7,25 @@ import ./card { Card, Descriptor, RingSize, max_chain_size, max_packet_size }
 // A piece of a packet, in memory that the card can read. It may be empty.
 pub data Fragment { address: u64, size: u32 }
 
+// Memory that the card can read and only the driver uses, for packets that have to be flattened. It
+// has `count` buffers in a row, of max_packet_size bytes each.
+pub data Buffers { address: u64, count: u16 }
+  where count > 0 and address <= u64.max_value() - u64(count) * max_packet_size
+
 // A packet that can never be sent.
-pub type BadPacket = empty | too_large | too_many_pieces
+pub type BadPacket = empty | too_large
 
 BadPacket is Shown {
   fn text(self) -> Text {
     match self {
       :empty => "the packet is empty"
       :too_large => "the packet has more than {max_packet_size} bytes"
-      :too_many_pieces => "the packet has more than {max_chain_size} pieces"
     }
   }
 }
 
 // A packet that isn't accepted stays with its sender, who can offer it again after the next poll.
-pub type Admission = accepted | ring_full
+pub type Admission = accepted | ring_full | buffers_full
 
 // Tells a sender that the card has let go of a packet's memory.
 pub data Notice { tag: u64, size: Int }
@@ -29,7 +33,7 @@ pub data Notice { tag: u64, size: Int }
 // Counts of bytes since the driver started.
 pub data Totals { accepted: Int = 0, completed: Int = 0, waiting: Int = 0 }
 
-type Entry { tag: u64, size: u16, descriptors: u8 }
+type Entry { tag: u64, size: u16, descriptors: u8, is_flattened: Bool }
 
 pub unique type Queue {
   ring_size: RingSize,
@@ -40,13 +44,18 @@ pub unique type Queue {
   written: Int = 0,
   announced: Int = 0,
   retired: Int = 0,
+
+  // Packets finish in order, so the buffers are used in turn.
+  buffers: Buffers,
+  next_buffer: u16 = 0,
+  busy_buffers: u16 = 0,
 }
 
-internal fn Queue.new(ring_size: RingSize) -> Queue {
+internal fn Queue.new(ring_size: RingSize, buffers: Buffers) -> Queue {
   var entries = Deque<Entry>()
   entries.reserve(ring_size)
   Card.reset(ring_size)
-  Queue { ring_size, entries }
+  Queue { ring_size, entries, buffers }
 }
 
 // Offers a packet. If it's accepted, its memory has to stay as it is until its notice, which will
@@ -54,12 +63,23 @@ internal fn Queue.new(ring_size: RingSize) -> Queue {
 pub fn Queue.add(edit self, tag: u64, fragments: [Fragment]) -> Admission fails BadPacket
     uses card.Card {
   Shape { size, pieces } = measure(fragments)
-  if pieces > max_chain_size { fail :too_many_pieces }
-  if @written - @retired + pieces > @ring_size { return :ring_full }
+  is_flattened = pieces > max_chain_size
+  descriptors = if is_flattened { 1 } else { pieces }
+  if @written - @retired + descriptors > @ring_size { return :ring_full }
+  if is_flattened and @busy_buffers == @buffers.count { return :buffers_full }
 
-  write_chain(fragments, pieces, @written, @ring_size)
-  @written += pieces
-  @entries.push_back(Entry { tag, size: u16(size), descriptors: u8(pieces) })
+  if is_flattened {
+    address = @buffers.address + u64(@next_buffer) * max_packet_size
+    flatten(fragments, address)
+    Card.write(@written & (@ring_size - 1), Descriptor { address, size: u16(size), is_last: true })
+    @next_buffer = if @next_buffer + 1 == @buffers.count { 0 } else { @next_buffer + 1 }
+    @busy_buffers += 1
+  } else {
+    write_chain(fragments, pieces, @written, @ring_size)
+  }
+
+  @written += descriptors
+  @entries.push_back(Entry { tag, size: u16(size), descriptors: u8(descriptors), is_flattened })
   @totals.accepted += size
   @totals.waiting += size
   :accepted
@@ -78,6 +98,15 @@ fn measure(fragments: [Fragment]) -> Shape fails BadPacket {
 
   if size == 0 { fail :empty }
   Shape { size, pieces }
+}
+
+fn flatten(fragments: [Fragment], buffer: u64) {
+  var to = buffer
+  for Fragment { address, size } in fragments {
+    if size == 0 { continue }
+    Card.copy_memory(address, to, u16(size))
+    to += size
+  }
 }
 
 // Writes a descriptor for each fragment that isn't empty, starting with descriptor number `first`.
@@ -104,6 +133,7 @@ internal fn Queue.complete(edit self, done: u16, edit notices: List<Notice>) {
   while @entries.first() is some(entry) and @retired + entry.descriptors <= finished {
     notices.push(Notice { tag: entry.tag, size: entry.size })
     @retired += entry.descriptors
+    @busy_buffers -= u16(entry.is_flattened)
     @totals.waiting -= entry.size
     @totals.completed += entry.size
     @entries.pop_front()

@@ -7,6 +7,7 @@ import ./queue
 
 pub type Admission = queue.Admission
 pub type BadPacket = queue.BadPacket
+pub type Buffers = queue.Buffers
 pub type Fragment = queue.Fragment
 pub type Notice = queue.Notice
 pub type Queue = queue.Queue
@@ -18,8 +19,8 @@ pub data Options { ring_size: RingSize = 1024 }
 pub unique type Driver { queue: Queue }
 
 // Resets the card, and takes charge of it.
-pub fn Driver.new(options: Options = Options {}) -> Driver uses card.Card {
-  Driver { queue: Queue(options.ring_size) }
+pub fn Driver.new(buffers: Buffers, options: Options = Options {}) -> Driver uses card.Card {
+  Driver { queue: Queue(options.ring_size, buffers) }
 }
 
 pub fn Driver.totals(self) -> Totals { @queue.totals }

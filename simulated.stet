@@ -121,6 +121,10 @@ pub SimulatedCard is Card {
     @ring[slot] = descriptor
   }
 
+  fn copy_memory(edit self, from: u64, to: u64, size: u16) {
+    @memory.copy_items(Int(from), Int(to), size)
+  }
+
   fn notify(edit self, written: u16) {
     added = Int(written -% u16.wrap(@announced))
     if @announced + added - @done > @ring.size { panic("the ring has overflowed") }

@@ -1,21 +1,23 @@
 // A driver and its simulated card, with the notices that it has given so far.
 
 import ../card { Card }
-import ../shortq { Admission, Driver, Fragment, Notice, Options }
+import ../shortq { Admission, Buffers, Driver, Fragment, Notice, Options }
 import ../simulated { Hardware, SimulatedCard }
 
 pub data Rig { card: SimulatedCard, driver: Driver, notices: List<Notice> = [], next_tag: u64 = 0 }
 
-pub const memory_size = 1 << 16
-pub const capturing = Hardware { memory_size, is_capturing: true }
+// Packets come from the start of memory, and the driver's buffers follow them.
+const packet_memory = 1 << 15
+pub const buffers = Buffers { address: packet_memory, count: 3 }
+pub const capturing = Hardware { memory_size: packet_memory + 3 * 9216, is_capturing: true }
 
 // No two nearby stretches of this look alike, so a wrong address shows on the wire.
-const pattern = List.filled_by(memory_size, at => u8.wrap(at % 251 + at / 251))
+const pattern = List.filled_by(packet_memory, at => u8.wrap(at % 251 + at / 251))
 
 pub fn Rig.new(options: Options = Options {}, hardware: Hardware = capturing) -> Rig {
   var card = SimulatedCard(hardware)
-  card.memory[..memory_size].copy_from(pattern)
-  driver = with Card = edit card { Driver(options) }
+  card.memory[..packet_memory].copy_from(pattern)
+  driver = with Card = edit card { Driver(buffers, options) }
   Rig { card, driver }
 }
 
