@@ -1,0 +1,62 @@
+// Learns how few bytes have to be queued to keep the wire busy.
+//
+// A poll can only refill the ring up to the limit, and that has to last until the next refill
+// reaches the card. So the limit rises quickly when the wire starves, and comes down slowly toward
+// the most that the wire has taken between two polls.
+
+// The top of this range is more than any ring can hold. A limit of 0 would stop the queue for good.
+pub type LimitBytes = Int where 1 <= it <= 1 << 30
+
+// Equal bounds give a fixed limit.
+pub data Learning {
+  min_bytes: LimitBytes = 1,
+  max_bytes: LimitBytes = 1 << 30,
+
+  // How long slack has to last before the limit is lowered.
+  patience: Duration = 100ms,
+} where min_bytes <= max_bytes and patience > 0s
+
+// A run of polls which all found that the limit was more than the wire had taken.
+data Slack { since: MonotonicTime, most_drained: Size }
+
+pub type Limit { learning: Learning, pub readonly bytes: LimitBytes, slack: Slack? = none }
+  claim @learning.min_bytes <= @bytes <= @learning.max_bytes
+  claim if @slack is some(slack) { slack.most_drained < @bytes }
+
+pub fn Limit.new(learning: Learning) -> Limit { Limit { learning, bytes: learning.min_bytes } }
+
+// The wire went idle after a sender had been turned away with `backlog` bytes waiting.
+pub fn Limit.note_starvation(edit self, backlog: u32) {
+  claim @bytes >= old @bytes
+  claim @bytes > backlog or @bytes == @learning.max_bytes
+
+  // This builds on the backlog and not on the limit, so that several reports of the same shortage
+  // raise it only once.
+  enough = Int(backlog) + backlog / 4 + 1
+  @bytes = max(@bytes, min(enough, @learning.max_bytes))
+  @slack = none
+}
+
+// The wire has been busy ever since the last poll, and has taken `drained` bytes.
+pub fn Limit.note_busy(edit self, now: MonotonicTime, drained: Size) {
+  claim min(drained, old @bytes) <= @bytes <= old @bytes
+  claim if @bytes < old @bytes {
+    old @slack is some(slack) and now - slack.since >= @learning.patience
+  }
+
+  if drained >= @bytes {
+    @slack = none
+    return
+  }
+
+  since = @slack?.since else now
+  most_drained = max(drained, @slack?.most_drained else 0)
+  if now - since < @learning.patience {
+    @slack = Slack { since, most_drained }
+    return
+  }
+
+  // Only half goes, since some of the slack covers the time that a refill takes to reach the card.
+  @bytes = max(@bytes - (@bytes - most_drained) / 2, @learning.min_bytes)
+  @slack = none
+}
