@@ -21,6 +21,15 @@ pub type Speed = Int where 1 <= it <= 100_000
 
 pub data Descriptor { address: u64, size: u16, is_last: Bool }
 
+pub data Progress {
+  // How many descriptors the card has finished with.
+  done: u16,
+
+  // What `done` was when the wire last went idle for want of a packet, if it has done so since the
+  // status was last read.
+  ran_dry_at: u16?,
+}
+
 pub port Card {
   // Stops the card and empties its ring, which then has the given number of slots.
   reset(ring_size: RingSize)
@@ -35,6 +44,5 @@ pub port Card {
   // costly operation, and the card may read those descriptors and their memory from now on.
   notify(written: u16)
 
-  // Returns how many descriptors the card has finished with.
-  status() -> u16
+  status() -> Progress
 }

@@ -2,7 +2,8 @@
 
 pub module
 
-import ./card { Card, Descriptor, RingSize, max_chain_size, max_packet_size }
+import ./card { Card, Descriptor, Progress, RingSize, max_chain_size, max_packet_size }
+import ./limit { Learning, Limit }
 
 // A piece of a packet, in memory that the card can read. It may be empty.
 pub data Fragment { address: u64, size: u32 }
@@ -25,7 +26,7 @@ BadPacket is Shown {
 }
 
 // A packet that isn't accepted stays with its sender, who can offer it again after the next poll.
-pub type Admission = accepted | ring_full | buffers_full
+pub type Admission = accepted | limit_reached | ring_full | buffers_full
 
 // Tells a sender that the card has let go of a packet's memory.
 pub data Notice { tag: u64, size: Int }
@@ -33,12 +34,22 @@ pub data Notice { tag: u64, size: Int }
 // Counts of bytes since the driver started.
 pub data Totals { accepted: Int = 0, completed: Int = 0, waiting: Int = 0 }
 
-type Entry { tag: u64, size: u16, descriptors: u8, is_flattened: Bool }
+type Entry {
+  tag: u64,
+  size: u16,
+  descriptors: u8,
+  is_flattened: Bool,
+
+  // How many bytes were waiting when the limit last turned a sender away behind this packet, or 0
+  // if it hasn't. An idle wire after this packet is only the limit's fault if it has.
+  refused_backlog: u32 = 0,
+}
 
 pub unique type Queue {
   ring_size: RingSize,
   entries: Deque<Entry>,
   internal readonly totals: Totals = Totals {},
+  internal readonly limit: Limit,
 
   // Counts of descriptors since the card's last reset.
   written: Int = 0,
@@ -51,11 +62,11 @@ pub unique type Queue {
   busy_buffers: u16 = 0,
 }
 
-internal fn Queue.new(ring_size: RingSize, buffers: Buffers) -> Queue {
+internal fn Queue.new(ring_size: RingSize, buffers: Buffers, learning: Learning) -> Queue {
   var entries = Deque<Entry>()
   entries.reserve(ring_size)
   Card.reset(ring_size)
-  Queue { ring_size, entries, buffers }
+  Queue { ring_size, entries, limit: Limit(learning), buffers }
 }
 
 // Offers a packet. If it's accepted, its memory has to stay as it is until its notice, which will
@@ -63,6 +74,11 @@ internal fn Queue.new(ring_size: RingSize, buffers: Buffers) -> Queue {
 pub fn Queue.add(edit self, tag: u64, fragments: [Fragment]) -> Admission fails BadPacket
     uses card.Card {
   Shape { size, pieces } = measure(fragments)
+  if @totals.waiting >= @limit.bytes {
+    @entries[@entries.size - 1].refused_backlog = u32(@totals.waiting)
+    return :limit_reached
+  }
+
   is_flattened = pieces > max_chain_size
   descriptors = if is_flattened { 1 } else { pieces }
   if @written - @retired + descriptors > @ring_size { return :ring_full }
@@ -127,15 +143,30 @@ internal fn Queue.announce(edit self) {
   @announced = @written
 }
 
-// Gives notice of each packet whose whole chain is within the card's count of finished descriptors.
-internal fn Queue.complete(edit self, done: u16, edit notices: List<Notice>) {
-  finished = @retired + Int(done -% u16.wrap(@retired))
+// Gives notice of each packet whose whole chain the card has finished, and learns from the wire.
+internal fn Queue.complete(
+  edit self,
+  now: MonotonicTime,
+  progress: Progress,
+  edit notices: List<Notice>,
+) {
+  finished = @retired + Int(progress.done -% u16.wrap(@retired))
+  var drained = 0
   while @entries.first() is some(entry) and @retired + entry.descriptors <= finished {
     notices.push(Notice { tag: entry.tag, size: entry.size })
     @retired += entry.descriptors
     @busy_buffers -= u16(entry.is_flattened)
-    @totals.waiting -= entry.size
-    @totals.completed += entry.size
+    drained += entry.size
+    if entry.refused_backlog > 0 and progress.ran_dry_at == u16.wrap(@retired) {
+      @limit.note_starvation(entry.refused_backlog)
+    }
+
     @entries.pop_front()
   }
+
+  @totals.waiting -= drained
+  @totals.completed += drained
+
+  // A wire that's idle because nobody has anything to send says nothing about the limit.
+  if drained > 0 and progress.ran_dry_at is none { @limit.note_busy(now, drained) }
 }

@@ -5,7 +5,7 @@
 
 pub module
 
-import ./card { Card, Descriptor, RingSize, Speed, max_chain_size, max_packet_size }
+import ./card { Card, Descriptor, Progress, RingSize, Speed, max_chain_size, max_packet_size }
 
 pub type Delay = Duration where 0s <= it <= 1h
 
@@ -39,6 +39,7 @@ pub type SimulatedCard {
   chains: Deque<Chain> = Deque(),
   announced: Int = 0,
   done: Int = 0,
+  ran_dry_at: u16? = none,
 
   clock: Int = 0,
   wire_free_at: Int = 0,
@@ -96,6 +97,7 @@ fn SimulatedCard.finish_packet(edit self, time: Int) {
   @done += chain.descriptors
   @sent_bytes += chain.size
   @wire_free_at = time
+  if not (@chains.first() is some(next) and next.ready_at <= time) { @ran_dry_at = u16.wrap(@done) }
   if @interrupt_at is none {
     @interrupt_at = time + nanoseconds(@hardware.interrupt_delay)
   }
@@ -109,6 +111,7 @@ pub SimulatedCard is Card {
     @chains.clear()
     @announced = 0
     @done = 0
+    @ran_dry_at = none
   }
 
   fn write(edit self, slot: Size, descriptor: Descriptor) {
@@ -147,5 +150,7 @@ pub SimulatedCard is Card {
     @notifications += 1
   }
 
-  fn status(edit self) -> u16 { u16.wrap(@done) }
+  fn status(edit self) -> Progress {
+    Progress { done: u16.wrap(@done), ran_dry_at: @ran_dry_at.take() }
+  }
 }

@@ -26,7 +26,7 @@ test "a chain is gathered into one packet" {
   announce(edit card, [piece(5, 4, is_last: false), piece(0, 4)])
   expect card.wait(1ms)
   expect card.captured.map(packet => packet.utf8_lossy()) == ["the wire"]
-  expect card.status() == 2
+  expect card.status() == Progress { done: 2, ran_dry_at: 2 }
 }
 
 test "nothing is sent without a notification" {
@@ -42,7 +42,17 @@ test "an interrupt follows the first packet by its delay, and covers those in be
   announce(edit card, List.filled(8, piece(0, 1250)))
   expect card.wait(1ms)
   expect card.now() - start == 2us + 10us + 50us
-  expect card.status() == 6
+  expect card.status() == Progress { done: 6, ran_dry_at: none }
+}
+
+test "the wire runs dry if the next packet's notification is still on its way" {
+  var card = started_card()
+  announce(edit card, [piece(0, 1250)])
+  _ = card.wait(11us)
+  announce(edit card, [piece(0, 1250)])
+  _ = card.wait(5us)
+  expect card.status() == Progress { done: 1, ran_dry_at: 1 }
+  expect card.status() == Progress { done: 1, ran_dry_at: none }
 }
 
 // Whether the card panics when it's given these batches of descriptors, with no time to send any.

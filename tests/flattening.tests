@@ -1,8 +1,8 @@
 import ../shortq { Buffers, Options }
-import ./rig { Rig, contents, packet }
+import ./rig { Rig, contents, packet, unlimited }
 
 test "eight pieces keep their descriptors, and nine share one" {
-  var rig = Rig(Options { ring_size: 8 })
+  var rig = Rig(Options { ..unlimited, ring_size: 8 })
   eight = packet([1, 2, 3, 4, 0, 0, 5, 6, 7, 8])
   nine = packet([1, 2, 3, 4, 0, 5, 6, 7, 8, 9])
   expect rig.send([eight, nine]) == [:accepted, :ring_full]

@@ -1,7 +1,7 @@
 // A driver and its simulated card, with the notices that it has given so far.
 
 import ../card { Card }
-import ../shortq { Admission, Buffers, Driver, Fragment, Notice, Options }
+import ../shortq { Admission, Buffers, Driver, Fragment, Learning, Notice, Options }
 import ../simulated { Hardware, SimulatedCard }
 
 pub data Rig { card: SimulatedCard, driver: Driver, notices: List<Notice> = [], next_tag: u64 = 0 }
@@ -14,7 +14,10 @@ pub const capturing = Hardware { memory_size: packet_memory + 3 * 9216, is_captu
 // No two nearby stretches of this look alike, so a wrong address shows on the wire.
 const pattern = List.filled_by(packet_memory, at => u8.wrap(at % 251 + at / 251))
 
-pub fn Rig.new(options: Options = Options {}, hardware: Hardware = capturing) -> Rig {
+// For tests that aren't about the limit.
+pub const unlimited = Options { learning: Learning { min_bytes: 1 << 30 } }
+
+pub fn Rig.new(options: Options = unlimited, hardware: Hardware = capturing) -> Rig {
   var card = SimulatedCard(hardware)
   card.memory[..packet_memory].copy_from(pattern)
   driver = with Card = edit card { Driver(buffers, options) }
@@ -38,12 +41,37 @@ pub fn Rig.send(edit self, packets: [List<Fragment>]) -> List<Admission> {
 }
 
 pub fn Rig.poll(edit self) {
-  with Card = edit @card { @driver.poll(edit @notices) }
+  now = @card.now()
+  with Card = edit @card { @driver.poll(now, edit @notices) }
 }
 
 // Answers interrupts until the card goes quiet.
 pub fn Rig.drain(edit self) {
   while @card.wait(100ms) { @poll() }
+}
+
+// Offers packets of one size until one is refused.
+pub fn Rig.fill(edit self, size: Int = 1500) {
+  fragments = packet([size])
+  with Card = edit @card {
+    @driver.send((edit queue) => {
+      while queue.add(@next_tag, fragments) is :accepted { @next_tag += 1 }
+    })
+  }
+}
+
+// Acts as a sender that always has more, and returns the megabits a second that the wire carried.
+pub fn Rig.flood(edit self, length: Duration, size: Int = 1500) -> Int {
+  start = @card.now()
+  already_sent = @card.sent_bytes
+  while @card.now() - start < length {
+    @fill(size)
+    _ = @card.wait(10ms)
+    @notices.clear()
+    @poll()
+  }
+
+  (@card.sent_bytes - already_sent) * 8 / (@card.now() - start).micros()
 }
 
 // A packet whose fragments have these sizes, with gaps between them.

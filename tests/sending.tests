@@ -1,5 +1,5 @@
 import ../shortq { Fragment, Notice, Options, Totals }
-import ./rig { Rig, contents, packet }
+import ./rig { Rig, contents, packet, unlimited }
 
 test "packets reach the wire whole, and their senders are told in order" {
   var rig = Rig()
@@ -48,7 +48,7 @@ test "a packet has 1 to 9216 bytes" {
 }
 
 test "a chain goes into the ring whole or not at all, even around its end" {
-  var rig = Rig(Options { ring_size: 8 })
+  var rig = Rig(Options { ..unlimited, ring_size: 8 })
   five = packet([1, 2, 3, 4, 5])
   expect rig.send([five, five]) == [:accepted, :ring_full]
   rig.drain()
@@ -58,7 +58,7 @@ test "a chain goes into the ring whole or not at all, even around its end" {
 }
 
 test "the card's 16-bit counts wrap around, with the largest ring full" {
-  var rig = Rig(Options { ring_size: 32768 })
+  var rig = Rig(Options { ..unlimited, ring_size: 32768 })
   batch = List.filled(4097, packet(List.filled(8, 1)))
   for _ in 0..3 {
     expect rig.send(batch).count(answer => answer is :accepted) == 4096

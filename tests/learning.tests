@@ -1,0 +1,73 @@
+import ../shortq { Learning, Options }
+import ../simulated { Hardware }
+import ./rig { Rig, capturing, packet }
+
+const plain = Hardware { ..capturing, is_capturing: false }
+
+fn fixed_at(bytes: Int) -> Options {
+  Options { learning: Learning { min_bytes: bytes, max_bytes: bytes } }
+}
+
+test "a packet may cross the limit, and none follows it" {
+  var rig = Rig(fixed_at(3000))
+  expect rig.send([packet([2999]), packet([9000]), packet([1])])
+    == [:accepted, :accepted, :limit_reached]
+
+  rig.drain()
+  expect rig.send([packet([3000]), packet([1])]) == [:accepted, :limit_reached]
+}
+
+test "the limit settles near the least that keeps the wire busy" {
+  speed = each(10, 1000, 10_000)
+  size = each(300, 1500, 9000)
+  (notify_delay, interrupt_delay) = each((2us, 50us), (0us, 0us), (100us, 10us), (20us, 200us))
+  var rig = Rig(
+    Options { learning: Learning { patience: 20ms } },
+    Hardware { ..plain, speed, notify_delay, interrupt_delay },
+  )
+
+  _ = rig.flood(40ms, size)
+  expect rig.flood(if speed == 10 { 2s } else { 60ms }, size) >= speed * 98 / 100
+
+  // The wire can take this much between finishing a packet and hearing of its replacement.
+  round_trip = speed * (notify_delay + interrupt_delay).micros() / 8
+  expect rig.driver.limit() <= (round_trip + 2 * size) * 5 / 4 + 1
+}
+
+test "without learning, a limit that's too low starves the wire" {
+  var rig = Rig(fixed_at(3000), plain)
+  expect rig.flood(10ms) < 500
+}
+
+test "a wire that's idle for lack of traffic moves the limit neither way" {
+  var rig = Rig(Options {}, plain)
+  _ = rig.flood(10ms)
+  rig.drain()
+  learned = rig.driver.limit()
+  for _ in 0..50 {
+    expect rig.send([packet([1500]), packet([60])]) == [:accepted, :accepted]
+    rig.drain()
+  }
+
+  expect rig.driver.limit() == learned
+}
+
+test "a full ring doesn't raise the limit" {
+  var rig = Rig(Options { ring_size: 8, learning: Learning { min_bytes: 1000 } }, plain)
+  expect rig.flood(10ms, size: 100) < 500
+  expect rig.driver.limit() == 1000
+}
+
+test "a slow host raises the limit, which comes down again when the host speeds up" {
+  var rig = Rig(Options {}, plain)
+  for _ in 0..40 {
+    rig.fill()
+    end = rig.card.now() + 2ms
+    while rig.card.wait(end - rig.card.now()) {}
+    rig.poll()
+  }
+
+  expect 250_000 <= rig.driver.limit() <= 320_000
+  expect rig.flood(1s) >= 995
+  expect rig.driver.limit() <= 10_000
+}
