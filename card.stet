@@ -31,8 +31,9 @@ pub data Progress {
 }
 
 pub port Card {
-  // Stops the card and empties its ring, which then has the given number of slots.
-  reset(ring_size: RingSize)
+  // Stops the card and empties its ring, which then has the given number of slots. Returns how many
+  // descriptors it had finished with. This works even if the card has hung.
+  reset(ring_size: RingSize) -> u16
 
   // Fills a slot that the card isn't using. This is cheap, and the card doesn't notice it.
   write(slot: Size, descriptor: Descriptor)

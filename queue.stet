@@ -28,11 +28,17 @@ BadPacket is Shown {
 // A packet that isn't accepted stays with its sender, who can offer it again after the next poll.
 pub type Admission = accepted | limit_reached | ring_full | buffers_full
 
+// Why the card was reset. :bad_count means that it claimed to have sent what it was never given.
+pub type Cause = hang | bad_count | stopped
+
+// A packet fails unless the card gave a believable count that covers it.
+pub type Outcome = sent | failed(Cause)
+
 // Tells a sender that the card has let go of a packet's memory.
-pub data Notice { tag: u64, size: Int }
+pub data Notice { tag: u64, size: Int, outcome: Outcome }
 
 // Counts of bytes since the driver started.
-pub data Totals { accepted: Int = 0, completed: Int = 0, waiting: Int = 0 }
+pub data Totals { accepted: Int = 0, completed: Int = 0, failed: Int = 0, waiting: Int = 0 }
 
 type Entry {
   tag: u64,
@@ -65,7 +71,7 @@ pub unique type Queue {
 internal fn Queue.new(ring_size: RingSize, buffers: Buffers, learning: Learning) -> Queue {
   var entries = Deque<Entry>()
   entries.reserve(ring_size)
-  Card.reset(ring_size)
+  _ = Card.reset(ring_size)
   Queue { ring_size, entries, limit: Limit(learning), buffers }
 }
 
@@ -143,30 +149,66 @@ internal fn Queue.announce(edit self) {
   @announced = @written
 }
 
+// Whether the card could really have finished with this many descriptors.
+internal fn Queue.is_possible(self, done: u16) -> Bool { @position_of(done) <= @announced }
+
+// Undoes the wrapping of one of the card's counts.
+fn Queue.position_of(self, count: u16) -> Int { @retired + Int(count -% u16.wrap(@retired)) }
+
 // Gives notice of each packet whose whole chain the card has finished, and learns from the wire.
+// Returns whether there were any.
 internal fn Queue.complete(
   edit self,
   now: MonotonicTime,
   progress: Progress,
   edit notices: List<Notice>,
-) {
-  finished = @retired + Int(progress.done -% u16.wrap(@retired))
+) -> Bool {
+  finished = @position_of(progress.done)
   var drained = 0
-  while @entries.first() is some(entry) and @retired + entry.descriptors <= finished {
-    notices.push(Notice { tag: entry.tag, size: entry.size })
-    @retired += entry.descriptors
-    @busy_buffers -= u16(entry.is_flattened)
+  while @is_oldest_within(finished) {
+    entry = @retire(:sent, edit notices)
     drained += entry.size
     if entry.refused_backlog > 0 and progress.ran_dry_at == u16.wrap(@retired) {
       @limit.note_starvation(entry.refused_backlog)
     }
-
-    @entries.pop_front()
   }
-
-  @totals.waiting -= drained
-  @totals.completed += drained
 
   // A wire that's idle because nobody has anything to send says nothing about the limit.
   if drained > 0 and progress.ran_dry_at is none { @limit.note_busy(now, drained) }
+  drained > 0
+}
+
+// Resets the card, and gives notice of every packet. Only the reset's own count says which of them
+// failed, since the card may have sent more since its status was read.
+internal fn Queue.reset(edit self, cause: Cause, edit notices: List<Notice>) {
+  done = Card.reset(@ring_size)
+  if cause is not :bad_count and @is_possible(done) {
+    finished = @position_of(done)
+    while @is_oldest_within(finished) { _ = @retire(:sent, edit notices) }
+  }
+
+  while not @entries.is_empty() { _ = @retire(:failed(cause), edit notices) }
+  (@written, @announced, @retired) = (0, 0, 0)
+}
+
+fn Queue.is_oldest_within(self, finished: Int) -> Bool {
+  @entries.first() is some(entry) and @retired + entry.descriptors <= finished
+}
+
+// Takes the oldest packet out of the queue, frees what it held, and tells its sender.
+fn Queue.retire(edit self, outcome: Outcome, edit notices: List<Notice>) -> Entry {
+  require @entries.size > 0
+
+  entry = @entries[0]
+  @entries.pop_front()
+  @retired += entry.descriptors
+  @busy_buffers -= u16(entry.is_flattened)
+  @totals.waiting -= entry.size
+  match outcome {
+    :sent => @totals.completed += entry.size
+    :failed(_) => @totals.failed += entry.size
+  }
+
+  notices.push(Notice { tag: entry.tag, size: entry.size, outcome })
+  entry
 }

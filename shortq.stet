@@ -11,20 +11,39 @@ pub type LimitBytes = limit.LimitBytes
 pub type Admission = queue.Admission
 pub type BadPacket = queue.BadPacket
 pub type Buffers = queue.Buffers
+pub type Cause = queue.Cause
 pub type Fragment = queue.Fragment
 pub type Learning = limit.Learning
 pub type Notice = queue.Notice
+pub type Outcome = queue.Outcome
 pub type Queue = queue.Queue
 pub type Totals = queue.Totals
 
-pub data Options { ring_size: RingSize = 1024, learning: Learning = Learning {} }
+pub data Options {
+  ring_size: RingSize = 1024,
+  learning: Learning = Learning {},
+
+  // How long the card may go without finishing a packet before it's reset.
+  hang_timeout: Duration = 1s,
+} where hang_timeout > 0s
 
 // Drives one card, so every call needs the same provider of Card.
-pub unique type Driver { queue: Queue }
+pub unique type Driver {
+  queue: Queue,
+  hang_timeout: Duration,
+
+  // Poll by this time even if there's no interrupt, since a card that has hung won't raise one.
+  pub readonly deadline: MonotonicTime,
+}
 
 // Resets the card, and takes charge of it.
-pub fn Driver.new(buffers: Buffers, options: Options = Options {}) -> Driver uses card.Card {
-  Driver { queue: Queue(options.ring_size, buffers, options.learning) }
+pub fn Driver.new(now: MonotonicTime, buffers: Buffers, options: Options = Options {}) -> Driver
+    uses card.Card {
+  Driver {
+    queue: Queue(options.ring_size, buffers, options.learning),
+    hang_timeout: options.hang_timeout,
+    deadline: now + options.hang_timeout,
+  }
 }
 
 pub fn Driver.totals(self) -> Totals { @queue.totals }
@@ -34,16 +53,58 @@ pub fn Driver.limit(self) -> Int { @queue.limit.bytes }
 
 // Lets `fill` add any number of packets, and then notifies the card once, even if `fill` fails.
 // This is the only way to reach the queue, so a sender can't forget to end its batch.
-pub fn Driver.send<E>(edit self, fill: nonblocking fn(edit Queue) fails E) fails E uses card.Card {
+pub fn Driver.send<E>(edit self, now: MonotonicTime, fill: nonblocking fn(edit Queue) fails E)
+    fails E uses card.Card {
+  was_idle = @is_idle()
   fill(edit @queue) catch problem {
-    @queue.announce()
+    @end_batch(now, was_idle)
     fail problem
   }
 
-  @queue.announce()
+  @end_batch(now, was_idle)
 }
 
-// Appends a notice for each packet that the card has finished with. Call it on each interrupt.
-pub fn Driver.poll(edit self, now: MonotonicTime, edit notices: List<Notice>) uses card.Card {
-  @queue.complete(now, Card.status(), edit notices)
+fn Driver.end_batch(edit self, now: MonotonicTime, was_idle: Bool) {
+  @queue.announce()
+
+  // Later batches leave the deadline alone, or a steady sender could hide a hang.
+  if was_idle and not @is_idle() { @restart_watchdog(now) }
 }
+
+// Appends a notice for each packet that the card has finished with, and resets the card if it needs
+// that, returning why. Call it on each interrupt and at the deadline, and then offer more packets.
+pub fn Driver.poll(edit self, now: MonotonicTime, edit notices: List<Notice>) -> ignorable Cause?
+    uses card.Card {
+  progress = Card.status()
+  if not @queue.is_possible(progress.done) { return @recover(now, :bad_count, edit notices) }
+
+  has_moved = @queue.complete(now, progress, edit notices)
+  if has_moved or @is_idle() {
+    @restart_watchdog(now)
+  } else if now >= @deadline {
+    return @recover(now, :hang, edit notices)
+  }
+
+  none
+}
+
+// Stops the card, and appends a notice for every packet that's still owed one.
+pub fn Driver.stop(take self, edit notices: List<Notice>) -> ignorable Totals uses card.Card {
+  @queue.reset(:stopped, edit notices)
+  @totals()
+}
+
+fn Driver.recover(
+  edit self,
+  now: MonotonicTime,
+  cause: Cause,
+  edit notices: List<Notice>,
+) -> Cause {
+  @queue.reset(cause, edit notices)
+  @restart_watchdog(now)
+  cause
+}
+
+fn Driver.restart_watchdog(edit self, now: MonotonicTime) { @deadline = now + @hang_timeout }
+
+fn Driver.is_idle(self) -> Bool { @queue.totals.waiting == 0 }

@@ -23,6 +23,9 @@ pub data Hardware {
   is_capturing: Bool = false,
 }
 
+// Each of these lasts until the card is reset.
+pub type Fault = stuck_transmitter | lost_notifications | lost_interrupts | wrong_count(u16)
+
 // A packet that the card has been told about. All times in this module's Ints are in nanoseconds,
 // since a short packet takes much less than a microsecond.
 type Chain { descriptors: Int, size: Int, ready_at: Int }
@@ -35,6 +38,7 @@ pub type SimulatedCard {
   pub readonly notifications: Int = 0,
 
   hardware: Hardware,
+  fault: Fault? = none,
   ring: List<Descriptor?> = [],
   chains: Deque<Chain> = Deque(),
   announced: Int = 0,
@@ -52,6 +56,11 @@ pub fn SimulatedCard.new(hardware: Hardware = Hardware {}) -> SimulatedCard {
 
 pub fn SimulatedCard.now(self) -> MonotonicTime {
   MonotonicTime.distant_past() + @clock / 1000 * 1us
+}
+
+// Breaks the card, unless it's broken already.
+pub fn SimulatedCard.inject(edit self, fault: Fault) {
+  if @fault is none { @fault = fault }
 }
 
 // Lets time pass until the card interrupts, or for `longest` if it doesn't. Returns whether it did.
@@ -78,6 +87,7 @@ pub fn SimulatedCard.wait(edit self, longest: Duration) -> Bool {
 
 // When the oldest packet will have left the wire.
 fn SimulatedCard.next_finish(self) -> Int? {
+  if @fault is :stuck_transmitter { return none }
   chain = try @chains.first()
   max(@wire_free_at, chain.ready_at) + (chain.size * 8000).ceil_div(@hardware.speed)
 }
@@ -98,20 +108,27 @@ fn SimulatedCard.finish_packet(edit self, time: Int) {
   @sent_bytes += chain.size
   @wire_free_at = time
   if not (@chains.first() is some(next) and next.ready_at <= time) { @ran_dry_at = u16.wrap(@done) }
-  if @interrupt_at is none {
+  if @interrupt_at is none and @fault is not :lost_interrupts {
     @interrupt_at = time + nanoseconds(@hardware.interrupt_delay)
   }
+}
+
+fn SimulatedCard.reported_count(self) -> u16 {
+  if @fault is :wrong_count(count) { count } else { u16.wrap(@done) }
 }
 
 fn nanoseconds(duration: Duration) -> Int { duration.micros() * 1000 }
 
 pub SimulatedCard is Card {
-  fn reset(edit self, ring_size: RingSize) {
+  fn reset(edit self, ring_size: RingSize) -> u16 {
+    done = @reported_count()
+    @fault = none
     @ring = List.filled(ring_size, none)
     @chains.clear()
     @announced = 0
     @done = 0
     @ran_dry_at = none
+    done
   }
 
   fn write(edit self, slot: Size, descriptor: Descriptor) {
@@ -129,6 +146,9 @@ pub SimulatedCard is Card {
   }
 
   fn notify(edit self, written: u16) {
+    @notifications += 1
+    if @fault is :lost_notifications { return }
+
     added = Int(written -% u16.wrap(@announced))
     if @announced + added - @done > @ring.size { panic("the ring has overflowed") }
 
@@ -147,10 +167,9 @@ pub SimulatedCard is Card {
 
     if descriptors > 0 { panic("the card was shown part of a chain") }
     @announced += added
-    @notifications += 1
   }
 
   fn status(edit self) -> Progress {
-    Progress { done: u16.wrap(@done), ran_dry_at: @ran_dry_at.take() }
+    Progress { done: @reported_count(), ran_dry_at: @ran_dry_at.take() }
   }
 }

@@ -4,7 +4,7 @@ import tasks
 // At a gigabit a second, 125 bytes take a microsecond.
 fn started_card() -> SimulatedCard {
   var card = SimulatedCard(Hardware { memory_size: 2000, is_capturing: true })
-  with Card = edit card { Card.reset(8) }
+  _ = card.reset(8)
   card
 }
 

@@ -1,7 +1,7 @@
 // A driver and its simulated card, with the notices that it has given so far.
 
 import ../card { Card }
-import ../shortq { Admission, Buffers, Driver, Fragment, Learning, Notice, Options }
+import ../shortq { Admission, Buffers, Cause, Driver, Fragment, Learning, Notice, Options, Outcome }
 import ../simulated { Hardware, SimulatedCard }
 
 pub data Rig { card: SimulatedCard, driver: Driver, notices: List<Notice> = [], next_tag: u64 = 0 }
@@ -20,15 +20,17 @@ pub const unlimited = Options { learning: Learning { min_bytes: 1 << 30 } }
 pub fn Rig.new(options: Options = unlimited, hardware: Hardware = capturing) -> Rig {
   var card = SimulatedCard(hardware)
   card.memory[..packet_memory].copy_from(pattern)
-  driver = with Card = edit card { Driver(buffers, options) }
+  now = card.now()
+  driver = with Card = edit card { Driver(now, buffers, options) }
   Rig { card, driver }
 }
 
 // Offers some packets in one batch. Those that are accepted are tagged 0, 1, 2 and so on.
 pub fn Rig.send(edit self, packets: [List<Fragment>]) -> List<Admission> {
   var answers = List<Admission>()
+  now = @card.now()
   with Card = edit @card {
-    @driver.send((edit queue) => {
+    @driver.send(now, (edit queue) => {
       for packet in packets {
         answer = queue.add(@next_tag, packet)
         if answer is :accepted { @next_tag += 1 }
@@ -40,10 +42,18 @@ pub fn Rig.send(edit self, packets: [List<Fragment>]) -> List<Admission> {
   answers
 }
 
-pub fn Rig.poll(edit self) {
+pub fn Rig.poll(edit self) -> ignorable Cause? {
   now = @card.now()
   with Card = edit @card { @driver.poll(now, edit @notices) }
 }
+
+// Waits for an interrupt or the driver's deadline, and polls.
+pub fn Rig.step(edit self) -> ignorable Cause? {
+  _ = @card.wait(max(@driver.deadline - @card.now(), 0s))
+  @poll()
+}
+
+pub fn Rig.outcomes(self) -> List<Outcome> { @notices.map(notice => notice.outcome) }
 
 // Answers interrupts until the card goes quiet.
 pub fn Rig.drain(edit self) {
@@ -53,8 +63,9 @@ pub fn Rig.drain(edit self) {
 // Offers packets of one size until one is refused.
 pub fn Rig.fill(edit self, size: Int = 1500) {
   fragments = packet([size])
+  now = @card.now()
   with Card = edit @card {
-    @driver.send((edit queue) => {
+    @driver.send(now, (edit queue) => {
       while queue.add(@next_tag, fragments) is :accepted { @next_tag += 1 }
     })
   }
@@ -66,9 +77,8 @@ pub fn Rig.flood(edit self, length: Duration, size: Int = 1500) -> Int {
   already_sent = @card.sent_bytes
   while @card.now() - start < length {
     @fill(size)
-    _ = @card.wait(10ms)
     @notices.clear()
-    @poll()
+    @step()
   }
 
   (@card.sent_bytes - already_sent) * 8 / (@card.now() - start).micros()

@@ -1,0 +1,91 @@
+import ../card { Card }
+import ../shortq { Notice, Outcome, Totals }
+import ../simulated { Fault }
+import ./rig { Rig, contents, packet }
+
+test "a hang fails what's waiting at the deadline, and then sending goes on" {
+  var rig = Rig()
+  start = rig.card.now()
+  rig.card.inject(each(Fault.stuck_transmitter, Fault.lost_notifications))
+  scattered = packet(List.filled(10, 10))
+  _ = rig.send([scattered, scattered, scattered, packet([5, 5])])
+  expect rig.step() == :hang
+  expect 1s <= rig.card.now() - start < 1001ms
+  expect rig.outcomes() == List.filled(4, Outcome.failed(:hang))
+
+  expect rig.send([scattered, scattered, scattered]) == [:accepted, :accepted, :accepted]
+  rig.drain()
+  expect rig.card.captured == List.filled(3, contents(scattered))
+  expect rig.driver.totals() == Totals { accepted: 610, completed: 300, failed: 310 }
+}
+
+test "packets that left before a hang aren't reported as failed" {
+  var rig = Rig()
+  _ = rig.send(List.filled(3, packet([1250])))
+  _ = rig.card.wait(25us)
+  rig.card.inject(:stuck_transmitter)
+  expect rig.step() is none
+  expect rig.step() == :hang
+  expect rig.outcomes() == [:sent, :sent, :failed(:hang)]
+}
+
+test "a steady sender can't hide a hang" {
+  var rig = Rig()
+  rig.card.inject(:stuck_transmitter)
+  for _ in 0..10 {
+    expect rig.poll() is none
+    _ = rig.send([packet([60])])
+    _ = rig.card.wait(101ms)
+  }
+
+  expect rig.poll() == :hang
+}
+
+test "a long silence isn't a hang, and doesn't shorten the next packet's time" {
+  var rig = Rig()
+  expect rig.step() is none
+  _ = rig.card.wait(1h)
+  _ = rig.send([packet([1500])])
+  expect rig.poll() is none
+}
+
+test "a lost interrupt only delays a notice until the deadline" {
+  var rig = Rig()
+  rig.card.inject(:lost_interrupts)
+  _ = rig.send([packet([60])])
+  expect rig.step() is none
+  expect rig.outcomes() == [:sent]
+}
+
+test "a count that's ahead of the driver's, or has gone backward, resets the card" {
+  var rig = Rig()
+  _ = rig.send([packet([60])])
+  rig.drain()
+  _ = rig.send([packet([60])])
+  rig.card.inject(:wrong_count(each(0, 3, 0xffff)))
+  expect rig.poll() == :bad_count
+  _ = rig.send([packet([60])])
+  rig.drain()
+  expect rig.outcomes() == [:sent, :failed(:bad_count), :sent]
+}
+
+test "a count in the middle of a chain doesn't free its packet" {
+  var rig = Rig()
+  _ = rig.send([packet([10, 10]), packet([10, 10])])
+  _ = rig.card.wait(1ms)
+  rig.card.inject(:wrong_count(3))
+  expect rig.poll() is none
+  expect rig.outcomes() == [:sent]
+}
+
+test "stopping settles every packet, and the card sends no more" {
+  var rig = Rig()
+  _ = rig.send(List.filled(3, packet([1250])))
+  _ = rig.card.wait(15us)
+  var card = take rig.card, notices = List<Notice>()
+  totals = with Card = edit card { (take rig.driver).stop(edit notices) }
+  expect notices.map(notice => notice.outcome) == [:sent, :failed(:stopped), :failed(:stopped)]
+  expect totals == Totals { accepted: 3750, completed: 1250, failed: 2500 }
+  while card.wait(1s) {}
+  expect card.sent_bytes == 1250
+}
