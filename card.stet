@@ -28,12 +28,24 @@ pub data Progress {
   // What `done` was when the wire last went idle for want of a packet, if it has done so since the
   // status was last read.
   ran_dry_at: u16?,
+
+  // When the link goes up or down or changes speed, the card interrupts, and sends nothing more
+  // until it's reset.
+  has_link_changed: Bool = false,
+}
+
+pub data Restart {
+  // How many descriptors the card had finished with when it stopped.
+  done: u16,
+
+  // This is none while the link is down.
+  speed: Speed?,
 }
 
 pub port Card {
-  // Stops the card and empties its ring, which then has the given number of slots. Returns how many
-  // descriptors it had finished with. This works even if the card has hung.
-  reset(ring_size: RingSize) -> u16
+  // Stops the card and empties its ring, which then has the given number of slots. This works even
+  // if the card has hung.
+  reset(ring_size: RingSize) -> Restart
 
   // Fills a slot that the card isn't using. This is cheap, and the card doesn't notice it.
   write(slot: Size, descriptor: Descriptor)

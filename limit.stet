@@ -25,6 +25,8 @@ pub type Limit { learning: Learning, pub readonly bytes: LimitBytes, slack: Slac
 
 pub fn Limit.new(learning: Learning) -> Limit { Limit { learning, bytes: learning.min_bytes } }
 
+pub fn Limit.forget(edit self) { self = Limit(@learning) }
+
 // The wire went idle after a sender had been turned away with `backlog` bytes waiting.
 pub fn Limit.note_starvation(edit self, backlog: u32) {
   claim @bytes >= old @bytes

@@ -2,7 +2,9 @@
 
 pub module
 
-import ./card { Card, Descriptor, Progress, RingSize, max_chain_size, max_packet_size }
+import ./card {
+  Card, Descriptor, Progress, Restart, RingSize, Speed, max_chain_size, max_packet_size,
+}
 import ./limit { Learning, Limit }
 
 // A piece of a packet, in memory that the card can read. It may be empty.
@@ -26,10 +28,10 @@ BadPacket is Shown {
 }
 
 // A packet that isn't accepted stays with its sender, who can offer it again after the next poll.
-pub type Admission = accepted | limit_reached | ring_full | buffers_full
+pub type Admission = accepted | limit_reached | ring_full | buffers_full | link_down
 
 // Why the card was reset. :bad_count means that it claimed to have sent what it was never given.
-pub type Cause = hang | bad_count | stopped
+pub type Cause = link_change | hang | bad_count | stopped
 
 // A packet fails unless the card gave a believable count that covers it.
 pub type Outcome = sent | failed(Cause)
@@ -56,6 +58,7 @@ pub unique type Queue {
   entries: Deque<Entry>,
   internal readonly totals: Totals = Totals {},
   internal readonly limit: Limit,
+  internal readonly speed: Speed?,
 
   // Counts of descriptors since the card's last reset.
   written: Int = 0,
@@ -71,8 +74,8 @@ pub unique type Queue {
 internal fn Queue.new(ring_size: RingSize, buffers: Buffers, learning: Learning) -> Queue {
   var entries = Deque<Entry>()
   entries.reserve(ring_size)
-  _ = Card.reset(ring_size)
-  Queue { ring_size, entries, limit: Limit(learning), buffers }
+  speed = Card.reset(ring_size).speed
+  Queue { ring_size, entries, limit: Limit(learning), speed, buffers }
 }
 
 // Offers a packet. If it's accepted, its memory has to stay as it is until its notice, which will
@@ -80,6 +83,7 @@ internal fn Queue.new(ring_size: RingSize, buffers: Buffers, learning: Learning)
 pub fn Queue.add(edit self, tag: u64, fragments: [Fragment]) -> Admission fails BadPacket
     uses card.Card {
   Shape { size, pieces } = measure(fragments)
+  if @speed is none { return :link_down }
   if @totals.waiting >= @limit.bytes {
     @entries[@entries.size - 1].refused_backlog = u32(@totals.waiting)
     return :limit_reached
@@ -181,7 +185,7 @@ internal fn Queue.complete(
 // Resets the card, and gives notice of every packet. Only the reset's own count says which of them
 // failed, since the card may have sent more since its status was read.
 internal fn Queue.reset(edit self, cause: Cause, edit notices: List<Notice>) {
-  done = Card.reset(@ring_size)
+  Restart { done, speed } = Card.reset(@ring_size)
   if cause is not :bad_count and @is_possible(done) {
     finished = @position_of(done)
     while @is_oldest_within(finished) { _ = @retire(:sent, edit notices) }
@@ -189,6 +193,11 @@ internal fn Queue.reset(edit self, cause: Cause, edit notices: List<Notice>) {
 
   while not @entries.is_empty() { _ = @retire(:failed(cause), edit notices) }
   (@written, @announced, @retired) = (0, 0, 0)
+
+  // A limit that suited a fast link would be a long queue on a slow one. This goes by the speed and
+  // not the cause, since the link may change just as the card is reset for another reason.
+  if speed != @speed { @limit.forget() }
+  @speed = speed
 }
 
 fn Queue.is_oldest_within(self, finished: Int) -> Bool {

@@ -2,7 +2,7 @@
 
 pub module
 
-import ./card { Card, RingSize }
+import ./card { Card, RingSize, Speed, max_packet_size }
 import ./limit
 import ./queue
 
@@ -23,7 +23,8 @@ pub data Options {
   ring_size: RingSize = 1024,
   learning: Learning = Learning {},
 
-  // How long the card may go without finishing a packet before it's reset.
+  // How long the card may go without finishing a packet before it's reset, on top of the time that
+  // the largest packet takes on the wire.
   hang_timeout: Duration = 1s,
 } where hang_timeout > 0s
 
@@ -51,6 +52,9 @@ pub fn Driver.totals(self) -> Totals { @queue.totals }
 // No packet is accepted while this many bytes are waiting.
 pub fn Driver.limit(self) -> Int { @queue.limit.bytes }
 
+// The link's speed as of the last poll, or none if it's down.
+pub fn Driver.speed(self) -> Speed? { @queue.speed }
+
 // Lets `fill` add any number of packets, and then notifies the card once, even if `fill` fails.
 // This is the only way to reach the queue, so a sender can't forget to end its batch.
 pub fn Driver.send<E>(edit self, now: MonotonicTime, fill: nonblocking fn(edit Queue) fails E)
@@ -77,6 +81,7 @@ pub fn Driver.poll(edit self, now: MonotonicTime, edit notices: List<Notice>) ->
     uses card.Card {
   progress = Card.status()
   if not @queue.is_possible(progress.done) { return @recover(now, :bad_count, edit notices) }
+  if progress.has_link_changed { return @recover(now, :link_change, edit notices) }
 
   has_moved = @queue.complete(now, progress, edit notices)
   if has_moved or @is_idle() {
@@ -105,6 +110,9 @@ fn Driver.recover(
   cause
 }
 
-fn Driver.restart_watchdog(edit self, now: MonotonicTime) { @deadline = now + @hang_timeout }
+fn Driver.restart_watchdog(edit self, now: MonotonicTime) {
+  longest_packet = @queue.speed.map(speed => (max_packet_size * 8).ceil_div(speed) * 1us) else 0s
+  @deadline = now + @hang_timeout + longest_packet
+}
 
 fn Driver.is_idle(self) -> Bool { @queue.totals.waiting == 0 }

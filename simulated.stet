@@ -5,12 +5,15 @@
 
 pub module
 
-import ./card { Card, Descriptor, Progress, RingSize, Speed, max_chain_size, max_packet_size }
+import ./card {
+  Card, Descriptor, Progress, Restart, RingSize, Speed, max_chain_size, max_packet_size,
+}
 
 pub type Delay = Duration where 0s <= it <= 1h
 
 pub data Hardware {
-  speed: Speed = 1000,
+  // The link starts at this speed, or down if it's none.
+  speed: Speed? = 1000,
   memory_size: Size = 1 << 20,
 
   // How long a notification takes to reach the card.
@@ -39,6 +42,7 @@ pub type SimulatedCard {
 
   hardware: Hardware,
   fault: Fault? = none,
+  has_link_changed: Bool = false,
   ring: List<Descriptor?> = [],
   chains: Deque<Chain> = Deque(),
   announced: Int = 0,
@@ -61,6 +65,13 @@ pub fn SimulatedCard.now(self) -> MonotonicTime {
 // Breaks the card, unless it's broken already.
 pub fn SimulatedCard.inject(edit self, fault: Fault) {
   if @fault is none { @fault = fault }
+}
+
+// Moves the link to another speed, or takes it down.
+pub fn SimulatedCard.change_link(edit self, speed: Speed?) {
+  @hardware.speed = speed
+  @has_link_changed = true
+  if @fault is not :lost_interrupts { @interrupt_at = @clock }
 }
 
 // Lets time pass until the card interrupts, or for `longest` if it doesn't. Returns whether it did.
@@ -87,9 +98,9 @@ pub fn SimulatedCard.wait(edit self, longest: Duration) -> Bool {
 
 // When the oldest packet will have left the wire.
 fn SimulatedCard.next_finish(self) -> Int? {
-  if @fault is :stuck_transmitter { return none }
+  if @fault is :stuck_transmitter or @has_link_changed { return none }
   chain = try @chains.first()
-  max(@wire_free_at, chain.ready_at) + (chain.size * 8000).ceil_div(@hardware.speed)
+  max(@wire_free_at, chain.ready_at) + (chain.size * 8000).ceil_div(try @hardware.speed)
 }
 
 fn SimulatedCard.finish_packet(edit self, time: Int) {
@@ -120,15 +131,16 @@ fn SimulatedCard.reported_count(self) -> u16 {
 fn nanoseconds(duration: Duration) -> Int { duration.micros() * 1000 }
 
 pub SimulatedCard is Card {
-  fn reset(edit self, ring_size: RingSize) -> u16 {
+  fn reset(edit self, ring_size: RingSize) -> Restart {
     done = @reported_count()
     @fault = none
+    @has_link_changed = false
     @ring = List.filled(ring_size, none)
     @chains.clear()
     @announced = 0
     @done = 0
     @ran_dry_at = none
-    done
+    Restart { done, speed: @hardware.speed }
   }
 
   fn write(edit self, slot: Size, descriptor: Descriptor) {
@@ -170,6 +182,10 @@ pub SimulatedCard is Card {
   }
 
   fn status(edit self) -> Progress {
-    Progress { done: @reported_count(), ran_dry_at: @ran_dry_at.take() }
+    Progress {
+      done: @reported_count(),
+      ran_dry_at: @ran_dry_at.take(),
+      has_link_changed: @has_link_changed,
+    }
   }
 }

@@ -1,8 +1,6 @@
 import ../shortq { Learning, Options }
 import ../simulated { Hardware }
-import ./rig { Rig, capturing, packet }
-
-const plain = Hardware { ..capturing, is_capturing: false }
+import ./rig { Rig, packet, plain }
 
 fn fixed_at(bytes: Int) -> Options {
   Options { learning: Learning { min_bytes: bytes, max_bytes: bytes } }

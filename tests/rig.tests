@@ -14,6 +14,8 @@ pub const capturing = Hardware { memory_size: packet_memory + 3 * 9216, is_captu
 // No two nearby stretches of this look alike, so a wrong address shows on the wire.
 const pattern = List.filled_by(packet_memory, at => u8.wrap(at % 251 + at / 251))
 
+pub const plain = Hardware { ..capturing, is_capturing: false }
+
 // For tests that aren't about the limit.
 pub const unlimited = Options { learning: Learning { min_bytes: 1 << 30 } }
 
