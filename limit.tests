@@ -1,8 +1,6 @@
 fn at(elapsed: Duration) -> MonotonicTime { MonotonicTime.distant_past() + elapsed }
 
-fn limit_of(bytes: LimitBytes, learning: Learning = Learning {}) -> Limit {
-  Limit { learning, bytes }
-}
+fn limit_of(bytes: LimitBytes) -> Limit { Limit { learning: Learning {}, bytes } }
 
 test "starvation raises the limit a quarter past the backlog that fell short, and only once" {
   var limit = Limit(Learning {})

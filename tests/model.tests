@@ -1,0 +1,182 @@
+// Runs the driver beside a plain list of what's waiting, which goes by what the wire really
+// carried.
+
+import random
+import ../shortq { Admission, Cause, Fragment, Learning, Notice, Options, Outcome, Totals }
+import ../simulated { Fault }
+import ./rig { Rig, contents, packet }
+
+type PieceSize = Int where 0 <= it <= 700
+type Pieces = List<PieceSize> where it.size <= 12
+type Link = down | slow | fast
+
+type Step =
+  | send(List<Pieces>)
+  | wait(u8)
+  | poll
+  | wait_and_poll
+  | change_link(Link)
+  | break_card(Fault)
+
+const ring_size = 16
+const options = Options { ring_size, learning: Learning { patience: 200us }, hang_timeout: 1ms }
+
+data Waiting { tag: u64, bytes: List<u8>, pieces: Int }
+
+data Model {
+  waiting: List<Waiting> = [],
+  totals: Totals = Totals {},
+
+  // The speed that the link has, and the one that the driver has had a chance to see.
+  true_speed: Int? = 1000,
+  known_speed: Int? = 1000,
+  has_link_changed: Bool = false,
+  fault: Fault? = none,
+  last_moved: MonotonicTime,
+
+  // How many of the card's captured packets have been accounted for.
+  seen: Int = 0,
+}
+
+fn slots(pieces: Int) -> Int {
+  if pieces > 8 { 1 } else { pieces }
+}
+
+fn Model.admission(self, pieces: Int, limit: Int) -> Admission {
+  if @known_speed is none { return :link_down }
+  if @waiting.sum(one => one.bytes.size) >= limit { return :limit_reached }
+  if @waiting.sum(one => slots(one.pieces)) + slots(pieces) > ring_size { return :ring_full }
+  if pieces > 8 and @waiting.count(one => one.pieces > 8) == 3 { return :buffers_full }
+  :accepted
+}
+
+fn Model.send(edit self, edit rig: Rig, packets: [List<Fragment>]) {
+  var tag = rig.next_tag, expected = List<Admission>()
+  for fragments in packets {
+    pieces = fragments.count(fragment => fragment.size > 0)
+    answer = @admission(pieces, rig.driver.limit())
+    expected.push(answer)
+    if answer is not :accepted { continue }
+    if @waiting.is_empty() { @last_moved = rig.card.now() }
+    @waiting.push(Waiting { tag, bytes: contents(fragments), pieces })
+    @totals.accepted += contents(fragments).size
+    tag += 1
+  }
+
+  notifications = rig.card.notifications
+  expect rig.send(packets) == expected
+  expect rig.card.notifications == notifications + Int(expected.has(:accepted))
+}
+
+fn Model.reason_to_reset(self, now: MonotonicTime, has_moved: Bool) -> Cause? {
+  if @fault is :wrong_count(_) { return :bad_count }
+  if @has_link_changed { return :link_change }
+  if has_moved or @waiting.is_empty() { return none }
+  speed = @known_speed else panic("nothing waits on a link that's down")
+  if now - @last_moved >= 1ms + (9216 * 8).ceil_div(speed) * 1us { :hang } else { none }
+}
+
+fn Model.poll(edit self, edit rig: Rig) {
+  carried = copy rig.card.captured[@seen..]
+  @seen += carried.size
+  expect carried == @waiting.first_items(carried.size).map(one => one.bytes)
+
+  cause = @reason_to_reset(rig.card.now(), has_moved: not carried.is_empty())
+  var expected = List<Notice>()
+  if cause != :bad_count {
+    for _ in carried { expected.push(@settle_oldest(:sent)) }
+  }
+
+  if cause is some(reason) {
+    while not @waiting.is_empty() { expected.push(@settle_oldest(:failed(reason))) }
+    (@known_speed, @has_link_changed, @fault) = (@true_speed, false, none)
+  }
+
+  if not carried.is_empty() { @last_moved = rig.card.now() }
+  rig.notices.clear()
+  expect rig.poll() == cause
+  expect rig.notices == expected
+}
+
+fn Model.settle_oldest(edit self, outcome: Outcome) -> Notice {
+  Waiting { tag, bytes, .. } = @waiting.remove(0)
+  if outcome is :sent { @totals.completed += bytes.size } else { @totals.failed += bytes.size }
+  Notice { tag, size: bytes.size, outcome }
+}
+
+fn Model.perform(edit self, edit rig: Rig, step: Step) {
+  match step {
+    :send(batch) => {
+      var packets = List<List<Fragment>>()
+      for at, pieces in batch {
+        start = (Int(rig.next_tag) + at) * 13 % 20_000
+        packets.push(packet(pieces.map(size => Int(size)) + [1], start))
+      }
+
+      @send(edit rig, packets)
+    }
+    :wait(micros) => _ = rig.card.wait(Int(micros) * 1us)
+    :poll => @poll(edit rig)
+    :wait_and_poll => {
+      _ = rig.card.wait(max(rig.driver.deadline - rig.card.now(), 0s))
+      @poll(edit rig)
+    }
+    :change_link(link) => {
+      @true_speed = match link {
+        :down => none
+        :slow => 100
+        :fast => 10_000
+      }
+
+      @has_link_changed = true
+      rig.card.change_link(@true_speed.map(speed => speed))
+    }
+    :break_card(fault) => if @fault is none {
+      // No driver could see through a wrong count that's believable, so this one is just too high.
+      wrong: Fault = if fault is :wrong_count(_) { :wrong_count(0xffff) } else { fault }
+      @fault = wrong
+      rig.card.inject(wrong)
+    }
+  }
+
+  expect rig.driver.totals() == Totals { ..@totals, waiting: @waiting.sum(one => one.bytes.size) }
+}
+
+fn agrees_with_model(steps: [Step]) {
+  var rig = Rig(options)
+  var model = Model { last_moved: rig.card.now() }
+  for step in steps { model.perform(edit rig, step) }
+
+  // Whatever has happened, every packet is settled, and a new one goes once the link is back.
+  while not model.waiting.is_empty() { model.perform(edit rig, :wait_and_poll) }
+  for step in [Step.change_link(:fast), :wait_and_poll, :send([[59]]), :wait_and_poll] {
+    model.perform(edit rig, step)
+  }
+
+  expect rig.outcomes() == [:sent]
+}
+
+test "the driver agrees with a plain list" (steps: List<Step>) { agrees_with_model(steps) }
+
+// Faults are rare here, so that the limit has time to grow and the ring and the buffers fill up.
+fn likely_step(edit rng: random.Rng) -> Step {
+  match rng.below(200) {
+    0 => :change_link(Link.all[rng.below(3)])
+    1 => :change_link(:fast)
+    2 => {
+      faults = [Fault.stuck_transmitter, :lost_notifications, :lost_interrupts, :wrong_count(0)]
+      :break_card(faults[rng.below(4)])
+    }
+    3..=29 => :wait(u8(rng.below(60)))
+    30..=59 => :poll
+    60..=99 => :wait_and_poll
+    else => :send(List.filled_by(rng.below(8), _ => {
+      Pieces(List.filled_by(rng.below(13), _ => PieceSize(rng.below(4) * rng.below(20))))
+    }))
+  }
+}
+
+test "the driver agrees with a plain list over a long run" (seed: u32) {
+  var rng = random.new(seed)
+  agrees_with_model(List.filled_by(500, _ => likely_step(edit rng)))
+}
