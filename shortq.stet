@@ -33,6 +33,9 @@ pub unique type Driver {
   queue: Queue,
   hang_timeout: Duration,
 
+  // This only changes with the link, and working it out in each poll would cost a division.
+  longest_packet: Duration,
+
   // Poll by this time even if there's no interrupt, since a card that has hung won't raise one.
   pub readonly deadline: MonotonicTime,
 }
@@ -40,8 +43,10 @@ pub unique type Driver {
 // Resets the card, and takes charge of it.
 pub fn Driver.new(now: MonotonicTime, buffers: Buffers, options: Options = Options {}) -> Driver
     uses card.Card {
+  transmit = Queue(options.ring_size, buffers, options.learning)
   Driver {
-    queue: Queue(options.ring_size, buffers, options.learning),
+    longest_packet: longest_packet_at(transmit.speed),
+    queue: transmit,
     hang_timeout: options.hang_timeout,
     deadline: now + options.hang_timeout,
   }
@@ -106,13 +111,18 @@ fn Driver.recover(
   edit notices: List<Notice>,
 ) -> Cause {
   @queue.reset(cause, edit notices)
+  @longest_packet = longest_packet_at(@queue.speed)
   @restart_watchdog(now)
   cause
 }
 
 fn Driver.restart_watchdog(edit self, now: MonotonicTime) {
-  longest_packet = @queue.speed.map(speed => (max_packet_size * 8).ceil_div(speed) * 1us) else 0s
-  @deadline = now + @hang_timeout + longest_packet
+  @deadline = now + @hang_timeout + @longest_packet
+}
+
+// How long the largest packet takes on the wire. Nothing is sent while the link is down.
+fn longest_packet_at(speed: Speed?) -> Duration {
+  if speed is some(megabits) { (max_packet_size * 8).ceil_div(megabits) * 1us } else { 0s }
 }
 
 fn Driver.is_idle(self) -> Bool { @queue.totals.waiting == 0 }
