@@ -70,6 +70,38 @@ pub unique type Queue {
   next_buffer: u16 = 0,
   busy_buffers: u16 = 0,
 }
+  claim @totals.accepted == @totals.completed + @totals.failed + @totals.waiting
+  claim @totals.waiting == @entries.items().sum(entry => entry.size)
+
+// The tags of the packets that are still owed a notice, oldest first.
+internal spec fn Queue.owed(self) -> [u64] { @entries.items().map(entry => entry.tag) }
+
+// Whether the notices that have been added are for just the packets that have left the queue, in
+// order, and the totals have grown by the bytes that those notices report.
+internal spec fn Queue.has_settled(
+  self,
+  before: Queue,
+  notices: [Notice],
+  earlier: [Notice],
+) -> Bool {
+  tags(notices) + @owed() == tags(earlier) + before.owed()
+    and @totals.accepted == before.totals.accepted
+    and @totals.completed - before.totals.completed == sent_bytes(notices) - sent_bytes(earlier)
+    and @totals.failed - before.totals.failed == failed_bytes(notices) - failed_bytes(earlier)
+}
+
+spec fn tags(notices: [Notice]) -> [u64] { notices.map(notice => notice.tag) }
+
+spec fn sent_bytes(notices: [Notice]) -> Int {
+  notices.sum(notice => if notice.outcome is :sent { notice.size } else { 0 })
+}
+
+spec fn failed_bytes(notices: [Notice]) -> Int {
+  notices.sum(notice => if notice.outcome is :failed(_) { notice.size } else { 0 })
+}
+
+spec fn size_of(fragments: [Fragment]) -> Int { fragments.sum(fragment => fragment.size) }
+spec fn pieces_of(fragments: [Fragment]) -> Int { fragments.count(fragment => fragment.size > 0) }
 
 internal fn Queue.new(ring_size: RingSize, buffers: Buffers, learning: Learning) -> Queue {
   var entries = Deque<Entry>()
@@ -82,6 +114,18 @@ internal fn Queue.new(ring_size: RingSize, buffers: Buffers, learning: Learning)
 // have the same tag.
 pub fn Queue.add(edit self, tag: u64, fragments: [Fragment]) -> Admission fails BadPacket
     uses card.Card {
+  claim fails == not (1 <= size_of(fragments) <= max_packet_size)
+  claim if succeeds and result is :accepted {
+    old @totals.waiting < old @limit.bytes
+      and @owed() == (old self).owed() + [tag]
+      and @totals.accepted == old @totals.accepted + size_of(fragments)
+      and @totals.waiting == old @totals.waiting + size_of(fragments)
+  } else {
+    @owed() == (old self).owed() and @totals == old @totals
+  }
+
+  claim @limit.bytes == old @limit.bytes
+
   Shape { size, pieces } = measure(fragments)
   if @speed is none { return :link_down }
   if @totals.waiting >= @limit.bytes {
@@ -115,8 +159,16 @@ pub fn Queue.add(edit self, tag: u64, fragments: [Fragment]) -> Admission fails 
 data Shape { size: Int, pieces: Int }
 
 fn measure(fragments: [Fragment]) -> Shape fails BadPacket {
+  claim fails == not (1 <= size_of(fragments) <= max_packet_size)
+  claim if succeeds {
+    result.size == size_of(fragments) and result.pieces == pieces_of(fragments)
+  }
+
   var size = 0, pieces = 0
-  for fragment in fragments {
+  for at, fragment in fragments {
+    invariant size == size_of(fragments[..at]) and size <= max_packet_size
+    invariant pieces == pieces_of(fragments[..at])
+
     size += fragment.size
     pieces += Int(fragment.size > 0)
     if size > max_packet_size { fail :too_large }
@@ -167,9 +219,13 @@ internal fn Queue.complete(
   progress: Progress,
   edit notices: List<Notice>,
 ) -> Bool {
+  claim @has_settled(old self, notices, old notices)
+
   finished = @position_of(progress.done)
   var drained = 0
   while @is_oldest_within(finished) {
+    invariant @has_settled(old self, notices, old notices)
+
     entry = @retire(:sent, edit notices)
     drained += entry.size
     if entry.refused_backlog > 0 and progress.ran_dry_at == u16.wrap(@retired) {
@@ -185,13 +241,24 @@ internal fn Queue.complete(
 // Resets the card, and gives notice of every packet. Only the reset's own count says which of them
 // failed, since the card may have sent more since its status was read.
 internal fn Queue.reset(edit self, cause: Cause, edit notices: List<Notice>) {
+  claim @has_settled(old self, notices, old notices) and @owed().size == 0
+
   Restart { done, speed } = Card.reset(@ring_size)
   if cause is not :bad_count and @is_possible(done) {
     finished = @position_of(done)
-    while @is_oldest_within(finished) { _ = @retire(:sent, edit notices) }
+    while @is_oldest_within(finished) {
+      invariant @has_settled(old self, notices, old notices)
+
+      _ = @retire(:sent, edit notices)
+    }
   }
 
-  while not @entries.is_empty() { _ = @retire(:failed(cause), edit notices) }
+  while not @entries.is_empty() {
+    invariant @has_settled(old self, notices, old notices)
+
+    _ = @retire(:failed(cause), edit notices)
+  }
+
   (@written, @announced, @retired) = (0, 0, 0)
 
   // A limit that suited a fast link would be a long queue on a slow one. This goes by the speed and
@@ -207,6 +274,7 @@ fn Queue.is_oldest_within(self, finished: Int) -> Bool {
 // Takes the oldest packet out of the queue, frees what it held, and tells its sender.
 fn Queue.retire(edit self, outcome: Outcome, edit notices: List<Notice>) -> Entry {
   require @entries.size > 0
+  claim @has_settled(old self, notices, old notices)
 
   entry = @entries[0]
   @entries.pop_front()

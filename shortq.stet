@@ -84,6 +84,8 @@ fn Driver.end_batch(edit self, now: MonotonicTime, was_idle: Bool) {
 // that, returning why. Call it on each interrupt and at the deadline, and then offer more packets.
 pub fn Driver.poll(edit self, now: MonotonicTime, edit notices: List<Notice>) -> ignorable Cause?
     uses card.Card {
+  claim @queue.has_settled(old @queue, notices, old notices)
+
   progress = Card.status()
   if not @queue.is_possible(progress.done) { return @recover(now, :bad_count, edit notices) }
   if progress.has_link_changed { return @recover(now, :link_change, edit notices) }
@@ -100,6 +102,9 @@ pub fn Driver.poll(edit self, now: MonotonicTime, edit notices: List<Notice>) ->
 
 // Stops the card, and appends a notice for every packet that's still owed one.
 pub fn Driver.stop(take self, edit notices: List<Notice>) -> ignorable Totals uses card.Card {
+  claim notices.size == old notices.size + (old self).queue.owed().size
+  claim result.waiting == 0 and result.accepted == result.completed + result.failed
+
   @queue.reset(:stopped, edit notices)
   @totals()
 }
