@@ -72,6 +72,16 @@ pub unique type Queue {
 }
   claim @totals.accepted == @totals.completed + @totals.failed + @totals.waiting
   claim @totals.waiting == @entries.items().sum(entry => entry.size)
+  claim @written - @retired == @entries.items().sum(entry => entry.descriptors)
+  claim 0 <= @retired and @written - @retired <= @ring_size
+  claim @busy_buffers == @entries.items().count(entry => entry.is_flattened)
+  claim every entry in @entries.items() { entry.size > 0 }
+
+// Only `add` moves `written` on, by one whole chain, and only `announce` shows it to the card.
+claim never uses Card.write except [Queue.add]
+claim never uses Card.notify except [Queue.announce]
+
+internal spec fn Queue.is_announced(self) -> Bool { @announced == @written }
 
 // The tags of the packets that are still owed a notice, oldest first.
 internal spec fn Queue.owed(self) -> [u64] { @entries.items().map(entry => entry.tag) }
@@ -103,6 +113,10 @@ spec fn failed_bytes(notices: [Notice]) -> Int {
 spec fn size_of(fragments: [Fragment]) -> Int { fragments.sum(fragment => fragment.size) }
 spec fn pieces_of(fragments: [Fragment]) -> Int { fragments.count(fragment => fragment.size > 0) }
 
+spec fn chain_size(fragments: [Fragment]) -> Int {
+  if pieces_of(fragments) > max_chain_size { 1 } else { pieces_of(fragments) }
+}
+
 internal fn Queue.new(ring_size: RingSize, buffers: Buffers, learning: Learning) -> Queue {
   var entries = Deque<Entry>()
   entries.reserve(ring_size)
@@ -125,6 +139,22 @@ pub fn Queue.add(edit self, tag: u64, fragments: [Fragment]) -> Admission fails 
   }
 
   claim @limit.bytes == old @limit.bytes
+
+  // An empty queue takes any packet that can be sent, so no sender waits for a poll in vain.
+  claim if succeeds and old @totals.waiting == 0 and old @speed is not none { result is :accepted }
+
+  // A whole chain is written to the next free slots or nothing is, and the card isn't told yet.
+  claim Card.notify never called and @announced == old @announced
+  claim Card.write.calls.size == @written - old @written
+  claim @written - old @written
+    == if succeeds and result is :accepted { chain_size(fragments) } else { 0 }
+
+  claim before Card.write(slot, descriptor) {
+    position = old @written + Card.write.calls.size
+    slot == position % old @ring_size
+      and position - old @retired < old @ring_size
+      and descriptor.is_last == (Card.write.calls.size + 1 == chain_size(fragments))
+  }
 
   Shape { size, pieces } = measure(fragments)
   if @speed is none { return :link_down }
@@ -189,8 +219,18 @@ fn flatten(fragments: [Fragment], buffer: u64) {
 
 // Writes a descriptor for each fragment that isn't empty, starting with descriptor number `first`.
 fn write_chain(fragments: [Fragment], pieces: Int, first: Int, ring_size: RingSize) {
+  proved require pieces == pieces_of(fragments) and first >= 0
+  claim Card.write.calls.size == pieces
+  claim before Card.write(slot, descriptor) {
+    Card.write.calls.size < pieces
+      and slot == (first + Card.write.calls.size) % ring_size
+      and descriptor.is_last == (Card.write.calls.size + 1 == pieces)
+  }
+
   var count = 0
-  for Fragment { address, size } in fragments {
+  for at, Fragment { address, size } in fragments {
+    invariant count == pieces_of(fragments[..at]) and count == Card.write.calls.size
+
     if size == 0 { continue }
     descriptor = Descriptor { address, size: u16(size), is_last: count + 1 == pieces }
     Card.write((first + count) & (ring_size - 1), descriptor)
@@ -200,6 +240,10 @@ fn write_chain(fragments: [Fragment], pieces: Int, first: Int, ring_size: RingSi
 
 // Tells the card about every packet that it hasn't heard of, in one notification.
 internal fn Queue.announce(edit self) {
+  claim @is_announced() and identical(self, Queue { ..old self, announced: @announced })
+  claim Card.notify.calls.size == if (old self).is_announced() { 0 } else { 1 }
+  claim before Card.notify(count) { count == u16.wrap(old @written) }
+
   if @announced == @written { return }
   Card.notify(u16.wrap(@written))
   @announced = @written
@@ -220,6 +264,8 @@ internal fn Queue.complete(
   edit notices: List<Notice>,
 ) -> Bool {
   claim @has_settled(old self, notices, old notices)
+  claim @announced == old @announced and @written == old @written
+  claim result == (@totals.waiting < old @totals.waiting)
 
   finished = @position_of(progress.done)
   var drained = 0
@@ -242,6 +288,7 @@ internal fn Queue.complete(
 // failed, since the card may have sent more since its status was read.
 internal fn Queue.reset(edit self, cause: Cause, edit notices: List<Notice>) {
   claim @has_settled(old self, notices, old notices) and @owed().size == 0
+  claim @is_announced() and Card.reset called
 
   Restart { done, speed } = Card.reset(@ring_size)
   if cause is not :bad_count and @is_possible(done) {

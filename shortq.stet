@@ -39,6 +39,8 @@ pub unique type Driver {
   // Poll by this time even if there's no interrupt, since a card that has hung won't raise one.
   pub readonly deadline: MonotonicTime,
 }
+  // Between calls, the card has been notified of every packet.
+  claim @queue.is_announced()
 
 // Resets the card, and takes charge of it.
 pub fn Driver.new(now: MonotonicTime, buffers: Buffers, options: Options = Options {}) -> Driver
@@ -64,20 +66,19 @@ pub fn Driver.speed(self) -> Speed? { @queue.speed }
 // This is the only way to reach the queue, so a sender can't forget to end its batch.
 pub fn Driver.send<E>(edit self, now: MonotonicTime, fill: nonblocking fn(edit Queue) fails E)
     fails E uses card.Card {
-  was_idle = @is_idle()
+  claim Card.notify.calls.size <= 1 except [fill]
+  claim if old @queue.totals.waiting > 0 { @deadline == old @deadline }
+
+  // Only a card that has no work yet gets more time, or a steady sender could hide a hang. And with
+  // the link down, the deadline has to come, in case the link's interrupt is lost.
+  if @is_idle() and @speed() is not none { @restart_watchdog(now) }
+
   fill(edit @queue) catch problem {
-    @end_batch(now, was_idle)
+    @queue.announce()
     fail problem
   }
 
-  @end_batch(now, was_idle)
-}
-
-fn Driver.end_batch(edit self, now: MonotonicTime, was_idle: Bool) {
   @queue.announce()
-
-  // Later batches leave the deadline alone, or a steady sender could hide a hang.
-  if was_idle and not @is_idle() { @restart_watchdog(now) }
 }
 
 // Appends a notice for each packet that the card has finished with, and resets the card if it needs
@@ -85,6 +86,16 @@ fn Driver.end_batch(edit self, now: MonotonicTime, was_idle: Bool) {
 pub fn Driver.poll(edit self, now: MonotonicTime, edit notices: List<Notice>) -> ignorable Cause?
     uses card.Card {
   claim @queue.has_settled(old @queue, notices, old notices)
+
+  // Whatever the card does, a poll at the deadline gets a waiting queue moving.
+  claim if now >= old @deadline and old @queue.totals.waiting > 0 {
+    @queue.totals.waiting < old @queue.totals.waiting
+  }
+
+  claim if result is not none { Card.reset called and @queue.totals.waiting == 0 }
+  claim every Card.status() returned seen {
+    if seen.has_link_changed { result is not none }
+  }
 
   progress = Card.status()
   if not @queue.is_possible(progress.done) { return @recover(now, :bad_count, edit notices) }

@@ -47,6 +47,14 @@ test "nothing is accepted while the link is down, and its return needs no interr
   expect rig.send([packet([60])]) == [:accepted]
 }
 
+test "a sender that keeps trying doesn't put off the poll that finds the link again" {
+  var rig = Rig(unlimited, Hardware { ..plain, speed: none })
+  deadline = rig.driver.deadline
+  _ = rig.card.wait(500ms)
+  expect rig.send([packet([60])]) == [:link_down]
+  expect rig.driver.deadline == deadline
+}
+
 test "a large packet on a slow link isn't taken for a hang" {
   var rig = Rig(Options { hang_timeout: 1ms }, Hardware { ..plain, speed: 1 })
   _ = rig.send([packet([9216])])
