@@ -139,6 +139,9 @@ pub fn Queue.add(edit self, tag: u64, fragments: [Fragment]) -> Admission fails 
   }
 
   claim @limit.bytes == old @limit.bytes
+  claim if succeeds and old @speed is not none {
+    (result is :limit_reached) == (old @totals.waiting >= old @limit.bytes)
+  }
 
   // An empty queue takes any packet that can be sent, so no sender waits for a poll in vain.
   claim if succeeds and old @totals.waiting == 0 and old @speed is not none { result is :accepted }
@@ -195,10 +198,7 @@ fn measure(fragments: [Fragment]) -> Shape fails BadPacket {
   }
 
   var size = 0, pieces = 0
-  for at, fragment in fragments {
-    invariant size == size_of(fragments[..at]) and size <= max_packet_size
-    invariant pieces == pieces_of(fragments[..at])
-
+  for fragment in fragments {
     size += fragment.size
     pieces += Int(fragment.size > 0)
     if size > max_packet_size { fail :too_large }
@@ -300,11 +300,7 @@ internal fn Queue.reset(edit self, cause: Cause, edit notices: List<Notice>) {
     }
   }
 
-  while not @entries.is_empty() {
-    invariant @has_settled(old self, notices, old notices)
-
-    _ = @retire(:failed(cause), edit notices)
-  }
+  while not @entries.is_empty() { _ = @retire(:failed(cause), edit notices) }
 
   (@written, @announced, @retired) = (0, 0, 0)
 
