@@ -271,6 +271,7 @@ internal fn Queue.complete(
   var drained = 0
   while @is_oldest_within(finished) {
     invariant @has_settled(old self, notices, old notices)
+    decreases @entries.size
 
     entry = @retire(:sent, edit notices)
     drained += entry.size
@@ -288,19 +289,24 @@ internal fn Queue.complete(
 // failed, since the card may have sent more since its status was read.
 internal fn Queue.reset(edit self, cause: Cause, edit notices: List<Notice>) {
   claim @has_settled(old self, notices, old notices) and @owed().size == 0
-  claim @is_announced() and Card.reset called
+  claim @is_announced() and @written == 0 and Card.reset called
 
   Restart { done, speed } = Card.reset(@ring_size)
   if cause is not :bad_count and @is_possible(done) {
     finished = @position_of(done)
     while @is_oldest_within(finished) {
       invariant @has_settled(old self, notices, old notices)
+      decreases @entries.size
 
       _ = @retire(:sent, edit notices)
     }
   }
 
-  while not @entries.is_empty() { _ = @retire(:failed(cause), edit notices) }
+  while not @entries.is_empty() {
+    decreases @entries.size
+
+    _ = @retire(:failed(cause), edit notices)
+  }
 
   (@written, @announced, @retired) = (0, 0, 0)
 
@@ -317,6 +323,7 @@ fn Queue.is_oldest_within(self, finished: Int) -> Bool {
 // Takes the oldest packet out of the queue, frees what it held, and tells its sender.
 fn Queue.retire(edit self, outcome: Outcome, edit notices: List<Notice>) -> Entry {
   require @entries.size > 0
+  claim @entries.size == old @entries.size - 1
   claim @has_settled(old self, notices, old notices)
 
   entry = @entries[0]

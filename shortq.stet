@@ -85,6 +85,7 @@ pub fn Driver.send<E>(edit self, now: MonotonicTime, fill: nonblocking fn(edit Q
 // that, returning why. Call it on each interrupt and at the deadline, and then offer more packets.
 pub fn Driver.poll(edit self, now: MonotonicTime, edit notices: List<Notice>) -> ignorable Cause?
     uses card.Card {
+  claim terminates
   claim @queue.has_settled(old @queue, notices, old notices)
 
   // Whatever the card does, a poll at the deadline gets a waiting queue moving.
