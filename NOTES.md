@@ -12,3 +12,13 @@
 5. Every accepted packet gets exactly one notice, in order, and only once the card has let go of its memory.
 6. What goes on the wire is what the sender gave, flattened or not.
 7. A hang or a change of link never stops the queue for good.
+
+## Other rules
+- Empty fragments are skipped, and don't count toward the 8 pieces.
+- A packet's size is checked first. Then it's refused for the first of these that applies: the link is down, the limit is reached, the ring is full, no buffer is free.
+- A packet that's refused isn't counted in any total, and gets no notice.
+- A batch is announced even if its closure fails, and a batch that adds nothing costs no notification.
+- The card has hung if it holds packets and finishes none for the hang timeout (1 s by default) plus the time that the largest packet takes on the wire.
+- A reset keeps the learned limit unless it finds the link at another speed, or down.
+- After an impossible count, every packet that has had no notice fails, even one that may have left.
+- A wire that's idle for lack of traffic, or because the ring or the buffers are full, doesn't raise the limit.
