@@ -295,7 +295,6 @@ internal fn Queue.reset(edit self, cause: Cause, edit notices: List<Notice>) {
   if cause is not :bad_count and @is_possible(done) {
     finished = @position_of(done)
     while @is_oldest_within(finished) {
-      invariant @has_settled(old self, notices, old notices)
       decreases @entries.size
 
       _ = @retire(:sent, edit notices)

@@ -6,14 +6,13 @@ import ./card { Card, RingSize, Speed, max_packet_size }
 import ./limit
 import ./queue
 
-pub type LimitBytes = limit.LimitBytes
-
 pub type Admission = queue.Admission
 pub type BadPacket = queue.BadPacket
 pub type Buffers = queue.Buffers
 pub type Cause = queue.Cause
 pub type Fragment = queue.Fragment
 pub type Learning = limit.Learning
+pub type LimitBytes = limit.LimitBytes
 pub type Notice = queue.Notice
 pub type Outcome = queue.Outcome
 pub type Queue = queue.Queue
