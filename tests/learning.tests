@@ -50,6 +50,29 @@ test "a wire that's idle for lack of traffic moves the limit neither way" {
   expect rig.driver.limit() == learned
 }
 
+test "a wire that runs dry later than where the limit refused a packet hasn't starved" {
+  var rig = Rig(Options { learning: Learning { min_bytes: 3000 } }, plain)
+  _ = rig.send([packet([1250])])
+  _ = rig.card.wait(20us)
+  expect rig.send(List.filled(3, packet([1250]))) == [:accepted, :accepted, :limit_reached]
+  _ = rig.card.wait(15us)
+  rig.poll()
+
+  // This arrives in time to follow the packet that the limit had made the last.
+  expect rig.send([packet([1250])]) == [:accepted]
+  rig.drain()
+  expect rig.driver.limit() == 3000
+}
+
+test "polls that find nothing finished aren't slack" {
+  var rig = Rig(Options {}, plain)
+  _ = rig.flood(10ms)
+  rig.drain()
+  learned = rig.driver.limit()
+  for _ in 0..5 { expect rig.step() is none }
+  expect rig.driver.limit() == learned
+}
+
 test "a full ring doesn't raise the limit" {
   var rig = Rig(Options { ring_size: 8, learning: Learning { min_bytes: 1000 } }, plain)
   expect rig.flood(10ms, size: 100) < 500

@@ -1,7 +1,8 @@
 // Runs the driver beside a plain list of what's waiting, which goes by what the wire really
-// carried.
+// carried, and which learns a limit of its own.
 
 import random
+import ../card { Card }
 import ../shortq { Admission, Cause, Fragment, Learning, Notice, Options, Outcome, Totals }
 import ../simulated { Fault }
 import ./rig { Rig, contents, packet }
@@ -19,9 +20,19 @@ type Step =
   | break_card(Fault)
 
 const ring_size = 16
-const options = Options { ring_size, learning: Learning { patience: 200us }, hang_timeout: 1ms }
+const patience = 200us
+const options = Options { ring_size, learning: Learning { patience }, hang_timeout: 1ms }
 
-data Waiting { tag: u64, bytes: List<u8>, pieces: Int }
+data Waiting {
+  tag: u64,
+  bytes: List<u8>,
+  pieces: Int,
+
+  // What was waiting when the limit last refused the packet that would have followed this one.
+  backlog_at_refusal: Int? = none,
+}
+
+data BusyPoll { time: MonotonicTime, taken: Int }
 
 data Model {
   waiting: List<Waiting> = [],
@@ -36,15 +47,20 @@ data Model {
 
   // How many of the card's captured packets have been accounted for.
   seen: Int = 0,
+
+  // How many descriptors the wire has carried since the last reset.
+  slots_carried: Int = 0,
+  limit: Int = 1,
+  polls_with_slack: List<BusyPoll> = [],
 }
 
 fn slots(pieces: Int) -> Int {
   if pieces > 8 { 1 } else { pieces }
 }
 
-fn Model.admission(self, pieces: Int, limit: Int) -> Admission {
+fn Model.admission(self, pieces: Int) -> Admission {
   if @known_speed is none { return :link_down }
-  if @waiting.sum(one => one.bytes.size) >= limit { return :limit_reached }
+  if @waiting.sum(one => one.bytes.size) >= @limit { return :limit_reached }
   if @waiting.sum(one => slots(one.pieces)) + slots(pieces) > ring_size { return :ring_full }
   if pieces > 8 and @waiting.count(one => one.pieces > 8) == 3 { return :buffers_full }
   :accepted
@@ -54,8 +70,12 @@ fn Model.send(edit self, edit rig: Rig, packets: [List<Fragment>]) {
   var tag = rig.next_tag, expected = List<Admission>()
   for fragments in packets {
     pieces = fragments.count(fragment => fragment.size > 0)
-    answer = @admission(pieces, rig.driver.limit())
+    answer = @admission(pieces)
     expected.push(answer)
+    if answer is :limit_reached {
+      @waiting[@waiting.size - 1].backlog_at_refusal = @waiting.sum(one => one.bytes.size)
+    }
+
     if answer is not :accepted { continue }
     if @waiting.is_empty() { @last_moved = rig.card.now() }
     @waiting.push(Waiting { tag, bytes: contents(fragments), pieces })
@@ -72,8 +92,37 @@ fn Model.reason_to_reset(self, now: MonotonicTime, has_moved: Bool) -> Cause? {
   if @fault is :wrong_count(_) { return :bad_count }
   if @has_link_changed { return :link_change }
   if has_moved or @waiting.is_empty() { return none }
+  if now >= @hangs_at() { :hang } else { none }
+}
+
+fn Model.hangs_at(self) -> MonotonicTime {
   speed = @known_speed else panic("nothing waits on a link that's down")
-  if now - @last_moved >= 1ms + (9216 * 8).ceil_div(speed) * 1us { :hang } else { none }
+  @last_moved + 1ms + (9216 * 8).ceil_div(speed) * 1us
+}
+
+// Applies README's "How it learns" to a poll that finds the oldest `count` packets gone.
+fn Model.learn(edit self, rig: Rig, count: Int) {
+  // Reading the status clears part of it, so this reads a copy's.
+  var card = copy rig.card
+  ran_dry_at = with Card = edit card { Card.status().ran_dry_at }
+  gone = copy @waiting[..count]
+  for one in gone {
+    @slots_carried += slots(one.pieces)
+    if ran_dry_at == u16.wrap(@slots_carried) and one.backlog_at_refusal is some(backlog) {
+      @limit = max(@limit, backlog * 5 / 4 + 1)
+      @polls_with_slack.clear()
+    }
+  }
+
+  if count == 0 or ran_dry_at is not none { return }
+  @polls_with_slack.push(BusyPoll { time: card.now(), taken: gone.sum(one => one.bytes.size) })
+  slack = @polls_with_slack.map(poll => @limit - poll.taken).sorted()[0]
+  if slack <= 0 {
+    @polls_with_slack.clear()
+  } else if card.now() - @polls_with_slack[0].time >= patience {
+    @limit -= slack / 2
+    @polls_with_slack.clear()
+  }
 }
 
 fn Model.poll(edit self, edit rig: Rig) {
@@ -82,6 +131,7 @@ fn Model.poll(edit self, edit rig: Rig) {
   expect carried == @waiting.first_items(carried.size).map(one => one.bytes)
 
   cause = @reason_to_reset(rig.card.now(), has_moved: not carried.is_empty())
+  if cause is none { @learn(rig, carried.size) }
   var expected = List<Notice>()
   if cause != :bad_count {
     for _ in carried { expected.push(@settle_oldest(:sent)) }
@@ -89,13 +139,17 @@ fn Model.poll(edit self, edit rig: Rig) {
 
   if cause is some(reason) {
     while not @waiting.is_empty() { expected.push(@settle_oldest(:failed(reason))) }
-    (@known_speed, @has_link_changed, @fault) = (@true_speed, false, none)
+    if @true_speed != @known_speed { (@limit, @polls_with_slack) = (1, []) }
+    (@known_speed, @has_link_changed, @fault, @slots_carried) = (@true_speed, false, none, 0)
   }
 
   if not carried.is_empty() { @last_moved = rig.card.now() }
   rig.notices.clear()
   expect rig.poll() == cause
   expect rig.notices == expected
+
+  // A host that polls at each deadline would spin if this one had passed already.
+  expect rig.driver.deadline > rig.card.now()
 }
 
 fn Model.settle_oldest(edit self, outcome: Outcome) -> Notice {
@@ -140,6 +194,8 @@ fn Model.perform(edit self, edit rig: Rig, step: Step) {
   }
 
   expect rig.driver.totals() == Totals { ..@totals, waiting: @waiting.sum(one => one.bytes.size) }
+  expect rig.driver.limit() == @limit
+  if not @waiting.is_empty() { expect rig.driver.deadline == @hangs_at() }
 }
 
 fn agrees_with_model(steps: [Step]) {
