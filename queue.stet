@@ -52,6 +52,7 @@ type Entry {
   // if it hasn't. An idle wire after this packet is only the limit's fault if it has.
   refused_backlog: u32 = 0,
 }
+  claim 1 <= @descriptors <= @size <= max_packet_size
 
 pub unique type Queue {
   ring_size: RingSize,
@@ -81,6 +82,9 @@ pub unique type Queue {
 claim never uses Card.write except [Queue.add]
 claim never uses Card.notify except [Queue.announce]
 
+// The card's counts only start again when the queue's do.
+claim never uses Card.reset except [Queue.new, Queue.reset]
+
 internal spec fn Queue.is_announced(self) -> Bool { @announced == @written }
 
 // The tags of the packets that are still owed a notice, oldest first.
@@ -98,6 +102,66 @@ internal spec fn Queue.has_settled(
     and @totals.accepted == before.totals.accepted
     and @totals.completed - before.totals.completed == sent_bytes(notices) - sent_bytes(earlier)
     and @totals.failed - before.totals.failed == failed_bytes(notices) - failed_bytes(earlier)
+}
+
+// Whether the earlier notices are untouched, and each new one has the tag and the size of the
+// packet at its place in the queue. The packets that are left are as they were.
+internal spec fn Queue.has_told_oldest(
+  self,
+  before: Queue,
+  notices: [Notice],
+  earlier: [Notice],
+) -> Bool {
+  told = notices.size - earlier.size
+  packets = before.entries.items()
+  0 <= told <= packets.size
+    and notices[..earlier.size] == earlier
+    and identical(@entries.items(), packets[told..])
+    and every at in 0..told {
+      notices[earlier.size + at].tag == packets[at].tag
+        and notices[earlier.size + at].size == packets[at].size
+    }
+}
+
+// How many descriptors the oldest `count` packets have.
+spec fn Queue.descriptors_of(self, count: Int) -> Int {
+  @entries.items()[..count.clamp(0, @entries.size)].sum(entry => entry.descriptors)
+}
+
+// How many descriptors one of the card's counts is past the last packet that has had its notice.
+spec fn Queue.distance_to(self, count: u16) -> Int { (count - @retired).floor_mod(1 << 16) }
+
+// Whether a count stays within the descriptors that the card has been told of.
+internal spec fn Queue.is_believable(self, count: u16) -> Bool {
+  @distance_to(count) <= @announced - @retired
+}
+
+// Whether a count is believable, and takes in the whole chain of the packet at this place.
+internal spec fn Queue.covers(self, count: u16, at: Int) -> Bool {
+  @is_believable(count) and @descriptors_of(at + 1) <= @distance_to(count)
+}
+
+// Whether the notices from `first` on are for just the packets that the count covers, and say
+// :sent.
+internal spec fn Queue.is_completed_by(self, count: u16, notices: [Notice], first: Int) -> Bool {
+  first >= 0
+    and (every at in 0..@entries.size { (first + at < notices.size) == @covers(count, at) })
+    and every at in first..notices.size { notices[at].outcome is :sent }
+}
+
+// Whether the notices from `first` on are for every packet, and say :sent of just those that a
+// reset's count covers. A card that has given an impossible count isn't believed at all.
+internal spec fn Queue.is_emptied_by(
+  self,
+  count: u16,
+  cause: Cause,
+  notices: [Notice],
+  first: Int,
+) -> Bool {
+  first >= 0 and notices.size == first + @entries.size and every at in 0..@entries.size {
+    is_sent = cause is not :bad_count and @covers(count, at)
+    notices[first + at].outcome == if is_sent { Outcome.sent } else { Outcome.failed(cause) }
+  }
 }
 
 spec fn tags(notices: [Notice]) -> [u64] { notices.map(notice => notice.tag) }
@@ -118,6 +182,8 @@ spec fn chain_size(fragments: [Fragment]) -> Int {
 }
 
 internal fn Queue.new(ring_size: RingSize, buffers: Buffers, learning: Learning) -> Queue {
+  claim Card.reset(ring_size) called and result.ring_size == ring_size
+
   var entries = Deque<Entry>()
   entries.reserve(ring_size)
   speed = Card.reset(ring_size).speed
@@ -141,6 +207,12 @@ pub fn Queue.add(edit self, tag: u64, fragments: [Fragment]) -> Admission fails 
   claim @limit.bytes == old @limit.bytes
   claim if succeeds and old @speed is not none {
     (result is :limit_reached) == (old @totals.waiting >= old @limit.bytes)
+  }
+
+  // Each packet's chain stays where it was, and a new one ends with the last descriptor written.
+  claim @retired == old @retired
+  claim every at, was in old @entries.items() {
+    identical(@entries[at], Entry { ..was, refused_backlog: @entries[at].refused_backlog })
   }
 
   // An empty queue takes any packet that can be sent, so no sender waits for a poll in vain.
@@ -197,6 +269,8 @@ fn measure(fragments: [Fragment]) -> Shape fails BadPacket {
     result.size == size_of(fragments) and result.pieces == pieces_of(fragments)
   }
 
+  claim if succeeds { 1 <= result.pieces <= result.size }
+
   var size = 0, pieces = 0
   for fragment in fragments {
     size += fragment.size
@@ -250,10 +324,18 @@ internal fn Queue.announce(edit self) {
 }
 
 // Whether the card could really have finished with this many descriptors.
-internal fn Queue.is_possible(self, done: u16) -> Bool { @position_of(done) <= @announced }
+internal fn Queue.is_possible(self, done: u16) -> Bool {
+  claim result == @is_believable(done)
+
+  @position_of(done) <= @announced
+}
 
 // Undoes the wrapping of one of the card's counts.
-fn Queue.position_of(self, count: u16) -> Int { @retired + Int(count -% u16.wrap(@retired)) }
+fn Queue.position_of(self, count: u16) -> Int {
+  claim result == @retired + @distance_to(count)
+
+  @retired + Int(count -% u16.wrap(@retired))
+}
 
 // Gives notice of each packet whose whole chain the card has finished, and learns from the wire.
 // Returns whether there were any.
@@ -263,14 +345,23 @@ internal fn Queue.complete(
   progress: Progress,
   edit notices: List<Notice>,
 ) -> Bool {
+  proved require @is_believable(progress.done)
   claim @has_settled(old self, notices, old notices)
+  claim @has_told_oldest(old self, notices, old notices)
+  claim (old self).is_completed_by(progress.done, notices, old notices.size)
   claim @announced == old @announced and @written == old @written
   claim result == (@totals.waiting < old @totals.waiting)
+  claim if not result { identical(self, old self) and notices == old notices }
 
   finished = @position_of(progress.done)
   var drained = 0
   while @is_oldest_within(finished) {
     invariant @has_settled(old self, notices, old notices)
+    invariant @has_told_oldest(old self, notices, old notices)
+    invariant @retired == old @retired + (old self).descriptors_of(notices.size - old notices.size)
+    invariant @retired <= finished
+    invariant if drained == 0 { identical(self, old self) and notices == old notices }
+    invariant every at in old notices.size..notices.size { notices[at].outcome is :sent }
     decreases @entries.size
 
     entry = @retire(:sent, edit notices)
@@ -279,6 +370,8 @@ internal fn Queue.complete(
       @limit.note_starvation(entry.refused_backlog)
     }
   }
+
+  proof covers_oldest(old self, progress.done, notices.size - old notices.size)
 
   // A wire that's idle because nobody has anything to send says nothing about the limit.
   if drained > 0 and progress.ran_dry_at is none { @limit.note_busy(now, drained) }
@@ -289,19 +382,41 @@ internal fn Queue.complete(
 // failed, since the card may have sent more since its status was read.
 internal fn Queue.reset(edit self, cause: Cause, edit notices: List<Notice>) {
   claim @has_settled(old self, notices, old notices) and @owed().size == 0
-  claim @is_announced() and @written == 0 and Card.reset called
+  claim @has_told_oldest(old self, notices, old notices)
+  claim @is_announced() and @written == 0
+  claim Card.reset.calls.size == 1 and Card.reset(@ring_size) called
+  claim every Card.reset returned restart {
+    (old self).is_emptied_by(restart.done, cause, notices, old notices.size)
+  }
 
   Restart { done, speed } = Card.reset(@ring_size)
   if cause is not :bad_count and @is_possible(done) {
     finished = @position_of(done)
     while @is_oldest_within(finished) {
+      invariant @has_told_oldest(old self, notices, old notices)
+      invariant @retired <= finished
+      invariant every at in old notices.size..notices.size { notices[at].outcome is :sent }
       decreases @entries.size
 
       _ = @retire(:sent, edit notices)
     }
+
+    proof covers_oldest(old self, done, notices.size - old notices.size)
+  }
+
+  spec sent = notices.size - old notices.size
+  prove every at in 0..old @entries.size {
+    (at < sent) == (cause is not :bad_count and (old self).covers(done, at))
   }
 
   while not @entries.is_empty() {
+    invariant @has_told_oldest(old self, notices, old notices)
+    invariant notices.size >= old notices.size + sent
+    invariant every at in old notices.size..notices.size {
+      is_sent = at < old notices.size + sent
+      notices[at].outcome == if is_sent { Outcome.sent } else { Outcome.failed(cause) }
+    }
+
     decreases @entries.size
 
     _ = @retire(:failed(cause), edit notices)
@@ -315,6 +430,14 @@ internal fn Queue.reset(edit self, cause: Cause, edit notices: List<Notice>) {
   @speed = speed
 }
 
+// Chains follow each other, so a count that stops short of one covers none of those after it.
+proof fn covers_oldest(queue: Queue, count: u16, packets: Int) {
+  require queue.is_believable(count) and 0 <= packets <= queue.entries.size
+  require queue.descriptors_of(packets) <= queue.distance_to(count)
+  require packets == queue.entries.size or not queue.covers(count, packets)
+  claim every at in 0..queue.entries.size { queue.covers(count, at) == (at < packets) }
+}
+
 fn Queue.is_oldest_within(self, finished: Int) -> Bool {
   @entries.first() is some(entry) and @retired + entry.descriptors <= finished
 }
@@ -322,7 +445,10 @@ fn Queue.is_oldest_within(self, finished: Int) -> Bool {
 // Takes the oldest packet out of the queue, frees what it held, and tells its sender.
 fn Queue.retire(edit self, outcome: Outcome, edit notices: List<Notice>) -> Entry {
   require @entries.size > 0
-  claim @entries.size == old @entries.size - 1
+  claim identical(result, (old @entries)[0])
+  claim identical(@entries.items(), (old @entries.items())[1..])
+  claim @retired == old @retired + result.descriptors
+  claim notices == old notices + [Notice { tag: result.tag, size: result.size, outcome }]
   claim @has_settled(old self, notices, old notices)
 
   entry = @entries[0]

@@ -86,6 +86,21 @@ pub fn Driver.poll(edit self, now: MonotonicTime, edit notices: List<Notice>) ->
     uses card.Card {
   claim terminates
   claim @queue.has_settled(old @queue, notices, old notices)
+  claim @queue.has_told_oldest(old @queue, notices, old notices)
+
+  // A packet gets its notice once the card's count covers its whole chain, or the card is reset.
+  claim Card.status.calls.size == 1
+  claim Card.reset.calls.size == if result is none { 0 } else { 1 }
+  claim every Card.status() returned seen {
+    if result is none {
+      (old @queue).is_completed_by(seen.done, notices, old notices.size)
+    }
+  }
+
+  claim every Card.reset returned restart {
+    result is some(cause)
+      and (old @queue).is_emptied_by(restart.done, cause, notices, old notices.size)
+  }
 
   // Whatever the card does, a poll at the deadline gets a waiting queue moving.
   claim if now >= old @deadline and old @queue.totals.waiting > 0 {
@@ -115,6 +130,10 @@ pub fn Driver.poll(edit self, now: MonotonicTime, edit notices: List<Notice>) ->
 pub fn Driver.stop(take self, edit notices: List<Notice>) -> ignorable Totals uses card.Card {
   claim notices.size == old notices.size + (old self).queue.owed().size
   claim result.waiting == 0 and result.accepted == result.completed + result.failed
+  claim Card.reset.calls.size == 1
+  claim every Card.reset returned restart {
+    (old self).queue.is_emptied_by(restart.done, :stopped, notices, old notices.size)
+  }
 
   @queue.reset(:stopped, edit notices)
   @totals()
