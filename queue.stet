@@ -387,6 +387,7 @@ internal fn Queue.reset(edit self, cause: Cause, edit notices: List<Notice>) {
   claim Card.reset.calls.size == 1 and Card.reset(@ring_size) called
   claim every Card.reset returned restart {
     (old self).is_emptied_by(restart.done, cause, notices, old notices.size)
+      and @speed == restart.speed
   }
 
   Restart { done, speed } = Card.reset(@ring_size)

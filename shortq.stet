@@ -40,6 +40,18 @@ pub unique type Driver {
 }
   // Between calls, the card has been notified of every packet.
   claim @queue.is_announced()
+  claim is_longest_packet(@longest_packet, @queue.speed)
+
+// Whether this is the time that the largest packet takes on the wire, rounded up to a microsecond.
+spec fn is_longest_packet(time: Duration, speed: Speed?) -> Bool {
+  megabits = speed else return time == 0s
+  (time.micros() - 1) * megabits < max_packet_size * 8 <= time.micros() * megabits
+}
+
+// Whether the card has just been given its full time to finish a packet.
+spec fn Driver.is_watching_from(self, now: MonotonicTime) -> Bool {
+  @deadline == now + @hang_timeout + @longest_packet
+}
 
 // Resets the card, and takes charge of it.
 pub fn Driver.new(now: MonotonicTime, buffers: Buffers, options: Options = Options {}) -> Driver
@@ -66,7 +78,11 @@ pub fn Driver.speed(self) -> Speed? { @queue.speed }
 pub fn Driver.send<E>(edit self, now: MonotonicTime, fill: nonblocking fn(edit Queue) fails E)
     fails E uses card.Card {
   claim Card.notify.calls.size <= 1 except [fill]
-  claim if old @queue.totals.waiting > 0 { @deadline == old @deadline }
+  claim if old @queue.totals.waiting > 0 or old @queue.speed is none {
+    @deadline == old @deadline
+  } else {
+    @is_watching_from(now)
+  }
 
   // Only a card that has no work yet gets more time, or a steady sender could hide a hang. And with
   // the link down, the deadline has to come, in case the link's interrupt is lost.
@@ -107,10 +123,31 @@ pub fn Driver.poll(edit self, now: MonotonicTime, edit notices: List<Notice>) ->
     @queue.totals.waiting < old @queue.totals.waiting
   }
 
+  // A poll that settles nothing leaves a waiting queue's deadline alone, and any other renews it.
+  claim if old @queue.totals.waiting > 0 and notices.size == old notices.size {
+    @deadline == old @deadline
+  } else {
+    @is_watching_from(now)
+  }
+
+  // The card is reset for these reasons alone, so one that works and is in time is left to work.
   claim if result is not none { Card.reset called and @queue.totals.waiting == 0 }
   claim every Card.status() returned seen {
-    if seen.has_link_changed { result is not none }
+    is_overdue = old @queue.totals.waiting > 0 and now >= old @deadline
+    if not (old @queue).is_believable(seen.done) {
+      result == :bad_count
+    } else if seen.has_link_changed {
+      result == :link_change
+    } else if is_overdue and not (old @queue).covers(seen.done, 0) {
+      result == :hang
+    } else {
+      result is none
+    }
   }
+
+  // Only a reset changes the speed, so a link that has come back is used again.
+  claim if result is none { @queue.speed == old @queue.speed }
+  claim every Card.reset returned restart { @queue.speed == restart.speed }
 
   progress = Card.status()
   if not @queue.is_possible(progress.done) { return @recover(now, :bad_count, edit notices) }
@@ -136,7 +173,7 @@ pub fn Driver.stop(take self, edit notices: List<Notice>) -> ignorable Totals us
   }
 
   @queue.reset(:stopped, edit notices)
-  @totals()
+  @queue.totals
 }
 
 fn Driver.recover(
@@ -157,6 +194,8 @@ fn Driver.restart_watchdog(edit self, now: MonotonicTime) {
 
 // How long the largest packet takes on the wire. Nothing is sent while the link is down.
 fn longest_packet_at(speed: Speed?) -> Duration {
+  claim is_longest_packet(result, speed)
+
   if speed is some(megabits) { (max_packet_size * 8).ceil_div(megabits) * 1us } else { 0s }
 }
 
