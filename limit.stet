@@ -25,12 +25,20 @@ pub type Limit { learning: Learning, pub readonly bytes: LimitBytes, slack: Slac
 
 pub fn Limit.new(learning: Learning) -> Limit { Limit { learning, bytes: learning.min_bytes } }
 
+pub spec fn Limit.is_fresh(self) -> Bool { @bytes == @learning.min_bytes and @slack is none }
+
+// Whether the limit would now let a sender past this backlog, or is as high as it may go.
+pub spec fn Limit.allows(self, backlog: Int) -> Bool {
+  @bytes > backlog or @bytes == @learning.max_bytes
+}
+
 pub fn Limit.forget(edit self) { self = Limit(@learning) }
 
 // The wire went idle after a sender had been turned away with `backlog` bytes waiting.
 pub fn Limit.note_starvation(edit self, backlog: u32) {
   claim @bytes >= old @bytes
-  claim @bytes > backlog or @bytes == @learning.max_bytes
+  claim @allows(backlog) and @learning == old @learning
+  claim @bytes == old @bytes or 4 * (@bytes - 1) <= 5 * backlog
 
   // This builds on the backlog and not on the limit, so that several reports of the same shortage
   // raise it only once.

@@ -164,6 +164,32 @@ internal spec fn Queue.is_emptied_by(
   }
 }
 
+// Whether the wire went idle just after the packet at this place, where the limit had turned a
+// sender away.
+spec fn Queue.starved_after(self, at: Int, ran_dry_at: u16?) -> Bool {
+  0 <= at < @entries.size
+    and @entries[at].refused_backlog > 0
+    and ran_dry_at is some(count)
+    and count == (@retired + @descriptors_of(at + 1)).floor_mod(1 << 16)
+}
+
+// Whether the limit has changed as it should, now that the oldest `finished` packets have left. It
+// rises past a backlog that starved the wire, rises for nothing else, and only falls if the wire
+// has been busy and has finished something.
+internal spec fn Queue.has_learned(self, before: Queue, finished: Int, ran_dry_at: u16?) -> Bool {
+  (every at in 0..finished {
+    if before.starved_after(at, ran_dry_at) { @limit.allows(before.entries[at].refused_backlog) }
+  })
+    and (@limit.bytes <= before.limit.bytes
+      or any at in 0..finished { before.starved_after(at, ran_dry_at) })
+    and (@limit.bytes >= before.limit.bytes or (finished > 0 and ran_dry_at is none))
+}
+
+// Whether a reset has kept the limit if the link's speed is the same, and else forgotten it.
+internal spec fn Queue.has_followed_link(self, before: Queue) -> Bool {
+  if @speed == before.speed { identical(@limit, before.limit) } else { @limit.is_fresh() }
+}
+
 spec fn tags(notices: [Notice]) -> [u64] { notices.map(notice => notice.tag) }
 
 spec fn sent_bytes(notices: [Notice]) -> Int {
@@ -210,10 +236,19 @@ pub fn Queue.add(edit self, tag: u64, fragments: [Fragment]) -> Admission fails 
   }
 
   // Each packet's chain stays where it was, and a new one ends with the last descriptor written.
+  // Only a refusal by the limit marks a packet as one that the wire could starve after.
   claim @retired == old @retired
   claim every at, was in old @entries.items() {
-    identical(@entries[at], Entry { ..was, refused_backlog: @entries[at].refused_backlog })
+    is_marked = succeeds and result is :limit_reached and at == @entries.size - 1
+    if is_marked {
+      identical(@entries[at], Entry { ..was, refused_backlog: @entries[at].refused_backlog })
+        and @entries[at].refused_backlog == @totals.waiting
+    } else {
+      identical(@entries[at], was)
+    }
   }
+
+  claim if succeeds and result is :accepted { @entries[@entries.size - 1].refused_backlog == 0 }
 
   // An empty queue takes any packet that can be sent, so no sender waits for a poll in vain.
   claim if succeeds and old @totals.waiting == 0 and old @speed is not none { result is :accepted }
@@ -349,6 +384,7 @@ internal fn Queue.complete(
   claim @has_settled(old self, notices, old notices)
   claim @has_told_oldest(old self, notices, old notices)
   claim (old self).is_completed_by(progress.done, notices, old notices.size)
+  claim @has_learned(old self, notices.size - old notices.size, progress.ran_dry_at)
   claim @announced == old @announced and @written == old @written
   claim result == (@totals.waiting < old @totals.waiting)
   claim if not result { identical(self, old self) and notices == old notices }
@@ -360,6 +396,8 @@ internal fn Queue.complete(
     invariant @has_told_oldest(old self, notices, old notices)
     invariant @retired == old @retired + (old self).descriptors_of(notices.size - old notices.size)
     invariant @retired <= finished
+    invariant @has_learned(old self, notices.size - old notices.size, progress.ran_dry_at)
+    invariant @limit.bytes >= old @limit.bytes
     invariant if drained == 0 { identical(self, old self) and notices == old notices }
     invariant every at in old notices.size..notices.size { notices[at].outcome is :sent }
     decreases @entries.size
@@ -367,6 +405,7 @@ internal fn Queue.complete(
     entry = @retire(:sent, edit notices)
     drained += entry.size
     if entry.refused_backlog > 0 and progress.ran_dry_at == u16.wrap(@retired) {
+      prove (old self).starved_after(notices.size - old notices.size - 1, progress.ran_dry_at)
       @limit.note_starvation(entry.refused_backlog)
     }
   }
@@ -383,7 +422,7 @@ internal fn Queue.complete(
 internal fn Queue.reset(edit self, cause: Cause, edit notices: List<Notice>) {
   claim @has_settled(old self, notices, old notices) and @owed().size == 0
   claim @has_told_oldest(old self, notices, old notices)
-  claim @is_announced() and @written == 0
+  claim @is_announced() and @written == 0 and @has_followed_link(old self)
   claim Card.reset.calls.size == 1 and Card.reset(@ring_size) called
   claim every Card.reset returned restart {
     (old self).is_emptied_by(restart.done, cause, notices, old notices.size)

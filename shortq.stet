@@ -149,6 +149,13 @@ pub fn Driver.poll(edit self, now: MonotonicTime, edit notices: List<Notice>) ->
   claim if result is none { @queue.speed == old @queue.speed }
   claim every Card.reset returned restart { @queue.speed == restart.speed }
 
+  // The limit is learned from the wire, and starts over at a new speed.
+  claim if result is not none { @queue.has_followed_link(old @queue) }
+  claim every Card.status() returned seen {
+    finished = notices.size - old notices.size
+    if result is none { @queue.has_learned(old @queue, finished, seen.ran_dry_at) }
+  }
+
   progress = Card.status()
   if not @queue.is_possible(progress.done) { return @recover(now, :bad_count, edit notices) }
   if progress.has_link_changed { return @recover(now, :link_change, edit notices) }
