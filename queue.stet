@@ -81,6 +81,7 @@ pub unique type Queue {
 // Only `add` moves `written` on, by one whole chain, and only `announce` shows it to the card.
 claim never uses Card.write except [Queue.add]
 claim never uses Card.notify except [Queue.announce]
+claim never uses Card.copy_memory except [Queue.add]
 
 // The card's counts only start again when the queue's do.
 claim never uses Card.reset except [Queue.new, Queue.reset]
@@ -203,6 +204,20 @@ spec fn failed_bytes(notices: [Notice]) -> Int {
 spec fn size_of(fragments: [Fragment]) -> Int { fragments.sum(fragment => fragment.size) }
 spec fn pieces_of(fragments: [Fragment]) -> Int { fragments.count(fragment => fragment.size > 0) }
 
+// Whether a descriptor or a copy names the bytes of the nth fragment that isn't empty.
+spec fn is_piece(fragments: [Fragment], n: Int, address: u64, size: u16) -> Bool {
+  pieces = fragments.filter(fragment => fragment.size > 0)
+  0 <= n < pieces.size and pieces[n].address == address and pieces[n].size == size
+}
+
+// How many of the packet's bytes come before that piece.
+spec fn offset_of(fragments: [Fragment], n: Int) -> Int {
+  pieces = fragments.filter(fragment => fragment.size > 0)
+  size_of(pieces[..n.clamp(0, pieces.size)])
+}
+
+spec fn Buffers.start_of(self, buffer: Int) -> Int { @address + buffer * max_packet_size }
+
 spec fn chain_size(fragments: [Fragment]) -> Int {
   if pieces_of(fragments) > max_chain_size { 1 } else { pieces_of(fragments) }
 }
@@ -266,6 +281,28 @@ pub fn Queue.add(edit self, tag: u64, fragments: [Fragment]) -> Admission fails 
       and descriptor.is_last == (Card.write.calls.size + 1 == chain_size(fragments))
   }
 
+  // The chain names the sender's pieces in order, or else a buffer that they're copied to end to
+  // end.
+  spec is_scattered = pieces_of(fragments) > max_chain_size
+  spec buffer = (old @buffers).start_of(old @next_buffer)
+  claim before Card.write(_, descriptor) {
+    if is_scattered {
+      descriptor.address == buffer and descriptor.size == size_of(fragments)
+    } else {
+      is_piece(fragments, Card.write.calls.size, descriptor.address, descriptor.size)
+    }
+  }
+
+  claim Card.copy_memory.calls.size
+    == if succeeds and result is :accepted and is_scattered { pieces_of(fragments) } else { 0 }
+
+  claim before Card.copy_memory(from, to, bytes) {
+    is_piece(fragments, Card.copy_memory.calls.size, from, bytes)
+      and to == buffer + offset_of(fragments, Card.copy_memory.calls.size)
+      and buffer <= to
+      and to + bytes <= buffer + size_of(fragments)
+  }
+
   Shape { size, pieces } = measure(fragments)
   if @speed is none { return :link_down }
   if @totals.waiting >= @limit.bytes {
@@ -318,8 +355,20 @@ fn measure(fragments: [Fragment]) -> Shape fails BadPacket {
 }
 
 fn flatten(fragments: [Fragment], buffer: u64) {
+  claim Card.copy_memory.calls.size == pieces_of(fragments)
+  claim before Card.copy_memory(from, target, bytes) {
+    is_piece(fragments, Card.copy_memory.calls.size, from, bytes)
+      and target == buffer + offset_of(fragments, Card.copy_memory.calls.size)
+      and buffer <= target
+      and target + bytes <= buffer + size_of(fragments)
+  }
+
   var to = buffer
-  for Fragment { address, size } in fragments {
+  for at, Fragment { address, size } in fragments {
+    invariant Card.copy_memory.calls.size == pieces_of(fragments[..at])
+    invariant to == buffer + size_of(fragments[..at])
+
+    proof finds_piece(fragments, at)
     if size == 0 { continue }
     Card.copy_memory(address, to, u16(size))
     to += size
@@ -334,17 +383,33 @@ fn write_chain(fragments: [Fragment], pieces: Int, first: Int, ring_size: RingSi
     Card.write.calls.size < pieces
       and slot == (first + Card.write.calls.size) % ring_size
       and descriptor.is_last == (Card.write.calls.size + 1 == pieces)
+      and is_piece(fragments, Card.write.calls.size, descriptor.address, descriptor.size)
   }
 
   var count = 0
   for at, Fragment { address, size } in fragments {
     invariant count == pieces_of(fragments[..at]) and count == Card.write.calls.size
 
+    proof finds_piece(fragments, at)
     if size == 0 { continue }
     descriptor = Descriptor { address, size: u16(size), is_last: count + 1 == pieces }
     Card.write((first + count) & (ring_size - 1), descriptor)
     count += 1
   }
+}
+
+// Skipping the empty fragments one at a time finds the same pieces as leaving them all out at once.
+proof fn finds_piece(fragments: [Fragment], at: Int) {
+  require 0 <= at < fragments.size
+
+  spec pieces = fragments.filter(fragment => fragment.size > 0)
+  spec n = pieces_of(fragments[..at])
+  claim if fragments[at].size > 0 { n < pieces.size and pieces[n] == fragments[at] }
+  claim offset_of(fragments, n) == size_of(fragments[..at])
+
+  prove pieces
+    == fragments[..at].filter(fragment => fragment.size > 0)
+      + fragments[at..].filter(fragment => fragment.size > 0)
 }
 
 // Tells the card about every packet that it hasn't heard of, in one notification.
