@@ -48,6 +48,9 @@ type Entry {
   descriptors: u8,
   is_flattened: Bool,
 
+  // Which buffer holds the packet, if it's flattened.
+  buffer: ProofOnly<u16>,
+
   // How many bytes were waiting when the limit last turned a sender away behind this packet, or 0
   // if it hasn't. An idle wire after this packet is only the limit's fault if it has.
   refused_backlog: u32 = 0,
@@ -77,6 +80,19 @@ pub unique type Queue {
   claim 0 <= @retired and @written - @retired <= @ring_size
   claim @busy_buffers == @entries.items().count(entry => entry.is_flattened)
   claim every entry in @entries.items() { entry.size > 0 }
+  claim @next_buffer < @buffers.count and @busy_buffers <= @buffers.count
+  claim has_buffers_in_turn(@entries.items(), @next_buffer, @buffers.count)
+  claim every method { @ring_size == old @ring_size and @buffers == old @buffers }
+
+// Whether the flattened packets hold the buffers just before `next`, in order, around the circle.
+spec fn has_buffers_in_turn(entries: [Entry], next: Int, count: Int) -> Bool {
+  every at, entry in entries {
+    end = entry.buffer + entries[at..].count(later => later.is_flattened)
+    if entry.is_flattened {
+      entry.buffer < count and (end == next or end == next + count)
+    }
+  }
+}
 
 // Only `add` moves `written` on, by one whole chain, and only `announce` shows it to the card.
 claim never uses Card.write except [Queue.add]
@@ -218,6 +234,17 @@ spec fn offset_of(fragments: [Fragment], n: Int) -> Int {
 
 spec fn Buffers.start_of(self, buffer: Int) -> Int { @address + buffer * max_packet_size }
 
+// Whether these bytes are inside the driver's buffers, and clear of those that packets still hold.
+spec fn Queue.is_free(self, address: Int, size: Int) -> Bool {
+  @buffers.address <= address
+    and address + size <= @buffers.start_of(@buffers.count)
+    and every entry in @entries.items() {
+      not entry.is_flattened
+        or address + size <= @buffers.start_of(entry.buffer)
+        or address >= @buffers.start_of(entry.buffer + 1)
+    }
+}
+
 spec fn chain_size(fragments: [Fragment]) -> Int {
   if pieces_of(fragments) > max_chain_size { 1 } else { pieces_of(fragments) }
 }
@@ -303,6 +330,13 @@ pub fn Queue.add(edit self, tag: u64, fragments: [Fragment]) -> Admission fails 
       and to + bytes <= buffer + size_of(fragments)
   }
 
+  // A packet holds its buffer until its notice, and nothing is copied over it meanwhile.
+  claim before Card.copy_memory(_, to, bytes) { (old self).is_free(to, bytes) }
+  claim if succeeds and result is :accepted {
+    added = @entries[@entries.size - 1]
+    added.is_flattened == is_scattered and @buffers.start_of(added.buffer) == buffer
+  }
+
   Shape { size, pieces } = measure(fragments)
   if @speed is none { return :link_down }
   if @totals.waiting >= @limit.bytes {
@@ -315,7 +349,16 @@ pub fn Queue.add(edit self, tag: u64, fragments: [Fragment]) -> Admission fails 
   if @written - @retired + descriptors > @ring_size { return :ring_full }
   if is_flattened and @busy_buffers == @buffers.count { return :buffers_full }
 
+  entry = Entry {
+    tag,
+    size: u16(size),
+    descriptors: u8(descriptors),
+    is_flattened,
+    buffer: proof_only(@next_buffer),
+  }
+
   if is_flattened {
+    proof next_is_free(self)
     address = @buffers.address + u64(@next_buffer) * max_packet_size
     flatten(fragments, address)
     Card.write(@written & (@ring_size - 1), Descriptor { address, size: u16(size), is_last: true })
@@ -326,10 +369,18 @@ pub fn Queue.add(edit self, tag: u64, fragments: [Fragment]) -> Admission fails 
   }
 
   @written += descriptors
-  @entries.push_back(Entry { tag, size: u16(size), descriptors: u8(descriptors), is_flattened })
+  @entries.push_back(entry)
   @totals.accepted += size
   @totals.waiting += size
   :accepted
+}
+
+// Buffers are taken and given back in the same order, so if any is free then the next one is.
+proof fn next_is_free(queue: Queue) {
+  require queue.busy_buffers < queue.buffers.count
+  claim every entry in queue.entries.items() {
+    if entry.is_flattened { entry.buffer != queue.next_buffer }
+  }
 }
 
 // `pieces` counts the fragments that aren't empty.
