@@ -3,11 +3,23 @@
 // calls. The package's users can't import it.
 
 import ./card
-import ./shortq { Driver, Fragment, Notice }
+import ./queue
+import ./shortq { Buffers, Driver, Fragment, Notice, Options }
 import ./simulated
 
 // Something that a host does, at any time that it likes.
-pub type Call = poll(MonotonicTime) | send(MonotonicTime, List<List<Fragment>>)
+pub type Call = poll(MonotonicTime) | send(MonotonicTime, List<(u64, List<Fragment>)>)
+
+fn perform(edit driver: Driver, call: Call, edit notices: List<Notice>) {
+  match call {
+    :poll(now) => driver.poll(now, edit notices)
+    :send(now, packets) => driver.send(now, (edit transmit) => {
+      for (tag, fragments) in packets {
+        _ = transmit.add(tag, fragments) catch _ {}
+      }
+    })
+  }
+}
 
 // Whatever the card answers and the host does meanwhile, the oldest packet has had its notice once
 // the host has polled at the deadline that it first saw.
@@ -21,15 +33,26 @@ pub fn hang_ends(edit driver: Driver, calls: [Call], edit notices: List<Notice>)
       driver.totals().waiting > 0 and driver.deadline == deadline
     }
 
-    match call {
-      :poll(now) => driver.poll(now, edit notices)
-      :send(now, packets) => driver.send(now, (edit queue) => {
-        for packet in packets {
-          _ = queue.add(0, packet) catch _ {}
-        }
-      })
-    }
+    perform(edit driver, call, edit notices)
   }
 
   driver.poll(deadline, edit notices)
+}
+
+// Whatever the card answers and the host does, the driver doesn't panic from its start to its stop,
+// short of 2^63 bytes. On the driver's own methods, this claim would also be about each provider of
+// Card and each closure that's passed to `send`, and the simulated card panics on purpose.
+pub fn runs_without_panic(
+  now: MonotonicTime,
+  buffers: Buffers,
+  options: Options,
+  calls: [Call],
+  edit notices: List<Notice>,
+) uses card.Card {
+  claim terminates
+  claim never panics except [queue.totals_are_full]
+
+  var driver = Driver(now, buffers, options)
+  for call in calls { perform(edit driver, call, edit notices) }
+  driver.stop(edit notices)
 }

@@ -78,6 +78,12 @@ pub unique type Queue {
   claim @totals.waiting == @entries.items().sum(entry => entry.size)
   claim @written - @retired == @entries.items().sum(entry => entry.descriptors)
   claim 0 <= @retired and @written - @retired <= @ring_size
+  claim 0 <= @announced <= @written
+  claim 0 <= @totals.completed and 0 <= @totals.failed
+
+  // A descriptor has at least one byte, so no count overflows before `accepted` does.
+  claim @retired <= @totals.completed + @totals.failed
+  claim @written - @retired <= @totals.waiting <= (@written - @retired) * max_packet_size
   claim @busy_buffers == @entries.items().count(entry => entry.is_flattened)
   claim every entry in @entries.items() { entry.size > 0 }
   claim @next_buffer < @buffers.count and @busy_buffers <= @buffers.count
@@ -262,6 +268,8 @@ internal fn Queue.new(ring_size: RingSize, buffers: Buffers, learning: Learning)
 // have the same tag.
 pub fn Queue.add(edit self, tag: u64, fragments: [Fragment]) -> Admission fails BadPacket
     uses card.Card {
+  claim terminates
+  claim before totals_are_full() { old @totals.accepted + size_of(fragments) > Int.max_value() }
   claim fails == not (1 <= size_of(fragments) <= max_packet_size)
   claim if succeeds and result is :accepted {
     old @totals.waiting < old @limit.bytes
@@ -349,6 +357,7 @@ pub fn Queue.add(edit self, tag: u64, fragments: [Fragment]) -> Admission fails 
   if @written - @retired + descriptors > @ring_size { return :ring_full }
   if is_flattened and @busy_buffers == @buffers.count { return :buffers_full }
 
+  accepted = @totals.accepted.checked_add(size) else totals_are_full()
   entry = Entry {
     tag,
     size: u16(size),
@@ -370,10 +379,13 @@ pub fn Queue.add(edit self, tag: u64, fragments: [Fragment]) -> Admission fails 
 
   @written += descriptors
   @entries.push_back(entry)
-  @totals.accepted += size
+  @totals.accepted = accepted
   @totals.waiting += size
   :accepted
 }
+
+// The fastest link takes 23 years to carry this much.
+fn totals_are_full() -> never { panic("the driver has accepted 2^63 bytes") }
 
 // Buffers are taken and given back in the same order, so if any is free then the next one is.
 proof fn next_is_free(queue: Queue) {
@@ -478,14 +490,14 @@ internal fn Queue.announce(edit self) {
 internal fn Queue.is_possible(self, done: u16) -> Bool {
   claim result == @is_believable(done)
 
-  @position_of(done) <= @announced
+  @descriptors_until(done) <= @announced - @retired
 }
 
 // Undoes the wrapping of one of the card's counts.
-fn Queue.position_of(self, count: u16) -> Int {
-  claim result == @retired + @distance_to(count)
+fn Queue.descriptors_until(self, count: u16) -> Int {
+  claim result == @distance_to(count)
 
-  @retired + Int(count -% u16.wrap(@retired))
+  Int(count -% u16.wrap(@retired))
 }
 
 // Gives notice of each packet whose whole chain the card has finished, and learns from the wire.
@@ -505,13 +517,14 @@ internal fn Queue.complete(
   claim result == (@totals.waiting < old @totals.waiting)
   claim if not result { identical(self, old self) and notices == old notices }
 
-  finished = @position_of(progress.done)
+  finished = @retired + @descriptors_until(progress.done)
   var drained = 0
   while @is_oldest_within(finished) {
     invariant @has_settled(old self, notices, old notices)
     invariant @has_told_oldest(old self, notices, old notices)
     invariant @retired == old @retired + (old self).descriptors_of(notices.size - old notices.size)
     invariant @retired <= finished
+    invariant drained == old @totals.waiting - @totals.waiting
     invariant @has_learned(old self, notices.size - old notices.size, progress.ran_dry_at)
     invariant @limit.bytes >= old @limit.bytes
     invariant if drained == 0 { identical(self, old self) and notices == old notices }
@@ -547,7 +560,7 @@ internal fn Queue.reset(edit self, cause: Cause, edit notices: List<Notice>) {
 
   Restart { done, speed } = Card.reset(@ring_size)
   if cause is not :bad_count and @is_possible(done) {
-    finished = @position_of(done)
+    finished = @retired + @descriptors_until(done)
     while @is_oldest_within(finished) {
       invariant @has_told_oldest(old self, notices, old notices)
       invariant @retired <= finished

@@ -172,6 +172,7 @@ pub fn Driver.poll(edit self, now: MonotonicTime, edit notices: List<Notice>) ->
 
 // Stops the card, and appends a notice for every packet that's still owed one.
 pub fn Driver.stop(take self, edit notices: List<Notice>) -> ignorable Totals uses card.Card {
+  claim terminates
   claim notices.size == old notices.size + (old self).queue.owed().size
   claim result.waiting == 0 and result.accepted == result.completed + result.failed
   claim Card.reset.calls.size == 1

@@ -115,3 +115,38 @@ test "a reset sets a new deadline, which allows for the largest packet at the ne
     else => 1s + 74us
   }
 }
+
+// Counts are small here, so that many of them are believable.
+type Count = u16 where it <= 12
+data Answers { done: Count, ran_dry_at: Count?, has_link_changed: Bool, done_at_reset: Count }
+
+test "whatever the card answers, each packet gets one notice" (
+  rounds: List<(Answers, Speed?, Bool)>,
+) {
+  var driver = started(), notices = List<Notice>(), accepted: u64 = 0
+  for (answers, speed, is_late) in rounds {
+    card = ScriptedCard {
+      progress: Progress {
+        done: answers.done,
+        ran_dry_at: answers.ran_dry_at.map(count => u16(count)),
+        has_link_changed: answers.has_link_changed,
+      },
+      restart: Restart { done: answers.done_at_reset, speed },
+    }
+
+    now = if is_late { driver.deadline } else { driver.deadline - 1ms }
+    with Card = card {
+      driver.send(now, (edit queue) => {
+        for pieces in [2, 9, 1] {
+          if queue.add(accepted, packet(List.filled(pieces, 10))) is :accepted { accepted += 1 }
+        }
+      })
+
+      driver.poll(now, edit notices)
+    }
+  }
+
+  totals = with Card = ScriptedCard {} { driver.stop(edit notices) }
+  expect notices.map(notice => notice.tag) == List.filled_by(Int(accepted), tag => u64(tag))
+  expect totals.accepted == notices.sum(notice => notice.size)
+}
