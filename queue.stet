@@ -280,9 +280,19 @@ pub fn Queue.add(edit self, tag: u64, fragments: [Fragment]) -> Admission fails 
     @owed() == (old self).owed() and @totals == old @totals
   }
 
-  claim @limit.bytes == old @limit.bytes
+  claim identical(@limit, old @limit) and @speed == old @speed
   claim if succeeds and old @speed is not none {
     (result is :limit_reached) == (old @totals.waiting >= old @limit.bytes)
+  }
+
+  // Any other refusal has a true reason too, so a packet that there's room for is accepted.
+  claim if succeeds {
+    match result {
+      :link_down => @speed is none
+      :ring_full => @written - @retired + chain_size(fragments) > @ring_size
+      :buffers_full => pieces_of(fragments) > max_chain_size and @busy_buffers == @buffers.count
+      :accepted | :limit_reached => @speed is not none
+    }
   }
 
   // Each packet's chain stays where it was, and a new one ends with the last descriptor written.
