@@ -128,22 +128,24 @@ internal spec fn Queue.has_settled(
 }
 
 // Whether the earlier notices are untouched, and each new one has the tag and the size of the
-// packet at its place in the queue. The packets that are left are as they were.
+// packet at its place in the queue.
+internal spec fn Queue.is_named_by(self, notices: [Notice], earlier: [Notice]) -> Bool {
+  told = notices.size - earlier.size
+  0 <= told <= @entries.size and notices[..earlier.size] == earlier and every at in 0..told {
+    notices[earlier.size + at].tag == @entries[at].tag
+      and notices[earlier.size + at].size == @entries[at].size
+  }
+}
+
+// Whether the new notices name the oldest packets, and the packets that are left are as they were.
 internal spec fn Queue.has_told_oldest(
   self,
   before: Queue,
   notices: [Notice],
   earlier: [Notice],
 ) -> Bool {
-  told = notices.size - earlier.size
-  packets = before.entries.items()
-  0 <= told <= packets.size
-    and notices[..earlier.size] == earlier
-    and identical(@entries.items(), packets[told..])
-    and every at in 0..told {
-      notices[earlier.size + at].tag == packets[at].tag
-        and notices[earlier.size + at].size == packets[at].size
-    }
+  before.is_named_by(notices, earlier)
+    and identical(@entries.items(), before.entries.items()[notices.size - earlier.size..])
 }
 
 // How many descriptors the oldest `count` packets have.

@@ -174,6 +174,7 @@ pub fn Driver.poll(edit self, now: MonotonicTime, edit notices: List<Notice>) ->
 pub fn Driver.stop(take self, edit notices: List<Notice>) -> ignorable Totals uses card.Card {
   claim terminates
   claim notices.size == old notices.size + (old self).queue.owed().size
+  claim (old self).queue.is_named_by(notices, old notices)
   claim result.waiting == 0 and result.accepted == result.completed + result.failed
   claim Card.reset.calls.size == 1
   claim every Card.reset returned restart {
