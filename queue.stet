@@ -481,10 +481,6 @@ proof fn finds_piece(fragments: [Fragment], at: Int) {
   spec n = pieces_of(fragments[..at])
   claim if fragments[at].size > 0 { n < pieces.size and pieces[n] == fragments[at] }
   claim offset_of(fragments, n) == size_of(fragments[..at])
-
-  prove pieces
-    == fragments[..at].filter(fragment => fragment.size > 0)
-      + fragments[at..].filter(fragment => fragment.size > 0)
 }
 
 // Tells the card about every packet that it hasn't heard of, in one notification.
