@@ -12,6 +12,7 @@
 5. Every accepted packet gets exactly one notice, in order, and only once the card has let go of its memory.
 6. What goes on the wire is what the sender gave, flattened or not.
 7. A hang or a change of link never stops the queue for good.
+8. No answer from the card makes the driver panic.
 
 ## Other rules
 - Empty fragments are skipped, and don't count toward the 8 pieces.
@@ -22,3 +23,5 @@
 - A reset keeps the learned limit unless it finds the link at another speed, or down.
 - After an impossible count, every packet that has had no notice fails, even one that may have left.
 - A wire that's idle for lack of traffic, or because the ring or the buffers are full, doesn't raise the limit.
+- A packet that meets both the limit and a full ring, or no free buffer, counts as refused by the limit. So a wire that runs dry there does raise it.
+- Slack's 100 ms run from the first busy poll that found some, and an idle spell or a hang in between counts toward them.

@@ -72,19 +72,32 @@ With a learned limit        wire, Mb/s  bytes queued  bytes failed  urgent delay
 bench/main.stet times the driver against a card that costs almost nothing. In batches of 32, a packet took about 12 ns with one piece, and 20 to 30 ns with eight.
 
 ## What's proved
-These hold for calls that return, whatever the card answers, as long as only the driver uses the card.
-- A packet's whole chain is written to free slots, with only its last descriptor marked as the end, or none of it is. The card is only told of whole chains.
-- Bytes accepted equal bytes completed, failed or waiting. The waiting bytes are those of the packets that are owed a notice, and a poll moves just the bytes that its notices report.
-- No packet is accepted once the limit is reached. An empty queue accepts any valid packet while the link is up.
-- When a call returns, the card has been notified of every packet in the queue, and a batch costs at most one notification.
-- Each packet that a poll takes out of the queue gets one notice, in order, and `stop` gives as many as are owed.
-- A poll at or after the deadline settles at least one waiting packet, and sending more doesn't move that deadline. A poll that sees a change of link resets the card.
-- The limit stays within its bounds.
+These hold whatever the card answers.
+- **Whole chains.** A packet's whole chain is written to free slots, with only its last descriptor marked as the end, or none of it is. The card is only told of whole chains.
+- **The sender's bytes.** A chain names the sender's pieces in order, or else a buffer that they're all copied to, end to end. No copy leaves the driver's buffers, or touches one whose packet hasn't had its notice.
+- **The account.** Bytes accepted equal bytes completed, failed or waiting. The waiting bytes are those of the packets that are owed a notice, and a poll moves just the bytes that its notices report.
+- **Refusals.** No packet is accepted once the limit is reached. A valid packet is only refused for a reason that's true, and an empty queue accepts it while the link is up.
+- **Notifications.** When a call returns, the card has been notified of every packet in the queue, and a batch costs at most one notification.
+- **Notices.** Each packet gets one, in order, with its tag and size, and `stop` gives all that are owed. It comes at the first poll whose count covers the packet's whole chain, or when the card is reset, and never sooner.
+- **Outcomes.** A notice says `:sent` just when a believable count covers the chain. At a reset that's the reset's own count, and after an impossible status every waiting packet fails.
+- **Hangs.** No run of polls and sends puts off a waiting queue's deadline without a notice, and a poll at the deadline gives at least one. A new deadline allows the hang timeout, plus the largest packet's time at the link's speed.
+- **Resets.** A poll resets the card just when it sees an impossible count, a change of link, or a deadline that has come with packets waiting and none finished. The driver then goes by the speed that the reset found.
+- **The limit.** It stays within its bounds. A reset forgets it just when the speed differs. Otherwise it only rises when the wire ran dry just where the limit had turned a sender away, and then it passes that backlog or reaches its upper bound. It only falls in a poll that finds packets finished and a wire that hasn't run dry.
+- **No panics.** From its start to its stop, each of the driver's calls ends and none panics, until it has accepted 2^63 bytes. That takes 23 years at 100 Gb/s.
+
+### Where the proofs stop
+- They're about the calls that the driver makes to the card, and not what the card does with them. Only the driver may use the card, whose operations have to return without panicking. A count that's wrong but believable is trusted.
+- A sender has to leave a packet's memory alone until its notice, and keep out of the driver's buffers. The driver doesn't check that a fragment's address is good.
+- `send` is proved for closures that offer packets with `add`, and not for one that panics or swaps the queue for another driver's.
+- The host has to poll at the deadline. Running out of memory isn't covered.
 
 ## What's only tested
-- The wire carries the sender's bytes, flattened or not, and no buffer is reused early.
-- A notice comes only once the card is done with the packet, and says rightly whether it was sent.
-- A healthy card isn't reset, and sending resumes after each kind of fault.
-- The limit rises and falls when it should. From 10 Mb/s to 10 Gb/s, it keeps the wire at least 98% busy, and settles within a quarter of what one refill's round trip and two packets need.
+- The limit falls when slack lasts, and by how much, and the exact height that it rises to. From 10 Mb/s to 10 Gb/s, it keeps the wire at least 98% busy, and settles within a quarter of what one refill's round trip and two packets need.
+- On the simulated card, the wire carries the sender's bytes, a healthy card meets its deadlines, and sending resumes after each kind of fault.
+- Which refusal comes first when several apply, that `send` calls `fill`, and that the driver goes by the `Options` and `Buffers` that it was given.
+- The simulated card itself.
 
-The first three are compared with a plain list, over generated steps and faults. Indexes and overflow are checked at run time where they aren't proved, and the simulated card panics if a driver breaks one of its rules. A card that reports a wrong but believable count is trusted.
+tests/model.tests compares the driver with a plain list that learns its own limit, over generated steps and faults. tests/answers.tests gives it answers that disagree with each other.
+
+## What's checked at run time
+`Options`, `Learning` and `Buffers` are checked as they're made, and the simulated card panics if a driver breaks one of its rules. The build keeps some checks of indexes and overflow in the driver, though they're proved never to fail.
