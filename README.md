@@ -80,7 +80,7 @@ These hold whatever the card answers.
 - **Notifications.** When a call returns, the card has been notified of every packet in the queue, and a batch costs at most one notification.
 - **Notices.** Each packet gets one, in order, with its tag and size, and `stop` gives all that are owed. It comes at the first poll whose count covers the packet's whole chain, or when the card is reset, and never sooner.
 - **Outcomes.** A notice says `:sent` just when a believable count covers the chain. At a reset that's the reset's own count, and after an impossible status every waiting packet fails.
-- **Hangs.** No run of polls and sends puts off a waiting queue's deadline without a notice, and a poll at the deadline gives at least one. A new deadline allows the hang timeout, plus the largest packet's time at the link's speed.
+- **Hangs.** No run of polls and sends puts off a waiting queue's deadline without a notice, and a poll at the deadline gives at least one. Each time that it's renewed, it allows the hang timeout, plus the largest packet's time at the link's speed.
 - **Resets.** A poll resets the card just when it sees an impossible count, a change of link, or a deadline that has come with packets waiting and none finished. The driver then goes by the speed that the reset found.
 - **The limit.** It stays within its bounds. A reset forgets it just when the speed differs. Otherwise it only rises when the wire ran dry just where the limit had turned a sender away, and then it passes that backlog or reaches its upper bound. It only falls in a poll that finds packets finished and a wire that hasn't run dry.
 - **No panics.** From its start to its stop, each of the driver's calls ends and none panics, until it has accepted 2^63 bytes. That takes 23 years at 100 Gb/s.
