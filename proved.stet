@@ -14,7 +14,11 @@ fn perform(edit driver: Driver, call: Call, edit notices: List<Notice>) {
   match call {
     :poll(now) => driver.poll(now, edit notices)
     :send(now, packets) => driver.send(now, (edit transmit) => {
+      spec waiting = transmit.totals.waiting
       for (tag, fragments) in packets {
+        // This saves `hang_ends` a long search.
+        invariant transmit.totals.waiting >= waiting
+
         _ = transmit.add(tag, fragments) catch _ {}
       }
     })
