@@ -1,7 +1,7 @@
 import ../card { Card }
-import ../shortq { Notice, Outcome, Totals }
+import ../shortq { Notice, Options, Outcome, Totals }
 import ../simulated { Fault }
-import ./rig { Rig, contents, packet }
+import ./rig { Rig, contents, packet, plain }
 
 test "a hang fails what's waiting at the deadline, and then sending goes on" {
   var rig = Rig()
@@ -55,6 +55,14 @@ test "a lost interrupt only delays a notice until the deadline" {
   _ = rig.send([packet([60])])
   expect rig.step() is none
   expect rig.outcomes() == [:sent]
+}
+
+test "a card that stops interrupting is back at full speed after one deadline" {
+  var rig = Rig(Options {}, plain)
+  _ = rig.flood(10ms)
+  rig.card.inject(:lost_interrupts)
+  _ = rig.flood(1s)
+  expect rig.flood(10ms) >= 995
 }
 
 test "a count that's ahead of the driver's, or has gone backward, resets the card" {
