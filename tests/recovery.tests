@@ -1,5 +1,5 @@
 import ../card { Card }
-import ../shortq { Notice, Options, Outcome, Totals }
+import ../shortq { Learning, Notice, Options, Outcome, Totals }
 import ../simulated { Fault }
 import ./rig { Rig, contents, packet, plain }
 
@@ -63,6 +63,34 @@ test "a card that stops interrupting is back at full speed after one deadline" {
   rig.card.inject(:lost_interrupts)
   _ = rig.flood(1s)
   expect rig.flood(10ms) >= 995
+}
+
+type TestedSpeed = Int where 100 <= it <= 10_000
+type Mishap = fault(Fault) | new_speed(TestedSpeed)
+
+// Each comes with the microseconds of traffic that follow it.
+type Mishaps = List<(Mishap, u8)> where it.size <= 6
+
+test "whatever has gone wrong, the wire gets busy again, behind a short queue" (mishaps: Mishaps) {
+  var rig = Rig(Options { hang_timeout: 1ms, learning: Learning { patience: 1ms } }, plain)
+  var speed = 1000
+  for (mishap, micros) in mishaps {
+    match mishap {
+      :fault(fault) => rig.card.inject(fault)
+      :new_speed(megabits) => {
+        speed = megabits
+        rig.card.change_link(megabits)
+      }
+    }
+
+    _ = rig.flood((Int(micros) + 1) * 1us)
+  }
+
+  _ = rig.flood(15ms)
+  expect rig.flood(10ms) >= speed * 98 / 100
+
+  // A refill takes 52 us to reach the card.
+  expect rig.driver.limit() <= (speed * 52 / 8 + 2 * 1500) * 5 / 4 + 1
 }
 
 test "a count that's ahead of the driver's, or has gone backward, resets the card" {
