@@ -11,7 +11,7 @@
 4. No packet is left waiting for a notification that never comes.
 5. Every accepted packet gets exactly one notice, in order, and only once the card has let go of its memory.
 6. What goes on the wire is what the sender gave, flattened or not.
-7. A hang or a change of link never stops the queue for good.
+7. A hang, lost interrupts or a change of link never stop or slow the queue for good.
 8. No answer from the card makes the driver panic.
 
 ## Other rules
@@ -20,6 +20,7 @@
 - A packet that's refused isn't counted in any total, and gets no notice.
 - A batch is announced even if its closure fails, and a batch that adds nothing costs no notification.
 - The card has hung if it holds packets and finishes none for the hang timeout (1 s by default) plus the time that the largest packet takes on the wire.
+- A host that sleeps past the deadline looks like a card that has stopped interrupting. If everything has been sent by then, the card is reset, which costs no packet.
 - A reset keeps the learned limit unless it finds the link at another speed, or down.
 - After an impossible count, every packet that has had no notice fails, even one that may have left.
 - A wire that's idle for lack of traffic, or because the ring or the buffers are full, doesn't raise the limit.

@@ -42,7 +42,7 @@ fn main() {
 | `Driver(now, buffers, options)` | Resets the card. `Options` sets the ring's size, the time that counts as a hang, and the limit's bounds and patience. |
 | `send(now, fill)` | Lends the queue to `fill`, and then notifies the card once. |
 | `queue.add(tag, fragments)` | Returns `:accepted`, or else `:limit_reached`, `:ring_full`, `:buffers_full` or `:link_down`, and then you offer the packet again after a poll. It fails unless the packet has 1 to 9,216 bytes. A packet with more than 8 pieces is copied into a buffer. |
-| `poll(now, edit notices)` | Appends a notice for each finished packet, whose memory is then yours again. After a hang, a change of link or an impossible count, it resets the card, fails the packets that hadn't left and returns the cause. |
+| `poll(now, edit notices)` | Appends a notice for each finished packet, whose memory is then yours again. After a hang, a missed interrupt, a change of link or an impossible count, it resets the card, fails the packets that hadn't left and returns the cause. |
 | `stop(edit notices)` | Stops the card, and gives the notices that are still owed. |
 | `totals()`, `limit()`, `speed()`, `deadline` | Read the driver's state. |
 
@@ -79,9 +79,9 @@ These hold whatever the card answers.
 - **Refusals.** No packet is accepted once the limit is reached. A valid packet is only refused for a reason that's true, and an empty queue accepts it while the link is up.
 - **Notifications.** When a call returns, the card has been notified of every packet in the queue, and a batch costs at most one notification.
 - **Notices.** Each packet gets one, in order, with its tag and size, and `stop` gives all that are owed. It comes at the first poll whose count covers the packet's whole chain, or when the card is reset, and never sooner.
-- **Outcomes.** A notice says `:sent` just when a believable count covers the chain. At a reset that's the reset's own count, and after an impossible status every waiting packet fails.
+- **Outcomes.** A notice says `:sent` just when a believable count covers the chain. At a hang, a change of link or a stop, that's the reset's own count, and after an impossible status every waiting packet fails.
 - **Hangs.** No run of polls and sends puts off a waiting queue's deadline without a notice, and a poll at the deadline gives at least one. Each time that it's renewed, it allows the hang timeout, plus the largest packet's time at the link's speed.
-- **Resets.** A poll resets the card just when it sees an impossible count, a change of link, or a deadline that has come with packets waiting and none finished. The driver then goes by the speed that the reset found.
+- **Resets.** A poll resets the card just when it sees an impossible count, a change of link, or a deadline that has come with packets waiting and either none of them finished (`:hang`) or all of them (`:missed_interrupt`, which fails no packet). The driver then goes by the speed that the reset found.
 - **The limit.** It stays within its bounds. A reset forgets it just when the speed differs. Otherwise it only rises when the wire ran dry just where the limit had turned a sender away, and then it passes that backlog or reaches its upper bound. It only falls in a poll that finds packets finished and a wire that hasn't run dry.
 - **No panics.** From its start to its stop, each of the driver's calls ends and none panics, until it has accepted 2^63 bytes. That takes 23 years at 100 Gb/s.
 
@@ -93,7 +93,7 @@ These hold whatever the card answers.
 
 ## What's only tested
 - The limit falls when slack lasts, and by how much, and the exact height that it rises to. From 10 Mb/s to 10 Gb/s, it keeps the wire at least 98% busy, and settles within a quarter of what one refill's round trip and two packets need.
-- On the simulated card, the wire carries the sender's bytes, a healthy card meets its deadlines, and sending resumes after each kind of fault.
+- On the simulated card, the wire carries the sender's bytes, a healthy card meets its deadlines, and after any run of faults the wire gets busy again, behind a short queue.
 - Which refusal comes first when several apply, that `send` calls `fill`, and that the driver goes by the `Options` and `Buffers` that it was given.
 - The simulated card itself.
 

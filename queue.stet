@@ -31,7 +31,8 @@ BadPacket is Shown {
 pub type Admission = accepted | limit_reached | ring_full | buffers_full | link_down
 
 // Why the card was reset. :bad_count means that it claimed to have sent what it was never given.
-pub type Cause = link_change | hang | bad_count | stopped
+// :missed_interrupt means that it had sent everything, and no poll saw that until the deadline.
+pub type Cause = link_change | hang | missed_interrupt | bad_count | stopped
 
 // A packet fails unless the card gave a believable count that covers it.
 pub type Outcome = sent | failed(Cause)
@@ -559,6 +560,7 @@ internal fn Queue.complete(
 internal fn Queue.reset(edit self, cause: Cause, edit notices: List<Notice>) {
   claim @has_settled(old self, notices, old notices) and @owed().size == 0
   claim @has_told_oldest(old self, notices, old notices)
+  claim if old @totals.waiting == 0 { identical(notices, old notices) }
   claim @is_announced() and @written == 0 and @has_followed_link(old self)
   claim Card.reset.calls.size == 1 and Card.reset(@ring_size) called
   claim every Card.reset returned restart {

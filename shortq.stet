@@ -23,7 +23,7 @@ pub data Options {
   learning: Learning = Learning {},
 
   // How long the card may go without finishing a packet before it's reset, on top of the time that
-  // the largest packet takes on the wire.
+  // the largest packet takes on the wire. Allow for a notification and an interrupt to arrive.
   hang_timeout: Duration = 1s,
 } where hang_timeout > 0s
 
@@ -108,14 +108,15 @@ pub fn Driver.poll(edit self, now: MonotonicTime, edit notices: List<Notice>) ->
   claim Card.status.calls.size == 1
   claim Card.reset.calls.size == if result is none { 0 } else { 1 }
   claim every Card.status() returned seen {
-    if result is none {
+    if result is none or result == :missed_interrupt {
       (old @queue).is_completed_by(seen.done, notices, old notices.size)
     }
   }
 
   claim every Card.reset returned restart {
     result is some(cause)
-      and (old @queue).is_emptied_by(restart.done, cause, notices, old notices.size)
+      and (cause is :missed_interrupt
+        or (old @queue).is_emptied_by(restart.done, cause, notices, old notices.size))
   }
 
   // Whatever the card does, a poll at the deadline gets a waiting queue moving.
@@ -140,6 +141,8 @@ pub fn Driver.poll(edit self, now: MonotonicTime, edit notices: List<Notice>) ->
       result == :link_change
     } else if is_overdue and not (old @queue).covers(seen.done, 0) {
       result == :hang
+    } else if is_overdue and (old @queue).covers(seen.done, (old @queue).owed().size - 1) {
+      result == :missed_interrupt
     } else {
       result is none
     }
@@ -150,23 +153,28 @@ pub fn Driver.poll(edit self, now: MonotonicTime, edit notices: List<Notice>) ->
   claim every Card.reset returned restart { @queue.speed == restart.speed }
 
   // The limit is learned from the wire, and starts over at a new speed.
-  claim if result is not none { @queue.has_followed_link(old @queue) }
   claim every Card.status() returned seen {
     finished = notices.size - old notices.size
-    if result is none { @queue.has_learned(old @queue, finished, seen.ran_dry_at) }
+    if result is none or (result == :missed_interrupt and @queue.speed == old @queue.speed) {
+      @queue.has_learned(old @queue, finished, seen.ran_dry_at)
+    } else {
+      @queue.has_followed_link(old @queue)
+    }
   }
 
   progress = Card.status()
   if not @queue.is_possible(progress.done) { return @recover(now, :bad_count, edit notices) }
   if progress.has_link_changed { return @recover(now, :link_change, edit notices) }
 
+  is_late = now >= @deadline and not @is_idle()
   has_moved = @queue.complete(now, progress, edit notices)
-  if has_moved or @is_idle() {
-    @restart_watchdog(now)
-  } else if now >= @deadline {
-    return @recover(now, :hang, edit notices)
-  }
+  if is_late and not has_moved { return @recover(now, :hang, edit notices) }
 
+  // A card that has stopped interrupting would leave the wire idle until each deadline. It may be
+  // the host that was slow, so this waits for an empty queue, where a reset costs no packet.
+  if is_late and @is_idle() { return @recover(now, :missed_interrupt, edit notices) }
+
+  if has_moved or @is_idle() { @restart_watchdog(now) }
   none
 }
 

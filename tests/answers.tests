@@ -116,6 +116,23 @@ test "a reset sets a new deadline, which allows for the largest packet at the ne
   }
 }
 
+test "after a missed interrupt, the status says what was sent and the reset says the speed" {
+  speed: Speed? = each(none, 100, 1000)
+  card = ScriptedCard {
+    progress: Progress { done: 6, ran_dry_at: 6 },
+    restart: Restart { done: each(2, 6, 0xffff), speed },
+  }
+
+  var driver = busy_driver(), notices = List<Notice>()
+  with Card = card {
+    expect driver.poll(driver.deadline, edit notices) == :missed_interrupt
+  }
+
+  expect notices.map(notice => notice.outcome) == [:sent, :sent]
+  expect driver.speed() == speed
+  expect driver.limit() == if speed == 1000 { 1251 } else { 1 }
+}
+
 // Counts are small here, so that many of them are believable.
 type Count = u16 where it <= 12
 data Answers { done: Count, ran_dry_at: Count?, has_link_changed: Bool, done_at_reset: Count }

@@ -83,8 +83,7 @@ test "a slow host raises the limit, which comes down again when the host speeds 
   var rig = Rig(Options {}, plain)
   for _ in 0..40 {
     rig.fill()
-    end = rig.card.now() + 2ms
-    while rig.card.wait(end - rig.card.now()) {}
+    rig.sleep(2ms)
     rig.poll()
   }
 

@@ -88,11 +88,11 @@ fn Model.send(edit self, edit rig: Rig, packets: [List<Fragment>]) {
   expect rig.card.notifications == notifications + Int(expected.has(:accepted))
 }
 
-fn Model.reason_to_reset(self, now: MonotonicTime, has_moved: Bool) -> Cause? {
+fn Model.reason_to_reset(self, now: MonotonicTime, carried: Int) -> Cause? {
   if @fault is :wrong_count(_) { return :bad_count }
   if @has_link_changed { return :link_change }
-  if has_moved or @waiting.is_empty() { return none }
-  if now >= @hangs_at() { :hang } else { none }
+  if @waiting.is_empty() or now < @hangs_at() { return none }
+  if carried == 0 { :hang } else if carried == @waiting.size { :missed_interrupt } else { none }
 }
 
 fn Model.hangs_at(self) -> MonotonicTime {
@@ -130,8 +130,8 @@ fn Model.poll(edit self, edit rig: Rig) {
   @seen += carried.size
   expect carried == @waiting.first_items(carried.size).map(one => one.bytes)
 
-  cause = @reason_to_reset(rig.card.now(), has_moved: not carried.is_empty())
-  if cause is none { @learn(rig, carried.size) }
+  cause = @reason_to_reset(rig.card.now(), carried.size)
+  if cause is none or cause == :missed_interrupt { @learn(rig, carried.size) }
   var expected = List<Notice>()
   if cause != :bad_count {
     for _ in carried { expected.push(@settle_oldest(:sent)) }

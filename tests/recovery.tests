@@ -1,7 +1,7 @@
 import ../card { Card }
-import ../shortq { Learning, Notice, Options, Outcome, Totals }
-import ../simulated { Fault }
-import ./rig { Rig, contents, packet, plain }
+import ../shortq { Cause, Learning, Notice, Options, Outcome, Totals }
+import ../simulated { Fault, Hardware }
+import ./rig { Rig, contents, packet, plain, unlimited }
 
 test "a hang fails what's waiting at the deadline, and then sending goes on" {
   var rig = Rig()
@@ -53,8 +53,24 @@ test "a lost interrupt only delays a notice until the deadline" {
   var rig = Rig()
   rig.card.inject(:lost_interrupts)
   _ = rig.send([packet([60])])
-  expect rig.step() is none
+  expect rig.step() == :missed_interrupt
   expect rig.outcomes() == [:sent]
+}
+
+test "a host that's late costs a working card no packets" {
+  var rig = Rig(Options { ..unlimited, hang_timeout: 1ms }, plain)
+  _ = rig.send(List.filled(300, packet([1250])))
+  (delay, is_all_sent) = each((2ms, false), (4ms, true))
+  rig.sleep(delay)
+  expect rig.poll() == if is_all_sent { Cause.missed_interrupt } else { none }
+  rig.drain()
+  expect rig.outcomes() == List.filled(300, Outcome.sent)
+}
+
+test "a host that only polls at the deadline still learns to fill the wire" {
+  var rig = Rig(Options { hang_timeout: 1ms }, Hardware { ..plain, interrupt_delay: 1h })
+  _ = rig.flood(30ms)
+  expect rig.flood(30ms) >= 995
 }
 
 test "a card that stops interrupting is back at full speed after one deadline" {

@@ -55,6 +55,12 @@ pub fn Rig.step(edit self) -> ignorable Cause? {
   @poll()
 }
 
+// Lets time pass, and ignores any interrupts.
+pub fn Rig.sleep(edit self, length: Duration) {
+  end = @card.now() + length
+  while @card.wait(end - @card.now()) {}
+}
+
 pub fn Rig.outcomes(self) -> List<Outcome> { @notices.map(notice => notice.outcome) }
 
 // Answers interrupts until the card goes quiet.
