@@ -50,6 +50,17 @@ test "a wire that's idle for lack of traffic moves the limit neither way" {
   expect rig.driver.limit() == learned
 }
 
+test "bursts that come seldom go as fast as the first" {
+  var rig = Rig(Options {}, Hardware { ..plain, notify_delay: 100us, interrupt_delay: 10us })
+  _ = rig.flood(10ms)
+  rig.drain()
+  first = rig.burst(10)
+  for _ in 0..10 {
+    rig.sleep(200ms)
+    expect rig.burst(10) == first
+  }
+}
+
 test "a wire that runs dry later than where the limit refused a packet hasn't starved" {
   var rig = Rig(Options { learning: Learning { min_bytes: 3000 } }, plain)
   _ = rig.send([packet([1250])])

@@ -92,6 +92,19 @@ pub fn Rig.flood(edit self, length: Duration, size: Int = 1500) -> Int {
   (@card.sent_bytes - already_sent) * 8 / (@card.now() - start).micros()
 }
 
+// Sends this many packets as fast as the driver takes them, and returns the time to the last
+// notice.
+pub fn Rig.burst(edit self, count: Int) -> ignorable Duration {
+  start = @card.now()
+  var left = count
+  while left > 0 or @driver.totals().waiting > 0 {
+    left -= @send(List.filled(left, packet([1500]))).count(answer => answer is :accepted)
+    @step()
+  }
+
+  @card.now() - start
+}
+
 // A packet whose fragments have these sizes, with gaps between them.
 pub fn packet(sizes: [Int], start: Int = 0) -> List<Fragment> {
   List.filled_by(sizes.size, at => Fragment {
