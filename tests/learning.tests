@@ -61,6 +61,37 @@ test "bursts that come seldom go as fast as the first" {
   }
 }
 
+type BurstSize = Int where 1 <= it <= 100
+type Pause = idle | hang | link_flap
+type Traffic = List<(BurstSize, Pause)> where it.size <= 10
+
+// The limit after each burst, when the wire then stands still for `length`.
+fn limits_with_pauses(traffic: Traffic, length: Duration) -> List<Int> {
+  var rig = Rig(Options { hang_timeout: length, learning: Learning { patience: 1ms } }, plain)
+  var limits = List<Int>()
+  for (size, pause) in traffic {
+    _ = rig.flood(size * 12us)
+    limits.push(rig.driver.limit())
+
+    // A hang is only noticed if packets are waiting.
+    rig.fill()
+    match pause {
+      :idle => {}
+      :hang => rig.card.inject(:stuck_transmitter)
+      :link_flap => rig.card.change_link(1000)
+    }
+
+    while rig.driver.totals().waiting > 0 { rig.step() }
+    rig.sleep(length)
+  }
+
+  limits
+}
+
+test "what's learned doesn't depend on how long the wire stands still" (traffic: Traffic) {
+  expect limits_with_pauses(traffic, 200us) == limits_with_pauses(traffic, 1h)
+}
+
 test "a wire that runs dry later than where the limit refused a packet hasn't starved" {
   var rig = Rig(Options { learning: Learning { min_bytes: 3000 } }, plain)
   _ = rig.send([packet([1250])])

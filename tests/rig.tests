@@ -92,8 +92,7 @@ pub fn Rig.flood(edit self, length: Duration, size: Int = 1500) -> Int {
   (@card.sent_bytes - already_sent) * 8 / (@card.now() - start).micros()
 }
 
-// Sends this many packets as fast as the driver takes them, and returns the time to the last
-// notice.
+// Sends this many packets as fast as the driver takes them, and returns how long they all took.
 pub fn Rig.burst(edit self, count: Int) -> ignorable Duration {
   start = @card.now()
   var left = count
