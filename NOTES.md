@@ -25,4 +25,4 @@
 - After an impossible count, every packet that has had no notice fails, even one that may have left.
 - A wire that's idle for lack of traffic, or because the ring or the buffers are full, doesn't raise the limit.
 - A packet that meets both the limit and a full ring, or no free buffer, counts as refused by the limit. So a wire that runs dry there does raise it.
-- Slack's 100 ms run from the first busy poll that found some, and an idle spell or a hang in between counts toward them.
+- Only time between two polls with the wire busy throughout counts toward slack's 100 ms. An idle spell or a reset stops that clock without starting it over, so short bursts add up.

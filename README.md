@@ -49,7 +49,7 @@ fn main() {
 card.stet describes the card as a port, for you to provide. simulated.stet is a provider with a wire, a clock and faults to inject.
 
 ## How it learns
-The limit starts at one byte, which lets one packet through at a time. If the wire goes idle just where the limit had turned a sender away, the limit rises to a quarter more than was waiting then. If for 100 ms the busy wire always takes less than the limit between polls, half of that slack is removed. A new link speed starts it over.
+The limit starts at one byte, which lets one packet through at a time. If the wire goes idle just where the limit had turned a sender away, the limit rises to a quarter more than was waiting then. If the wire always takes less than the limit between polls, for 100 ms of busy time, half of that slack is removed. A new link speed starts it over.
 
 demo/main.stet sends urgent packets beside a download, on the simulated card. The delay is the median time from making an urgent packet to its notice.
 

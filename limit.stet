@@ -12,16 +12,26 @@ pub data Learning {
   min_bytes: LimitBytes = 1,
   max_bytes: LimitBytes = 1 << 30,
 
-  // How long slack has to last before the limit is lowered.
+  // How long the wire has to be busy, with slack, before the limit is lowered.
   patience: Duration = 100ms,
 } where min_bytes <= max_bytes and patience > 0s
 
 // A run of polls which all found that the limit was more than the wire had taken.
-data Slack { since: MonotonicTime, most_drained: Size }
+data Slack {
+  most_drained: Size,
+
+  // How long the wire has been busy between those polls. Time that it stood still shows no slack.
+  lasted: Duration,
+
+  // The time of the latest poll, unless the wire has stood still since then.
+  busy_since: MonotonicTime?,
+}
 
 pub type Limit { learning: Learning, pub readonly bytes: LimitBytes, slack: Slack? = none }
   claim @learning.min_bytes <= @bytes <= @learning.max_bytes
-  claim if @slack is some(slack) { slack.most_drained < @bytes }
+  claim if @slack is some(slack) {
+    slack.most_drained < @bytes and slack.lasted < @learning.patience
+  }
 
 pub fn Limit.new(learning: Learning) -> Limit { Limit { learning, bytes: learning.min_bytes } }
 
@@ -47,11 +57,21 @@ pub fn Limit.note_starvation(edit self, backlog: u32) {
   @slack = none
 }
 
+// The wire has stood still since the last poll. The slack so far is kept, or traffic that comes in
+// bursts could never lower the limit.
+pub fn Limit.note_pause(edit self) {
+  claim @bytes == old @bytes and @learning == old @learning
+
+  if edit @slack is some(slack) { slack.busy_since = none }
+}
+
 // The wire has been busy ever since the last poll, and has taken `drained` bytes.
 pub fn Limit.note_busy(edit self, now: MonotonicTime, drained: Size) {
   claim min(drained, old @bytes) <= @bytes <= old @bytes
   claim if @bytes < old @bytes {
-    old @slack is some(slack) and now - slack.since >= @learning.patience
+    old @slack is some(slack)
+      and slack.busy_since is some(since)
+      and slack.lasted + (now - since) >= @learning.patience
   }
 
   if drained >= @bytes {
@@ -59,10 +79,10 @@ pub fn Limit.note_busy(edit self, now: MonotonicTime, drained: Size) {
     return
   }
 
-  since = @slack?.since else now
+  lasted = (@slack?.lasted else 0s) + (now - (@slack?.busy_since else now))
   most_drained = max(drained, @slack?.most_drained else 0)
-  if now - since < @learning.patience {
-    @slack = Slack { since, most_drained }
+  if lasted < @learning.patience {
+    @slack = Slack { most_drained, lasted, busy_since: now }
     return
   }
 

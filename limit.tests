@@ -34,6 +34,18 @@ test "starvation, or a poll with no slack, starts the wait again" {
   expect limit.bytes == 6000
 }
 
+test "a pause stops the wait, which then goes on from where it was" {
+  var limit = limit_of(10_000)
+  limit.note_busy(at(0ms), 6000)
+  limit.note_busy(at(60ms), 2000)
+  limit.note_pause()
+  limit.note_busy(at(1000ms), 2000)
+  limit.note_busy(at(1039ms), 2000)
+  expect limit.bytes == 10_000
+  limit.note_busy(at(1040ms), 2000)
+  expect limit.bytes == 8000
+}
+
 test "the limit keeps within its bounds" {
   var limit = Limit(Learning { min_bytes: 3000, max_bytes: 4000 })
   expect limit.bytes == 3000

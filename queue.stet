@@ -213,7 +213,7 @@ internal spec fn Queue.has_learned(self, before: Queue, finished: Int, ran_dry_a
 
 // Whether a reset has kept the limit if the link's speed is the same, and else forgotten it.
 internal spec fn Queue.has_followed_link(self, before: Queue) -> Bool {
-  if @speed == before.speed { identical(@limit, before.limit) } else { @limit.is_fresh() }
+  if @speed == before.speed { @limit.bytes == before.limit.bytes } else { @limit.is_fresh() }
 }
 
 spec fn tags(notices: [Notice]) -> [u64] { notices.map(notice => notice.tag) }
@@ -524,7 +524,9 @@ internal fn Queue.complete(
   claim @has_learned(old self, notices.size - old notices.size, progress.ran_dry_at)
   claim @announced == old @announced and @written == old @written
   claim result == (@totals.waiting < old @totals.waiting)
-  claim if not result { identical(self, old self) and notices == old notices }
+  claim if not result {
+    identical(self, Queue { ..old self, limit: @limit }) and notices == old notices
+  }
 
   finished = @retired + @descriptors_until(progress.done)
   var drained = 0
@@ -551,7 +553,12 @@ internal fn Queue.complete(
   proof covers_oldest(old self, progress.done, notices.size - old notices.size)
 
   // A wire that's idle because nobody has anything to send says nothing about the limit.
-  if drained > 0 and progress.ran_dry_at is none { @limit.note_busy(now, drained) }
+  if progress.ran_dry_at is not none {
+    @limit.note_pause()
+  } else if drained > 0 {
+    @limit.note_busy(now, drained)
+  }
+
   drained > 0
 }
 
@@ -605,7 +612,7 @@ internal fn Queue.reset(edit self, cause: Cause, edit notices: List<Notice>) {
 
   // A limit that suited a fast link would be a long queue on a slow one. This goes by the speed and
   // not the cause, since the link may change just as the card is reset for another reason.
-  if speed != @speed { @limit.forget() }
+  if speed != @speed { @limit.forget() } else { @limit.note_pause() }
   @speed = speed
 }
 

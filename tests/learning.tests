@@ -133,3 +133,20 @@ test "a slow host raises the limit, which comes down again when the host speeds 
   expect rig.flood(1s) >= 995
   expect rig.driver.limit() <= 10_000
 }
+
+test "bursts that are each too short to lower the limit do so together" {
+  var rig = Rig(Options { learning: Learning { patience: 5ms } }, plain)
+  for _ in 0..40 {
+    rig.fill()
+    rig.sleep(2ms)
+    rig.poll()
+  }
+
+  expect rig.driver.limit() >= 250_000
+  for _ in 0..50 {
+    expect rig.burst(100) < 5ms
+    rig.sleep(1ms)
+  }
+
+  expect rig.driver.limit() <= 10_000
+}

@@ -32,7 +32,8 @@ data Waiting {
   backlog_at_refusal: Int? = none,
 }
 
-data BusyPoll { time: MonotonicTime, taken: Int }
+// `stretch` counts the times that the wire had stood still before this poll.
+data BusyPoll { time: MonotonicTime, taken: Int, stretch: Int }
 
 data Model {
   waiting: List<Waiting> = [],
@@ -52,6 +53,7 @@ data Model {
   slots_carried: Int = 0,
   limit: Int = 1,
   polls_with_slack: List<BusyPoll> = [],
+  stretch: Int = 0,
 }
 
 fn slots(pieces: Int) -> Int {
@@ -100,6 +102,12 @@ fn Model.hangs_at(self) -> MonotonicTime {
   @last_moved + 1ms + (9216 * 8).ceil_div(speed) * 1us
 }
 
+fn busy_time(polls: [BusyPoll]) -> Duration {
+  var total = 0s
+  for run in polls.chunks_by(poll => poll.stretch) { total += run[run.size - 1].time - run[0].time }
+  total
+}
+
 // Applies README's "How it learns" to a poll that finds the oldest `count` packets gone.
 fn Model.learn(edit self, rig: Rig, count: Int) {
   // Reading the status clears part of it, so this reads a copy's.
@@ -114,12 +122,14 @@ fn Model.learn(edit self, rig: Rig, count: Int) {
     }
   }
 
+  if ran_dry_at is not none { @stretch += 1 }
   if count == 0 or ran_dry_at is not none { return }
-  @polls_with_slack.push(BusyPoll { time: card.now(), taken: gone.sum(one => one.bytes.size) })
+  taken = gone.sum(one => one.bytes.size)
+  @polls_with_slack.push(BusyPoll { time: card.now(), taken, stretch: @stretch })
   slack = @polls_with_slack.map(poll => @limit - poll.taken).sorted()[0]
   if slack <= 0 {
     @polls_with_slack.clear()
-  } else if card.now() - @polls_with_slack[0].time >= patience {
+  } else if busy_time(@polls_with_slack) >= patience {
     @limit -= slack / 2
     @polls_with_slack.clear()
   }
@@ -141,6 +151,7 @@ fn Model.poll(edit self, edit rig: Rig) {
     while not @waiting.is_empty() { expected.push(@settle_oldest(:failed(reason))) }
     if @true_speed != @known_speed { (@limit, @polls_with_slack) = (1, []) }
     (@known_speed, @has_link_changed, @fault, @slots_carried) = (@true_speed, false, none, 0)
+    @stretch += 1
   }
 
   if not carried.is_empty() { @last_moved = rig.card.now() }
