@@ -141,3 +141,10 @@ test "stopping settles every packet, and the card sends no more" {
   while card.wait(1s) {}
   expect card.sent_bytes == 1250
 }
+
+test "a hang timeout may be as good as forever" {
+  var rig = Rig(Options { hang_timeout: Duration.from_seconds(Int.max_value()) })
+  _ = rig.send([packet([60])])
+  expect rig.step() is none
+  expect rig.outcomes() == [:sent]
+}
