@@ -55,6 +55,16 @@ test "the wire runs dry if the next packet's notification is still on its way" {
   expect card.status() == Progress { done: 1, ran_dry_at: none }
 }
 
+test "an idle card's clock moves on by each wait, however long" (waits: List<(u8, u64)>) {
+  var card = started_card()
+  for (shift, bits) in waits {
+    length = Int(bits >> (1 + shift % 63)) * 1us
+    start = card.now()
+    expect not card.wait(length)
+    expect card.now() == start + length
+  }
+}
+
 // Whether the card panics when it's given these batches of descriptors, with no time to send any.
 fn is_refused(batches: [List<Descriptor>]) -> Bool {
   sim.allow_panics(1)
