@@ -29,9 +29,13 @@ pub data Hardware {
 // Each of these lasts until the card is reset.
 pub type Fault = stuck_transmitter | lost_notifications | lost_interrupts | wrong_count(u16)
 
-// A packet that the card has been told about. All times in this module's Ints are in nanoseconds,
-// since a short packet takes much less than a microsecond.
-type Chain { descriptors: Int, size: Int, ready_at: Int }
+// A time in nanoseconds, since a short packet takes much less than a microsecond. An Int couldn't
+// hold the longest Duration.
+type Ticks = i128
+const ticks_per_micro = 1000
+
+// A packet that the card has been told about.
+type Chain { descriptors: Int, size: Int, ready_at: Ticks }
 
 pub type SimulatedCard {
   // An address is a position in this list.
@@ -49,17 +53,18 @@ pub type SimulatedCard {
   done: Int = 0,
   ran_dry_at: u16? = none,
 
-  clock: Int = 0,
-  wire_free_at: Int = 0,
-  interrupt_at: Int? = none,
+  clock: Ticks = 0,
+  wire_free_at: Ticks = 0,
+  interrupt_at: Ticks? = none,
 }
 
 pub fn SimulatedCard.new(hardware: Hardware = Hardware {}) -> SimulatedCard {
   SimulatedCard { memory: List.filled(hardware.memory_size, u8(0)), hardware }
 }
 
+// Like any MonotonicTime, this stops at the distant future.
 pub fn SimulatedCard.now(self) -> MonotonicTime {
-  MonotonicTime.distant_past() + @clock / 1000 * 1us
+  MonotonicTime.distant_past() + Int(min(@clock / ticks_per_micro, Int.max_value())) * 1us
 }
 
 // Breaks the card, unless it's broken already.
@@ -78,7 +83,7 @@ pub fn SimulatedCard.change_link(edit self, speed: Speed?) {
 pub fn SimulatedCard.wait(edit self, longest: Duration) -> Bool {
   require longest >= 0s
 
-  give_up_at = @clock + nanoseconds(longest)
+  give_up_at = @clock + ticks(longest)
   while @next_finish() is some(finish)
       and finish <= min(give_up_at, @interrupt_at else give_up_at) {
     decreases @chains.size
@@ -97,13 +102,14 @@ pub fn SimulatedCard.wait(edit self, longest: Duration) -> Bool {
 }
 
 // When the oldest packet will have left the wire.
-fn SimulatedCard.next_finish(self) -> Int? {
+fn SimulatedCard.next_finish(self) -> Ticks? {
   if @fault is :stuck_transmitter or @has_link_changed { return none }
   chain = try @chains.first()
-  max(@wire_free_at, chain.ready_at) + (chain.size * 8000).ceil_div(try @hardware.speed)
+  on_wire = (chain.size * 8 * ticks_per_micro).ceil_div(try @hardware.speed)
+  max(@wire_free_at, chain.ready_at) + on_wire
 }
 
-fn SimulatedCard.finish_packet(edit self, time: Int) {
+fn SimulatedCard.finish_packet(edit self, time: Ticks) {
   claim @chains.size < old @chains.size
 
   chain = @chains.pop_front() else panic("only a packet that's queued can finish")
@@ -120,7 +126,7 @@ fn SimulatedCard.finish_packet(edit self, time: Int) {
   @wire_free_at = time
   if not (@chains.first() is some(next) and next.ready_at <= time) { @ran_dry_at = u16.wrap(@done) }
   if @interrupt_at is none and @fault is not :lost_interrupts {
-    @interrupt_at = time + nanoseconds(@hardware.interrupt_delay)
+    @interrupt_at = time + ticks(@hardware.interrupt_delay)
   }
 }
 
@@ -128,7 +134,7 @@ fn SimulatedCard.reported_count(self) -> u16 {
   if @fault is :wrong_count(count) { count } else { u16.wrap(@done) }
 }
 
-fn nanoseconds(duration: Duration) -> Int { duration.micros() * 1000 }
+fn ticks(duration: Duration) -> Ticks { i128(duration.micros()) * ticks_per_micro }
 
 pub SimulatedCard is Card {
   fn reset(edit self, ring_size: RingSize) -> Restart {
@@ -164,7 +170,7 @@ pub SimulatedCard is Card {
     added = Int(written -% u16.wrap(@announced))
     if @announced + added - @done > @ring.size { panic("the ring has overflowed") }
 
-    ready_at = @clock + nanoseconds(@hardware.notify_delay)
+    ready_at = @clock + ticks(@hardware.notify_delay)
     var descriptors = 0, size = 0
     for position in @announced..@announced + added {
       piece = @ring[position % @ring.size] else panic("the card was shown an unwritten slot")
