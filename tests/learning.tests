@@ -32,6 +32,12 @@ test "the limit settles near the least that keeps the wire busy" {
   expect rig.driver.limit() <= (round_trip + 2 * size) * 5 / 4 + 1
 }
 
+test "short packets fill the fastest link" {
+  var rig = Rig(Options { ring_size: 32768 }, Hardware { ..plain, speed: 100_000 })
+  _ = rig.flood(3ms, size: 64)
+  expect rig.flood(1ms, size: 64) >= 99_500
+}
+
 test "without learning, a limit that's too low starves the wire" {
   var rig = Rig(fixed_at(3000), plain)
   expect rig.flood(10ms) < 500
