@@ -55,6 +55,20 @@ test "the wire runs dry if the next packet's notification is still on its way" {
   expect card.status() == Progress { done: 1, ran_dry_at: none }
 }
 
+type PacketSize = u16 where 1 <= it <= max_packet_size
+
+test "a busy wire runs within 1% of its speed, and never faster" (speed: Speed, size: PacketSize) {
+  var card = SimulatedCard(Hardware { speed, memory_size: max_packet_size, notify_delay: 0s })
+  _ = card.reset(8)
+  announce(edit card, List.filled(8, piece(0, size)))
+  while card.wait(1s) {}
+
+  // A megabit a second is a bit a microsecond.
+  carried = ticks(1us) * card.sent_bytes * 8
+  possible = card.wire_free_at * speed
+  expect card.sent_bytes == 8 * Int(size) and possible * 99 <= carried * 100 <= possible * 100
+}
+
 test "an idle card's clock moves on by each wait, however long" (waits: List<(u8, u64)>) {
   var card = started_card()
   for (shift, bits) in waits {
