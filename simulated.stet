@@ -29,10 +29,10 @@ pub data Hardware {
 // Each of these lasts until the card is reset.
 pub type Fault = stuck_transmitter | lost_notifications | lost_interrupts | wrong_count(u16)
 
-// A time in nanoseconds, since a short packet takes much less than a microsecond. An Int couldn't
-// hold the longest Duration.
+// A time in femtoseconds, since each packet's time is rounded up, and a byte takes only 80
+// picoseconds on the fastest link. An Int couldn't hold a long Duration.
 type Ticks = i128
-const ticks_per_micro = 1000
+const ticks_per_micro = 1_000_000_000
 
 // A packet that the card has been told about.
 type Chain { descriptors: Int, size: Int, ready_at: Ticks }
