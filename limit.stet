@@ -27,11 +27,16 @@ data Slack {
   busy_since: MonotonicTime?,
 }
 
-pub type Limit { learning: Learning, pub readonly bytes: LimitBytes, slack: Slack? = none }
+pub type Limit {
+  pub readonly learning: Learning,
+  pub readonly bytes: LimitBytes,
+  slack: Slack? = none,
+}
   claim @learning.min_bytes <= @bytes <= @learning.max_bytes
   claim if @slack is some(slack) {
     slack.most_drained < @bytes and slack.lasted < @learning.patience
   }
+  claim every method { @learning == old @learning }
 
 pub fn Limit.new(learning: Learning) -> Limit { Limit { learning, bytes: learning.min_bytes } }
 
@@ -47,7 +52,7 @@ pub fn Limit.forget(edit self) { self = Limit(@learning) }
 // The wire went idle after a sender had been turned away with `backlog` bytes waiting.
 pub fn Limit.note_starvation(edit self, backlog: u32) {
   claim @bytes >= old @bytes
-  claim @allows(backlog) and @learning == old @learning
+  claim @allows(backlog)
   claim @bytes == old @bytes or 4 * (@bytes - 1) <= 5 * backlog
 
   // This builds on the backlog and not on the limit, so that several reports of the same shortage
@@ -60,7 +65,7 @@ pub fn Limit.note_starvation(edit self, backlog: u32) {
 // The wire has stood still since the last poll. The slack so far is kept, or traffic that comes in
 // bursts could never lower the limit.
 pub fn Limit.note_pause(edit self) {
-  claim @bytes == old @bytes and @learning == old @learning
+  claim @bytes == old @bytes
 
   if edit @slack is some(slack) { slack.busy_since = none }
 }

@@ -89,7 +89,9 @@ pub unique type Queue {
   claim every entry in @entries.items() { entry.size > 0 }
   claim @next_buffer < @buffers.count and @busy_buffers <= @buffers.count
   claim has_buffers_in_turn(@entries.items(), @next_buffer, @buffers.count)
-  claim every method { @ring_size == old @ring_size and @buffers == old @buffers }
+  claim every method {
+    @is_set_up_with(old @ring_size, old @buffers, old @limit.learning)
+  }
 
 // Whether the flattened packets hold the buffers just before `next`, in order, around the circle.
 spec fn has_buffers_in_turn(entries: [Entry], next: Int, count: Int) -> Bool {
@@ -108,6 +110,15 @@ claim never uses Card.copy_memory except [Queue.add]
 
 // The card's counts only start again when the queue's do.
 claim never uses Card.reset except [Queue.new, Queue.reset]
+
+internal spec fn Queue.is_set_up_with(
+  self,
+  ring_size: RingSize,
+  buffers: Buffers,
+  learning: Learning,
+) -> Bool {
+  @ring_size == ring_size and @buffers == buffers and @limit.learning == learning
+}
 
 internal spec fn Queue.is_announced(self) -> Bool { @announced == @written }
 
@@ -259,7 +270,9 @@ spec fn chain_size(fragments: [Fragment]) -> Int {
 }
 
 internal fn Queue.new(ring_size: RingSize, buffers: Buffers, learning: Learning) -> Queue {
-  claim Card.reset(ring_size) called and result.ring_size == ring_size
+  claim Card.reset(ring_size) called and result.is_set_up_with(ring_size, buffers, learning)
+  claim every Card.reset returned restart { result.speed == restart.speed }
+  claim result.totals == Totals {} and result.limit.is_fresh()
 
   var entries = Deque<Entry>()
   entries.reserve(ring_size)

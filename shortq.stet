@@ -41,6 +41,7 @@ pub unique type Driver {
   // Between calls, the card has been notified of every packet.
   claim @queue.is_announced()
   claim is_longest_packet(@longest_packet, @queue.speed)
+  claim every method { @hang_timeout == old @hang_timeout }
 
 // Whether this is the time that the largest packet takes on the wire, rounded up to a microsecond.
 spec fn is_longest_packet(time: Duration, speed: Speed?) -> Bool {
@@ -56,6 +57,12 @@ spec fn Driver.is_watching_from(self, now: MonotonicTime) -> Bool {
 // Resets the card, and takes charge of it.
 pub fn Driver.new(now: MonotonicTime, buffers: Buffers, options: Options = Options {}) -> Driver
     uses card.Card {
+  claim result.queue.is_set_up_with(options.ring_size, buffers, options.learning)
+  claim result.hang_timeout == options.hang_timeout
+  claim result.totals() == Totals {} and result.limit() == options.learning.min_bytes
+  claim Card.reset(options.ring_size) called
+  claim every Card.reset returned restart { result.speed() == restart.speed }
+
   transmit = Queue(options.ring_size, buffers, options.learning)
   Driver {
     longest_packet: longest_packet_at(transmit.speed),

@@ -1,4 +1,4 @@
-import ../shortq { Options }
+import ../shortq { Learning, Options }
 import ../simulated { Hardware }
 import ./rig { Rig, packet, plain, unlimited }
 
@@ -25,6 +25,16 @@ test "the limit is learned again for each speed" {
   rig.card.change_link(10_000)
   _ = rig.flood(2ms)
   expect rig.flood(10ms) >= 9950
+}
+
+test "the limit keeps its bounds at a new speed" {
+  var rig = Rig(Options { learning: Learning { min_bytes: 2000, max_bytes: 5000 } }, plain)
+  _ = rig.flood(1ms)
+  rig.card.change_link(10_000)
+  expect rig.step() == :link_change
+  expect rig.driver.limit() == 2000
+  _ = rig.flood(1ms)
+  expect rig.driver.limit() == 5000
 }
 
 test "a hang doesn't cost what has been learned" {
