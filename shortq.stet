@@ -43,6 +43,9 @@ pub unique type Driver {
   claim is_longest_packet(@longest_packet, @queue.speed)
   claim every method { @hang_timeout == old @hang_timeout }
 
+// Reading the status clears its report of a dry wire, so a second reader would hide starvation.
+claim never uses Card.status except [Driver.poll]
+
 // Whether this is the time that the largest packet takes on the wire, rounded up to a microsecond.
 spec fn is_longest_packet(time: Duration, speed: Speed?) -> Bool {
   megabits = speed else return time == 0s
@@ -85,6 +88,7 @@ pub fn Driver.speed(self) -> Speed? { @queue.speed }
 pub fn Driver.send<E>(edit self, now: MonotonicTime, fill: nonblocking fn(edit Queue) fails E)
     fails E uses card.Card {
   claim Card.notify.calls.size <= 1 except [fill]
+  claim Card.reset never called except [fill]
   claim if old @queue.totals.waiting > 0 or old @queue.speed is none {
     @deadline == old @deadline
   } else {

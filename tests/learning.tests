@@ -112,6 +112,15 @@ test "a wire that runs dry later than where the limit refused a packet hasn't st
   expect rig.driver.limit() == 3000
 }
 
+test "a send between a dry wire and its poll doesn't hide the starvation" {
+  var rig = Rig(Options {}, plain)
+  rig.fill()
+  rig.sleep(1ms)
+  rig.fill()
+  rig.poll()
+  expect rig.driver.limit() == 1876
+}
+
 test "polls that find nothing finished aren't slack" {
   var rig = Rig(Options {}, plain)
   _ = rig.flood(10ms)
