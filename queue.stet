@@ -134,9 +134,18 @@ internal spec fn Queue.has_settled(
   earlier: [Notice],
 ) -> Bool {
   tags(notices) + @owed() == tags(earlier) + before.owed()
-    and @totals.accepted == before.totals.accepted
-    and @totals.completed - before.totals.completed == sent_bytes(notices) - sent_bytes(earlier)
-    and @totals.failed - before.totals.failed == failed_bytes(notices) - failed_bytes(earlier)
+    and @totals.follows(before.totals, notices, earlier)
+}
+
+internal spec fn Totals.follows(
+  self,
+  before: Totals,
+  notices: [Notice],
+  earlier: [Notice],
+) -> Bool {
+  @accepted == before.accepted
+    and @completed - before.completed == sent_bytes(notices) - sent_bytes(earlier)
+    and @failed - before.failed == failed_bytes(notices) - failed_bytes(earlier)
 }
 
 // Whether the earlier notices are untouched, and each new one has the tag and the size of the

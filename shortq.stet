@@ -195,6 +195,7 @@ pub fn Driver.stop(take self, edit notices: List<Notice>) -> ignorable Totals us
   claim notices.size == old notices.size + (old self).queue.owed().size
   claim (old self).queue.is_named_by(notices, old notices)
   claim result.waiting == 0 and result.accepted == result.completed + result.failed
+  claim result.follows((old self).totals(), notices, old notices)
   claim Card.reset.calls.size == 1
   claim every Card.reset returned restart {
     (old self).queue.is_emptied_by(restart.done, :stopped, notices, old notices.size)
