@@ -72,7 +72,7 @@ pub fn Limit.note_pause(edit self) {
 
 // The wire has been busy ever since the last poll, and has taken `drained` bytes.
 pub fn Limit.note_busy(edit self, now: MonotonicTime, drained: Size) {
-  claim min(drained, old @bytes) <= @bytes <= old @bytes
+  claim min(drained, old @bytes) <= @bytes <= old @bytes and 2 * @bytes >= old @bytes
   claim if @bytes < old @bytes {
     old @slack is some(slack)
       and slack.busy_since is some(since)

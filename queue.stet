@@ -220,14 +220,17 @@ spec fn Queue.starved_after(self, at: Int, ran_dry_at: u16?) -> Bool {
 }
 
 // Whether the limit has changed as it should, now that the oldest `finished` packets have left. It
-// rises past a backlog that starved the wire, rises for nothing else, and only falls if the wire
-// has been busy and has finished something.
+// rises past a backlog that starved the wire, by at most a quarter, and rises for nothing else. It
+// only falls if the wire has been busy and has finished something, and then by at most half.
 internal spec fn Queue.has_learned(self, before: Queue, finished: Int, ran_dry_at: u16?) -> Bool {
   (every at in 0..finished {
     if before.starved_after(at, ran_dry_at) { @limit.allows(before.entries[at].refused_backlog) }
   })
-    and (@limit.bytes <= before.limit.bytes
-      or any at in 0..finished { before.starved_after(at, ran_dry_at) })
+    and (@limit.bytes <= before.limit.bytes or any at in 0..finished {
+      before.starved_after(at, ran_dry_at)
+        and 4 * (@limit.bytes - 1) <= 5 * before.entries[at].refused_backlog
+    })
+    and 2 * @limit.bytes >= before.limit.bytes
     and (@limit.bytes >= before.limit.bytes or (finished > 0 and ran_dry_at is none))
 }
 
