@@ -51,6 +51,8 @@ card.stet describes the card as a port, for you to provide. simulated.stet is a 
 ## How it learns
 The limit starts at one byte, which lets one packet through at a time. If the wire goes idle just where the limit had turned a sender away, the limit rises to a quarter more than was waiting then. If the wire always takes less than the limit between polls, for 100 ms of busy time, half of that slack is removed. A new link speed starts it over.
 
+Only a refusal tells the driver that you had more to send. So offer packets until one is refused, and don't stop at `limit()` yourself.
+
 demo/main.stet sends urgent packets beside a download, on the simulated card. The delay is the median time from making an urgent packet to its notice.
 
     stet build demo/main.stet -o tmp/demo && tmp/demo
@@ -73,28 +75,31 @@ bench/main.stet times the driver against a card that costs almost nothing. In ba
 
 ## What's proved
 These hold whatever the card answers.
+- **The start.** A new driver has reset the card and goes by the speed that it found, with nothing counted and the lowest limit. It keeps the `Options` and `Buffers` that it was given.
 - **Whole chains.** A packet's whole chain is written to free slots, with only its last descriptor marked as the end, or none of it is. The card is only told of whole chains.
 - **The sender's bytes.** A chain names the sender's pieces in order, or else a buffer that they're all copied to, end to end. No copy leaves the driver's buffers, or touches one whose packet hasn't had its notice.
-- **The account.** Bytes accepted equal bytes completed, failed or waiting. The waiting bytes are those of the packets that are owed a notice, and a poll moves just the bytes that its notices report.
+- **The account.** Bytes accepted equal bytes completed, failed or waiting. The waiting bytes are those of the packets that are owed a notice, and a poll or a stop moves just the bytes that its notices report.
 - **Refusals.** No packet is accepted once the limit is reached. A valid packet is only refused for a reason that's true, and an empty queue accepts it while the link is up.
 - **Notifications.** When a call returns, the card has been notified of every packet in the queue, and a batch costs at most one notification.
 - **Notices.** Each packet gets one, in order, with its tag and size, and `stop` gives all that are owed. It comes at the first poll whose count covers the packet's whole chain, or when the card is reset, and never sooner.
 - **Outcomes.** A notice says `:sent` just when a believable count covers the chain. At a hang, a change of link or a stop, that's the reset's own count, and after an impossible status every waiting packet fails.
 - **Hangs.** No run of polls and sends puts off a waiting queue's deadline without a notice, and a poll at the deadline gives at least one. Each time that it's renewed, it allows the hang timeout, plus the largest packet's time at the link's speed.
-- **Resets.** A poll resets the card just when it sees an impossible count, a change of link, or a deadline that has come with packets waiting and either none of them finished (`:hang`) or all of them (`:missed_interrupt`, which fails no packet). The driver then goes by the speed that the reset found.
-- **The limit.** It stays within its bounds. A reset forgets it just when the speed differs. Otherwise it only rises when the wire ran dry just where the limit had turned a sender away, and then it passes that backlog or reaches its upper bound. It only falls in a poll that finds packets finished and a wire that hasn't run dry.
+- **Resets.** A poll resets the card just when it sees an impossible count, a change of link, or a deadline that has come with packets waiting and either none of them finished (`:hang`) or all of them (`:missed_interrupt`, which fails no packet). The driver then goes by the speed that the reset found. A send never resets the card.
+- **The limit.** It stays within the bounds that it was given. A reset forgets it just when the speed differs. Otherwise it only rises when the wire ran dry just where the limit had turned a sender away, and then it passes that backlog, by at most a quarter and a byte, or reaches its upper bound. It only falls in a poll that finds packets finished and a wire that hasn't run dry, and then by at most half.
 - **No panics.** From its start to its stop, each of the driver's calls ends and none panics, until it has accepted 2^63 bytes. That takes 23 years at 100 Gb/s.
 
 ### Where the proofs stop
 - They're about the calls that the driver makes to the card, and not what the card does with them. Only the driver may use the card, whose operations have to return without panicking. A count that's wrong but believable is trusted.
 - A sender has to leave a packet's memory alone until its notice, and keep out of the driver's buffers. The driver doesn't check that a fragment's address is good.
+- Every call, `queue.add` included, has to reach the driver's own card, and nothing checks that. It uses the nearest `with Card` around it, so with two cards, end one's batch before you begin the other's.
 - `send` is proved for closures that offer packets with `add`, and not for one that panics or swaps the queue for another driver's.
-- The host has to poll at the deadline. Running out of memory isn't covered.
+- The host has to poll at the deadline, and call `stop`, since a driver that's just dropped leaves the card sending. Running out of memory isn't covered.
 
 ## What's only tested
-- The limit falls when slack lasts, and by how much, and the exact height that it rises to. From 10 Mb/s to 10 Gb/s, it keeps the wire at least 98% busy, and settles within a quarter of what one refill's round trip and two packets need.
+- The limit falls when slack has lasted, with only busy time counted, and the exact sizes of its steps.
+- From 10 Mb/s to 10 Gb/s, with a refill's round trip of up to 220 µs, it keeps the wire at least 98% busy, and settles within a quarter of what that round trip and two packets need. The ring has to hold that much, and so do the buffers if the packets are flattened.
 - On the simulated card, the wire carries the sender's bytes, a healthy card meets its deadlines, and after any run of faults the wire gets busy again, behind a short queue.
-- Which refusal comes first when several apply, that `send` calls `fill`, and that the driver goes by the `Options` and `Buffers` that it was given.
+- Which refusal comes first when several apply, and that `send` calls `fill`.
 - The simulated card itself.
 
 tests/model.tests compares the driver with a plain list that learns its own limit, over generated steps and faults. tests/answers.tests gives it answers that disagree with each other.

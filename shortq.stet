@@ -27,7 +27,7 @@ pub data Options {
   hang_timeout: Duration = 1s,
 } where hang_timeout > 0s
 
-// Drives one card, so every call needs the same provider of Card.
+// Drives one card, so every call, and each `add` to its queue, needs the same provider of Card.
 pub unique type Driver {
   queue: Queue,
   hang_timeout: Duration,
@@ -77,7 +77,8 @@ pub fn Driver.new(now: MonotonicTime, buffers: Buffers, options: Options = Optio
 
 pub fn Driver.totals(self) -> Totals { @queue.totals }
 
-// No packet is accepted while this many bytes are waiting.
+// No packet is accepted while this many bytes are waiting. Offer it anyway, since the limit can
+// only rise once it has refused one.
 pub fn Driver.limit(self) -> Int { @queue.limit.bytes }
 
 // The link's speed as of the last poll, or none if it's down.
