@@ -32,6 +32,7 @@ pub fn hang_ends(edit driver: Driver, calls: [Call], edit notices: List<Notice>)
 
   deadline = driver.deadline
   for call in calls {
+    // A notice is never taken back, and until the first one the deadline stands.
     invariant notices.size >= old notices.size
     invariant if (old driver).totals().waiting > 0 and notices.size == old notices.size {
       driver.totals().waiting > 0 and driver.deadline == deadline
