@@ -1,10 +1,6 @@
 import ../shortq { Learning, Options }
 import ../simulated { Hardware }
-import ./rig { Rig, packet, plain }
-
-fn fixed_at(bytes: Int) -> Options {
-  Options { learning: Learning { min_bytes: bytes, max_bytes: bytes } }
-}
+import ./rig { Rig, fixed_at, packet, plain }
 
 test "a packet may cross the limit, and none follows it" {
   var rig = Rig(fixed_at(3000))

@@ -19,12 +19,26 @@ pub const plain = Hardware { ..capturing, is_capturing: false }
 // For tests that aren't about the limit.
 pub const unlimited = Options { learning: Learning { min_bytes: 1 << 30 } }
 
-pub fn Rig.new(options: Options = unlimited, hardware: Hardware = capturing) -> Rig {
+pub fn Rig.new(
+  options: Options = unlimited,
+  hardware: Hardware = capturing,
+  reserved: Buffers = buffers,
+) -> Rig {
   var card = SimulatedCard(hardware)
   card.memory[..packet_memory].copy_from(pattern)
   now = card.now()
-  driver = with Card = edit card { Driver(now, buffers, options) }
+  driver = with Card = edit card { Driver(now, reserved, options) }
   Rig { card, driver }
+}
+
+pub fn fixed_at(bytes: Int) -> Options {
+  Options { learning: Learning { min_bytes: bytes, max_bytes: bytes } }
+}
+
+// A rig with memory on both sides of its buffers, which are the bytes 65,536 to 83,967.
+pub fn Rig.roomy(options: Options = fixed_at(100_000)) -> Rig {
+  hardware = Hardware { ..capturing, memory_size: 1 << 17 }
+  Rig(options, hardware, Buffers { address: 65_536, count: 2 })
 }
 
 // Offers some packets in one batch. Those that are accepted are tagged 0, 1, 2 and so on.

@@ -1,0 +1,85 @@
+// A host that forwards packets has a batch open on each of two cards.
+
+import ../card { Card }
+import ../shortq { Admission, Fragment, Notice }
+import ./rig { Rig, contents, packet }
+
+type Side = outer | inner
+data Offer { side: Side, tag: u64, fragments: List<Fragment> }
+
+// Opens a batch on `inner` inside one on `outer`, and makes every offer from there.
+fn forward(edit outer: Rig, edit inner: Rig, offers: [Offer]) -> ignorable List<Admission> {
+  var answers = List<Admission>()
+  (outer_now, inner_now) = (outer.card.now(), inner.card.now())
+  with Card = edit outer.card {
+    outer.driver.send(outer_now, (edit outer_queue) => {
+      with Card = edit inner.card {
+        inner.driver.send(inner_now, (edit inner_queue) => {
+          for Offer { side, tag, fragments } in offers {
+            answers.push(match side {
+              :outer => outer_queue.add(tag, fragments)
+              :inner => inner_queue.add(tag, fragments)
+            })
+          }
+        })
+      }
+    })
+  }
+
+  answers
+}
+
+fn sent(tag: u64, size: Int) -> Notice { Notice { tag, size, outcome: :sent } }
+
+test "in nested batches, each card sends its own packets, for one notification" {
+  var a = Rig.roomy(), b = Rig.roomy()
+  forward(edit a, edit b, [
+    Offer { side: :outer, tag: 1, fragments: packet([100]) },
+    Offer { side: :inner, tag: 2, fragments: packet([200]) },
+    Offer { side: :outer, tag: 3, fragments: packet([300]) },
+  ])
+
+  expect a.card.notifications == 1 and b.card.notifications == 1
+  a.drain()
+  b.drain()
+  expect a.card.captured == [packet([100]), packet([300])].map(contents)
+  expect a.notices == [sent(1, 100), sent(3, 300)]
+  expect b.card.captured == [contents(packet([200]))]
+  expect b.notices == [sent(2, 200)]
+}
+
+test "a packet is flattened in the memory of its own batch's card" {
+  var a = Rig.roomy(), b = Rig.roomy()
+  a.card.memory[..90].fill(1)
+  b.card.memory[..90].fill(2)
+  untouched = copy b.card
+  forward(edit a, edit b, [
+    Offer {
+      side: :outer,
+      tag: 1,
+      fragments: List.filled_by(9, at => Fragment { address: u64(10 * at), size: 10 }),
+    },
+  ])
+
+  a.drain()
+  expect a.card.captured == [List.filled(90, u8(1))]
+
+  // A write would show in its ring, a copy in its memory, and a notification in its count.
+  expect b.card == untouched
+}
+
+test "a failure that ends both batches leaves each one announced" {
+  var a = Rig.roomy(), b = Rig.roomy()
+  offers = [
+    Offer { side: :outer, tag: 1, fragments: packet([100]) },
+    Offer { side: :inner, tag: 2, fragments: packet([200]) },
+    Offer { side: :outer, tag: 3, fragments: [] },
+  ]
+
+  expect forward(edit a, edit b, offers) fails :empty
+  expect a.card.notifications == 1 and b.card.notifications == 1
+  a.drain()
+  b.drain()
+  expect a.card.captured == [contents(packet([100]))]
+  expect b.card.captured == [contents(packet([200]))]
+}
