@@ -1,7 +1,7 @@
 // A host that forwards packets has a batch open on each of two cards.
 
 import ../card { Card }
-import ../shortq { Admission, Fragment, Notice }
+import ../shortq { Admission, Fragment, Learning, Notice, Options }
 import ./rig { Rig, contents, packet }
 
 type Side = outer | inner
@@ -82,4 +82,32 @@ test "a failure that ends both batches leaves each one announced" {
   b.drain()
   expect a.card.captured == [contents(packet([100]))]
   expect b.card.captured == [contents(packet([200]))]
+}
+
+type PieceSize = Int where 0 <= it <= 700
+type Pieces = List<PieceSize> where it.size <= 12
+
+test "each card and its driver do just what they would alone" (rounds: List<List<(Side, Pieces)>>) {
+  options = Options { ring_size: 16, learning: Learning { min_bytes: 5000 } }
+  var nested = [Rig(options), Rig(options)], alone = [Rig(options), Rig(options)]
+  for round in rounds {
+    var offers = List<Offer>()
+    for at, (side, pieces) in round {
+      fragments = packet(pieces.map(size => Int(size)) + [1], start: at * 13 % 20_000)
+      offers.push(Offer { side, tag: u64(at), fragments })
+    }
+
+    answers = forward(edit nested[0], edit nested[1], offers)
+    for at, side in Side.all {
+      own = offers.filter(offer => offer.side == side)
+      var unused = Rig()
+      expect own.map(offer => answers[Int(offer.tag)])
+        == forward(edit unused, edit alone[at], own.map(offer => Offer { ..offer, side: :inner }))
+
+      nested[at].step()
+      alone[at].step()
+      expect nested[at].card == alone[at].card
+      expect nested[at].notices == alone[at].notices
+    }
+  }
 }
