@@ -111,3 +111,21 @@ test "each card and its driver do just what they would alone" (rounds: List<List
     }
   }
 }
+
+test "a sender that swaps two queues leaves each driver with its own packets" {
+  var a = Rig.roomy(), b = Rig.roomy()
+  (a.next_tag, b.next_tag) = (1, 2)
+  _ = a.send([packet([100])])
+  _ = b.send([packet([200])])
+  now = a.card.now()
+  with Card = edit a.card {
+    a.driver.send(now, (edit a_queue) => {
+      with Card = edit b.card {
+        b.driver.send(now, (edit b_queue) => swap(edit a_queue, edit b_queue))
+      }
+    })
+  }
+
+  a.drain()
+  expect a.notices == [sent(1, 100)]
+}
