@@ -1,0 +1,64 @@
+#!/bin/sh
+# Checks that a sender can do nothing with a batch but offer packets to it while it's open. Each
+# other use has to be refused by the compiler, as it would be in a user's project.
+
+mkdir -p tmp
+program=tmp/misuse.stet
+trap 'rm -f $program' EXIT
+status=0
+
+# Checks a host that runs the statements $1 inside two nested batches, a and b, and declares $2.
+check() {
+  cat > $program <<END
+import shortq { Admission, BadPacket, Buffers, Driver, Fragment }
+import shortq/card { Card }
+import shortq/simulated { SimulatedCard }
+$2
+
+fn main() {
+  now = Clock.monotonic()
+  buffers = Buffers { address: 65_536, count: 2 }
+  packet = [Fragment { address: 0, size: 100 }]
+  with Card = SimulatedCard() {
+    var first = Driver(now, buffers)
+    first.send(now, (edit a) => {
+      with Card = SimulatedCard() {
+        var second = Driver(now, buffers)
+        second.send(now, (edit b) => { $1 })
+      }
+    })
+  }
+}
+END
+  stet check $program 2>&1
+}
+
+# Takes the code of the error that's expected, and then the arguments of `check`.
+refuses() {
+  if report=$(check "$2" "$3"); then
+    echo "This compiles: $2 $3"
+    status=1
+  elif ! echo "$report" | grep -q "^$program:.*: error: $1:"; then
+    echo "This isn't refused as $1: $2 $3"
+    echo "$report"
+    status=1
+  fi
+}
+
+report=$(check '_ = a.add(1, packet); _ = b.add(2, packet)') || { echo "$report"; exit 1; }
+
+# What a batch lends can't be swapped, replaced or kept.
+refuses function-stored 'swap(edit a, edit b)'
+refuses move-borrowed 'a = b'
+refuses move-borrowed '_ = [a]'
+
+# There's no other way to a queue.
+refuses private-field '' 'fn mix(edit x: Driver, edit y: Driver) { swap(edit x.queue, edit y.queue) }'
+refuses unknown-name '' 'type Kept { queue: shortq.Queue }'
+refuses not-listed '' 'import shortq/queue { Queue }'
+
+# Nothing comes between a batch's packets and their notification.
+refuses edit-overlap 'first = Driver(now, buffers)'
+refuses waits '_ = tasks.sleep(1s)' 'import tasks'
+
+exit $status
