@@ -3,7 +3,6 @@
 ## Open questions
 - **Should the driver resend what a reset throws away?** SPEC.md only says that it recovers. Here those packets fail, and their senders are told. That lets a sender put urgent packets first again, which matters most just after the link has slowed down.
 - **May one packet cross the limit?** Here it may: a packet is added while fewer bytes than the limit are waiting, whatever its size. Otherwise a packet that's larger than the limit could never go.
-- **Should a driver be tied to its card?** Here the host provides the card for each call. If it nests two cards' batches, the outer queue's `add` writes to the inner card, and the outer card is told of slots that were never written. Swapping the two queues sends notices to the wrong host. Lending `fill` an `add` function in place of the queue should rule out both, but changes every caller.
 - **Should `add` check addresses?** Here it trusts them. A fragment inside the driver's buffers is accepted, and can go out with another packet's bytes. The driver could refuse those, but it would have to be told the memory's bounds to refuse any other bad address.
 - **Should `stop` be compulsory?** Here a driver may be dropped, and then the card goes on reading packets that never get a notice. `must finish` would forbid that, and make every host stop the driver on each path that fails.
 - **Should the limit rise without a refusal?** Here it doesn't, so a sender that stops at `limit()` by itself keeps it at one byte. If reaching the limit were enough, a lone packet on a quiet wire could raise it.
@@ -18,6 +17,8 @@
 6. What goes on the wire is what the sender gave, flattened or not.
 7. A hang, lost interrupts or a change of link never stop or slow the queue for good.
 8. No answer from the card makes the driver panic.
+9. A packet reaches only the card of the batch that it was offered to, and its notice comes only from that batch's driver.
+10. A sender can't swap, replace or keep a driver's queue, or offer a packet once its batch has ended.
 
 ## Other rules
 - Empty fragments are skipped, and don't count toward the 8 pieces.

@@ -5,7 +5,7 @@ A transmit driver for an invented network card. A packet in the card's ring can'
     stet add PATH/TO/shortq local/shortq
 
 ```stet
-import local/shortq { Buffers, Driver, Fragment, Notice }
+import local/shortq { Buffers, Driver, Fragment, Notice, without_waiting }
 import local/shortq/card { Card }
 import local/shortq/simulated { SimulatedCard }
 
@@ -21,9 +21,9 @@ fn main() {
   while notices.size < 1000 {
     // Offer packets until one is refused. The card is notified once, when the closure ends.
     with Card = edit card {
-      driver.send(now, (edit queue) => {
-        while next_tag < 1000 and queue.add(next_tag, packet) is :accepted { next_tag += 1 }
-      })
+      without_waiting(no_wait => driver.send(now, no_wait, add => {
+        while next_tag < 1000 and add(next_tag, packet) is :accepted { next_tag += 1 }
+      }))
     }
 
     // Poll on each interrupt, and at the driver's deadline even if there's none.
@@ -40,8 +40,9 @@ fn main() {
 | Call | What it does |
 |-|-|
 | `Driver(now, buffers, options)` | Resets the card. `Options` sets the ring's size, the time that counts as a hang, and the limit's bounds and patience. |
-| `send(now, fill)` | Lends the queue to `fill`, and then notifies the card once. |
-| `queue.add(tag, fragments)` | Returns `:accepted`, or else `:limit_reached`, `:ring_full`, `:buffers_full` or `:link_down`, and then you offer the packet again after a poll. It fails unless the packet has 1 to 9,216 bytes. A packet with more than 8 pieces is copied into a buffer. |
+| `without_waiting(work)` | Gives `work` the `NoWait` that `send` needs. The compiler refuses any wait inside it, since that would hold up a batch's notification. One can serve several batches. |
+| `send(now, no_wait, fill)` | Lends `fill` the function `add`, and then notifies the card once. `add` always uses the card that its `send` was given, so two cards' batches can be nested. |
+| `add(tag, fragments)` | Returns `:accepted`, or else `:limit_reached`, `:ring_full`, `:buffers_full` or `:link_down`, and then you offer the packet again after a poll. It fails unless the packet has 1 to 9,216 bytes. A packet with more than 8 pieces is copied into a buffer. |
 | `poll(now, edit notices)` | Appends a notice for each finished packet, whose memory is then yours again. After a hang, a missed interrupt, a change of link or an impossible count, it resets the card, fails the packets that hadn't left and returns the cause. |
 | `stop(edit notices)` | Stops the card, and gives the notices that are still owed. |
 | `totals()`, `limit()`, `speed()`, `deadline` | Read the driver's state. |
@@ -91,8 +92,8 @@ These hold whatever the card answers.
 ### Where the proofs stop
 - They're about the calls that the driver makes to the card, and not what the card does with them. Only the driver may use the card, whose operations have to return without panicking. A count that's wrong but believable is trusted.
 - A sender has to leave a packet's memory alone until its notice, and keep out of the driver's buffers. The driver doesn't check that a fragment's address is good.
-- Every call, `queue.add` included, has to reach the driver's own card, and nothing checks that. It uses the nearest `with Card` around it, so with two cards, end one's batch before you begin the other's.
-- `send` is proved for closures that offer packets with `add`, and not for one that panics or swaps the queue for another driver's.
+- The host has to provide the same card for each of a driver's own calls, and nothing checks that.
+- `send` is proved for closures that offer packets with `add`, and not for one that panics.
 - The host has to poll at the deadline, and call `stop`, since a driver that's just dropped leaves the card sending. Running out of memory isn't covered.
 
 ## What's only tested

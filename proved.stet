@@ -1,10 +1,10 @@
-// This brings the package's public modules together, so that queue.stet's claims about who may use
+// This brings the package's public modules together, so that shortq.stet's claims about who may use
 // the card's ring are checked against all of them. It also has the claims that are about several
 // calls. The package's users can't import it.
 
 import ./card
 import ./queue
-import ./shortq { Buffers, Driver, Fragment, Notice, Options }
+import ./shortq { Buffers, Driver, Fragment, Notice, Options, without_waiting }
 import ./simulated
 
 // Something that a host does, at any time that it likes.
@@ -13,15 +13,11 @@ pub type Call = poll(MonotonicTime) | send(MonotonicTime, List<(u64, List<Fragme
 fn perform(edit driver: Driver, call: Call, edit notices: List<Notice>) {
   match call {
     :poll(now) => driver.poll(now, edit notices)
-    :send(now, packets) => driver.send(now, (edit transmit) => {
-      spec waiting = transmit.totals.waiting
+    :send(now, packets) => without_waiting(no_wait => driver.send(now, no_wait, add => {
       for (tag, fragments) in packets {
-        // This saves `hang_ends` a long search.
-        invariant transmit.totals.waiting >= waiting
-
-        _ = transmit.add(tag, fragments) catch _ {}
+        _ = add(tag, fragments) catch _ {}
       }
-    })
+    }))
   }
 }
 

@@ -1,7 +1,5 @@
 // The packets that the card has been given, and the account of their bytes.
 
-pub module
-
 import ./card {
   Card, Descriptor, Progress, Restart, RingSize, Speed, max_chain_size, max_packet_size,
 }
@@ -58,7 +56,7 @@ type Entry {
 }
   claim 1 <= @descriptors <= @size <= max_packet_size
 
-pub unique type Queue {
+internal unique type Queue {
   ring_size: RingSize,
   entries: Deque<Entry>,
   internal readonly totals: Totals = Totals {},
@@ -102,14 +100,6 @@ spec fn has_buffers_in_turn(entries: [Entry], next: Int, count: Int) -> Bool {
     }
   }
 }
-
-// Only `add` moves `written` on, by one whole chain, and only `announce` shows it to the card.
-claim never uses Card.write except [Queue.add]
-claim never uses Card.notify except [Queue.announce]
-claim never uses Card.copy_memory except [Queue.add]
-
-// The card's counts only start again when the queue's do.
-claim never uses Card.reset except [Queue.new, Queue.reset]
 
 internal spec fn Queue.is_set_up_with(
   self,
@@ -292,10 +282,8 @@ internal fn Queue.new(ring_size: RingSize, buffers: Buffers, learning: Learning)
   Queue { ring_size, entries, limit: Limit(learning), speed, buffers }
 }
 
-// Offers a packet. If it's accepted, its memory has to stay as it is until its notice, which will
-// have the same tag.
-pub fn Queue.add(edit self, tag: u64, fragments: [Fragment]) -> Admission fails BadPacket
-    uses card.Card {
+// Answers a sender's offer of a packet.
+internal fn Queue.add(edit self, tag: u64, fragments: [Fragment]) -> Admission fails BadPacket {
   claim terminates
   claim before totals_are_full() { old @totals.accepted + size_of(fragments) > Int.max_value() }
   claim fails == not (1 <= size_of(fragments) <= max_packet_size)

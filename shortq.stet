@@ -4,7 +4,7 @@ pub module
 
 import ./card { Card, RingSize, Speed, max_packet_size }
 import ./limit
-import ./queue
+import ./queue { Queue }
 
 pub type Admission = queue.Admission
 pub type BadPacket = queue.BadPacket
@@ -15,7 +15,6 @@ pub type Learning = limit.Learning
 pub type LimitBytes = limit.LimitBytes
 pub type Notice = queue.Notice
 pub type Outcome = queue.Outcome
-pub type Queue = queue.Queue
 pub type Totals = queue.Totals
 
 pub data Options {
@@ -27,7 +26,7 @@ pub data Options {
   hang_timeout: Duration = 1s,
 } where hang_timeout > 0s
 
-// Drives one card, so every call, and each `add` to its queue, needs the same provider of Card.
+// Drives one card, so each of its calls needs the same provider of Card.
 pub unique type Driver {
   queue: Queue,
   hang_timeout: Duration,
@@ -42,6 +41,14 @@ pub unique type Driver {
   claim @queue.is_announced()
   claim is_longest_packet(@longest_packet, @queue.speed)
   claim every method { @hang_timeout == old @hang_timeout }
+
+// Only `add` moves `written` on, by one whole chain, and only `announce` shows it to the card.
+claim never uses Card.write except [Queue.add]
+claim never uses Card.notify except [Queue.announce]
+claim never uses Card.copy_memory except [Queue.add]
+
+// The card's counts only start again when the queue's do.
+claim never uses Card.reset except [Queue.new, Queue.reset]
 
 // Reading the status clears its report of a dry wire, so a second reader would hide starvation.
 claim never uses Card.status except [Driver.poll]
@@ -84,10 +91,21 @@ pub fn Driver.limit(self) -> Int { @queue.limit.bytes }
 // The link's speed as of the last poll, or none if it's down.
 pub fn Driver.speed(self) -> Speed? { @queue.speed }
 
-// Lets `fill` add any number of packets, and then notifies the card once, even if `fill` fails.
-// This is the only way to reach the queue, so a sender can't forget to end its batch.
-pub fn Driver.send<E>(edit self, now: MonotonicTime, fill: nonblocking fn(edit Queue) fails E)
-    fails E uses card.Card {
+// Shows that the code which has it can't wait. A batch that waited would leave its packets without
+// a notification meanwhile, and `fill` can't be a `nonblocking fn`, since it takes a function.
+pub check NoWait {}
+
+pub fn without_waiting<E>(work: nonblocking fn(NoWait) fails E) fails E { work(NoWait {}) }
+
+// Lends `fill` a function that offers a packet, and then notifies the card once, even if `fill`
+// fails. If a packet is accepted, its memory has to stay as it is until its notice, which will have
+// the same tag.
+pub fn Driver.send<E>(
+  edit self,
+  now: MonotonicTime,
+  _no_wait: NoWait,
+  fill: fn(add: fn(tag: u64, fragments: [Fragment]) -> Admission fails BadPacket) fails E,
+) fails E uses card.Card {
   claim Card.notify.calls.size <= 1 except [fill]
   claim Card.reset never called except [fill]
   claim if old @queue.totals.waiting > 0 or old @queue.speed is none {
@@ -100,7 +118,9 @@ pub fn Driver.send<E>(edit self, now: MonotonicTime, fill: nonblocking fn(edit Q
   // the link down, the deadline has to come, in case the link's interrupt is lost.
   if @is_idle() and @speed() is not none { @restart_watchdog(now) }
 
-  fill(edit @queue) catch problem {
+  // A closure uses the card that's provided where it's written, whoever calls it. And unlike the
+  // queue itself, it can't be swapped or kept.
+  fill((tag, fragments) => @queue.add(tag, fragments)) catch problem {
     @queue.announce()
     fail problem
   }

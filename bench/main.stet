@@ -1,6 +1,6 @@
 // Times the driver by itself, against a card that sends everything as soon as it's told.
 
-import shortq { Buffers, Driver, Fragment, Learning, Notice, Options }
+import shortq { Buffers, Driver, Fragment, Learning, Notice, Options, without_waiting }
 import shortq/card { Card, Descriptor, Progress, Restart, RingSize }
 
 type InstantCard { ring: List<Descriptor> = [], announced: u16 = 0, copied: Int = 0 }
@@ -28,11 +28,11 @@ fn time(pieces: Size, batch_size: Int) {
   with Card = InstantCard {} {
     var driver = Driver(start, buffers, options)
     for first in 0..packet_count by batch_size {
-      driver.send(start, (edit queue) => {
+      without_waiting(no_wait => driver.send(start, no_wait, add => {
         for tag in first..min(first + batch_size, packet_count) {
-          if queue.add(u64(tag), fragments) is not :accepted { panic("a batch fits in the ring") }
+          if add(u64(tag), fragments) is not :accepted { panic("a batch fits in the ring") }
         }
-      })
+      }))
 
       notices.clear()
       driver.poll(start, edit notices)

@@ -1,7 +1,7 @@
 // A download and a stream of urgent packets share one card, first with only the ring to limit them
 // and then with a learned limit. Meanwhile the link changes speed, and the card hangs.
 
-import shortq { Buffers, Driver, Fragment, Learning, Notice, Options }
+import shortq { Buffers, Driver, Fragment, Learning, Notice, Options, without_waiting }
 import shortq/card { Card }
 import shortq/simulated { SimulatedCard }
 
@@ -37,15 +37,15 @@ fn Host.new(learning: Learning) -> Host {
 fn Host.offer(edit self) {
   now = @card.now()
   with Card = edit @card {
-    @driver.send(now, (edit queue) => {
+    without_waiting(no_wait => @driver.send(now, no_wait, add => {
       while @unsent.first() is some(made) {
-        if queue.add(urgent_tag, urgent_packet) is not :accepted { return }
+        if add(urgent_tag, urgent_packet) is not :accepted { return }
         @in_flight.push_back(made)
         @unsent.pop_front()
       }
 
-      while queue.add(bulk_tag, bulk_packet) is :accepted {}
-    })
+      while add(bulk_tag, bulk_packet) is :accepted {}
+    }))
   }
 }
 

@@ -10,7 +10,7 @@ status=0
 # Checks a host that runs the statements $1 inside two nested batches, a and b, and declares $2.
 check() {
   cat > $program <<END
-import shortq { Admission, BadPacket, Buffers, Driver, Fragment }
+import shortq { Admission, BadPacket, Buffers, Driver, Fragment, NoWait, without_waiting }
 import shortq/card { Card }
 import shortq/simulated { SimulatedCard }
 $2
@@ -21,12 +21,12 @@ fn main() {
   packet = [Fragment { address: 0, size: 100 }]
   with Card = SimulatedCard() {
     var first = Driver(now, buffers)
-    first.send(now, (edit a) => {
+    without_waiting(no_wait => first.send(now, no_wait, a => {
       with Card = SimulatedCard() {
         var second = Driver(now, buffers)
-        second.send(now, (edit b) => { $1 })
+        second.send(now, no_wait, b => { $1 })
       }
-    })
+    }))
   }
 }
 END
@@ -45,12 +45,14 @@ refuses() {
   fi
 }
 
-report=$(check '_ = a.add(1, packet); _ = b.add(2, packet)') || { echo "$report"; exit 1; }
+report=$(check '_ = a(1, packet); _ = b(2, packet)') || { echo "$report"; exit 1; }
 
 # What a batch lends can't be swapped, replaced or kept.
 refuses function-stored 'swap(edit a, edit b)'
-refuses move-borrowed 'a = b'
-refuses move-borrowed '_ = [a]'
+refuses function-stored 'a = b'
+refuses function-stored '_ = [a]'
+refuses function-stored '_ = Kept { add: (tag, fragments) => a(tag, fragments) }' \
+  'data Kept { add: later fn(u64, [Fragment]) -> Admission fails BadPacket }'
 
 # There's no other way to a queue.
 refuses private-field '' 'fn mix(edit x: Driver, edit y: Driver) { swap(edit x.queue, edit y.queue) }'
@@ -60,5 +62,9 @@ refuses not-listed '' 'import shortq/queue { Queue }'
 # Nothing comes between a batch's packets and their notification.
 refuses edit-overlap 'first = Driver(now, buffers)'
 refuses waits '_ = tasks.sleep(1s)' 'import tasks'
+
+# A NoWait can't be forged, or taken to where waiting is allowed.
+refuses private-field '_ = NoWait {}'
+refuses unmet-trait 'var kept: NoWait? = none; without_waiting(lent => kept = lent)'
 
 exit $status

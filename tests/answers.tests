@@ -2,7 +2,7 @@
 // card can move on, or break, between its status and its reset.
 
 import ../card { Card, Descriptor, Progress, Restart, RingSize, Speed }
-import ../shortq { Cause, Driver, Notice, Outcome }
+import ../shortq { Cause, Driver, Notice, Outcome, without_waiting }
 import ./rig { buffers, packet }
 
 data ScriptedCard {
@@ -27,9 +27,9 @@ fn started() -> Driver {
 // Offers packets of 1,000 bytes, in two descriptors each.
 fn offer(edit driver: Driver, count: Int) {
   with Card = ScriptedCard {} {
-    driver.send(start, (edit queue) => {
-      for tag in 0..count { _ = queue.add(u64(tag), packet([500, 500])) }
-    })
+    without_waiting(no_wait => driver.send(start, no_wait, add => {
+      for tag in 0..count { _ = add(u64(tag), packet([500, 500])) }
+    }))
   }
 }
 
@@ -153,11 +153,11 @@ test "whatever the card answers, each packet gets one notice" (
 
     now = if is_late { driver.deadline } else { driver.deadline - 1ms }
     with Card = card {
-      driver.send(now, (edit queue) => {
+      without_waiting(no_wait => driver.send(now, no_wait, add => {
         for pieces in [2, 9, 1] {
-          if queue.add(accepted, packet(List.filled(pieces, 10))) is :accepted { accepted += 1 }
+          if add(accepted, packet(List.filled(pieces, 10))) is :accepted { accepted += 1 }
         }
-      })
+      }))
 
       driver.poll(now, edit notices)
     }

@@ -1,7 +1,9 @@
 // A driver and its simulated card, with the notices that it has given so far.
 
 import ../card { Card }
-import ../shortq { Admission, Buffers, Cause, Driver, Fragment, Learning, Notice, Options, Outcome }
+import ../shortq {
+  Admission, Buffers, Cause, Driver, Fragment, Learning, Notice, Options, Outcome, without_waiting,
+}
 import ../simulated { Hardware, SimulatedCard }
 
 pub data Rig { card: SimulatedCard, driver: Driver, notices: List<Notice> = [], next_tag: u64 = 0 }
@@ -46,13 +48,13 @@ pub fn Rig.send(edit self, packets: [List<Fragment>]) -> List<Admission> {
   var answers = List<Admission>()
   now = @card.now()
   with Card = edit @card {
-    @driver.send(now, (edit queue) => {
+    without_waiting(no_wait => @driver.send(now, no_wait, add => {
       for packet in packets {
-        answer = queue.add(@next_tag, packet)
+        answer = add(@next_tag, packet)
         if answer is :accepted { @next_tag += 1 }
         answers.push(answer)
       }
-    })
+    }))
   }
 
   answers
@@ -87,9 +89,9 @@ pub fn Rig.fill(edit self, size: Int = 1500) {
   fragments = packet([size])
   now = @card.now()
   with Card = edit @card {
-    @driver.send(now, (edit queue) => {
-      while queue.add(@next_tag, fragments) is :accepted { @next_tag += 1 }
-    })
+    without_waiting(no_wait => @driver.send(now, no_wait, add => {
+      while add(@next_tag, fragments) is :accepted { @next_tag += 1 }
+    }))
   }
 }
 

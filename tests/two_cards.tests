@@ -1,7 +1,7 @@
 // A host that forwards packets has a batch open on each of two cards.
 
 import ../card { Card }
-import ../shortq { Admission, Fragment, Learning, Notice, Options }
+import ../shortq { Admission, Fragment, Learning, Notice, Options, without_waiting }
 import ./rig { Rig, contents, packet }
 
 type Side = outer | inner
@@ -12,18 +12,18 @@ fn forward(edit outer: Rig, edit inner: Rig, offers: [Offer]) -> ignorable List<
   var answers = List<Admission>()
   (outer_now, inner_now) = (outer.card.now(), inner.card.now())
   with Card = edit outer.card {
-    outer.driver.send(outer_now, (edit outer_queue) => {
+    without_waiting(no_wait => outer.driver.send(outer_now, no_wait, add_outer => {
       with Card = edit inner.card {
-        inner.driver.send(inner_now, (edit inner_queue) => {
+        inner.driver.send(inner_now, no_wait, add_inner => {
           for Offer { side, tag, fragments } in offers {
             answers.push(match side {
-              :outer => outer_queue.add(tag, fragments)
-              :inner => inner_queue.add(tag, fragments)
+              :outer => add_outer(tag, fragments)
+              :inner => add_inner(tag, fragments)
             })
           }
         })
       }
-    })
+    }))
   }
 
   answers
@@ -110,22 +110,4 @@ test "each card and its driver do just what they would alone" (rounds: List<List
       expect nested[at].notices == alone[at].notices
     }
   }
-}
-
-test "a sender that swaps two queues leaves each driver with its own packets" {
-  var a = Rig.roomy(), b = Rig.roomy()
-  (a.next_tag, b.next_tag) = (1, 2)
-  _ = a.send([packet([100])])
-  _ = b.send([packet([200])])
-  now = a.card.now()
-  with Card = edit a.card {
-    a.driver.send(now, (edit a_queue) => {
-      with Card = edit b.card {
-        b.driver.send(now, (edit b_queue) => swap(edit a_queue, edit b_queue))
-      }
-    })
-  }
-
-  a.drain()
-  expect a.notices == [sent(1, 100)]
 }
