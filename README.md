@@ -77,6 +77,7 @@ bench/main.stet times the driver against a card that costs almost nothing. In ba
 ## What's proved
 These hold whatever the card answers.
 - **The start.** A new driver has reset the card and goes by the speed that it found, with nothing counted and the lowest limit. It keeps the `Options` and `Buffers` that it was given.
+- **Offers.** What's said here of a packet holds for the `add` that `send` lends. After a batch, its driver owes new notices for just the packets that `add` accepted.
 - **Whole chains.** A packet's whole chain is written to free slots, with only its last descriptor marked as the end, or none of it is. The card is only told of whole chains.
 - **The sender's bytes.** A chain names the sender's pieces in order, or else a buffer that they're all copied to, end to end. No copy leaves the driver's buffers, or touches one whose packet hasn't had its notice.
 - **The account.** Bytes accepted equal bytes completed, failed or waiting. The waiting bytes are those of the packets that are owed a notice, and a poll or a stop moves just the bytes that its notices report.
@@ -95,6 +96,9 @@ These hold whatever the card answers.
 - The host has to provide the same card for each of a driver's own calls, and nothing checks that.
 - `send` is proved for closures that offer packets with `add`, and not for one that panics.
 - The host has to poll at the deadline, and call `stop`, since a driver that's just dropped leaves the card sending. Running out of memory isn't covered.
+
+## What the compiler ensures
+The language's own rules keep `add` on the card that its `send` was given, and stop a sender from swapping it, keeping it, reaching the queue or waiting in a batch. tests/two_cards.tests and test/misuse.sh try those.
 
 ## What's only tested
 - The limit falls when slack has lasted, with only busy time counted, and the exact sizes of its steps.

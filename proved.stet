@@ -21,6 +21,28 @@ fn perform(edit driver: Driver, call: Call, edit notices: List<Notice>) {
   }
 }
 
+// Returns the tags that a sender was told were accepted. Its driver owes notices for just those, on
+// top of what it owed, and the whole batch costs at most one notification and no reset.
+pub fn batch_is_owed(
+  edit driver: Driver,
+  now: MonotonicTime,
+  packets: [(u64, List<Fragment>)],
+) -> List<u64> uses card.Card {
+  claim driver.owed() == (old driver).owed() + result
+  claim card.Card.notify.calls.size <= 1
+  claim card.Card.reset never called
+
+  var accepted = List<u64>()
+  without_waiting(no_wait => driver.send(now, no_wait, add => {
+    for (tag, fragments) in packets {
+      answer = add(tag, fragments) catch _ { continue }
+      if answer is :accepted { accepted.push(tag) }
+    }
+  }))
+
+  accepted
+}
+
 // Whatever the card answers and the host does meanwhile, the oldest packet has had its notice once
 // the host has polled at the deadline that it first saw.
 pub fn hang_ends(edit driver: Driver, calls: [Call], edit notices: List<Notice>) uses card.Card {

@@ -64,6 +64,8 @@ spec fn Driver.is_watching_from(self, now: MonotonicTime) -> Bool {
   @deadline == now + @hang_timeout + @longest_packet
 }
 
+internal spec fn Driver.owed(self) -> [u64] { @queue.owed() }
+
 // Resets the card, and takes charge of it.
 pub fn Driver.new(now: MonotonicTime, buffers: Buffers, options: Options = Options {}) -> Driver
     uses card.Card {
@@ -120,7 +122,19 @@ pub fn Driver.send<E>(
 
   // A closure uses the card that's provided where it's written, whoever calls it. And unlike the
   // queue itself, it can't be swapped or kept.
-  fill((tag, fragments) => @queue.add(tag, fragments)) catch problem {
+  fill((tag, fragments) => {
+    // An offer is one call of Queue.add and nothing more, so that function's claims are a sender's.
+    claim Queue.add.calls.size == 1 and Queue.add(tag: tag, fragments: fragments) called
+    claim before Queue.add(found, _, _) { identical(found, old @queue) }
+    claim every Queue.add(left, _, _) returned answer {
+      succeeds and result == answer and identical(@queue, left)
+    }
+
+    claim every Queue.add(left, _, _) failed why { fails why and identical(@queue, left) }
+    claim Card.notify never called and Card.reset never called
+
+    @queue.add(tag, fragments)
+  }) catch problem {
     @queue.announce()
     fail problem
   }
