@@ -256,6 +256,11 @@ spec fn offset_of(fragments: [Fragment], n: Int) -> Int {
 
 spec fn Buffers.start_of(self, buffer: Int) -> Int { @address + buffer * max_packet_size }
 
+// Whether this is a 64-bit address outside the driver's buffers.
+spec fn Buffers.leave_to_senders(self, byte: Int) -> Bool {
+  byte <= u64.max_value() and not (@address <= byte < @start_of(@count))
+}
+
 // Whether these bytes are inside the driver's buffers, and clear of those that packets still hold.
 spec fn Queue.is_free(self, address: Int, size: Int) -> Bool {
   @buffers.address <= address
@@ -369,6 +374,13 @@ internal fn Queue.add(edit self, tag: u64, fragments: [Fragment]) -> Admission f
   claim if succeeds and result is :accepted {
     added = @entries[@entries.size - 1]
     added.is_flattened == is_scattered and @buffers.start_of(added.buffer) == buffer
+  }
+
+  // Copies stay inside the buffers, and no accepted packet has a byte of its sender's there.
+  claim if succeeds and result is :accepted {
+    every fragment in fragments {
+      every at in 0..Int(fragment.size) { @buffers.leave_to_senders(fragment.address + at) }
+    }
   }
 
   Shape { size, pieces } = measure(fragments)

@@ -16,3 +16,28 @@ test "a packet in the driver's buffers doesn't go out with another packet's byte
   expect rig.card.captured == [List.filled(90, u8(2))]
   expect rig.outcomes() == [:sent]
 }
+
+// A piece near where a buffer starts or ends.
+type Edge = Int where 0 <= it <= 2
+type Offset = Int where -12 <= it <= 4
+type PieceSize = u32 where it <= 12
+type Stray = (Edge, Offset, PieceSize)
+
+test "wherever a packet lies, it fails or goes out with its own bytes" (
+  offers: List<(Stray, Bool)>,
+) {
+  var rig = Rig.roomy(), expected = List<List<u8>>()
+  memory = copy rig.card.memory
+  for ((edge, offset, size), is_scattered) in offers {
+    fragments =
+      tens(if is_scattered { 9 } else { 1 }) + [piece(u64(65_536 + 9216 * edge + offset), size)]
+
+    answers = rig.send([fragments]) catch _ { continue }
+    if answers == [:accepted] {
+      expected.push(fragments.flat_map(one => copy memory[Int(one.address)..][..Int(one.size)]))
+    }
+  }
+
+  rig.drain()
+  expect rig.card.captured == expected
+}
