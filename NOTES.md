@@ -3,7 +3,6 @@
 ## Open questions
 - **Should the driver resend what a reset throws away?** SPEC.md only says that it recovers. Here those packets fail, and their senders are told. That lets a sender put urgent packets first again, which matters most just after the link has slowed down.
 - **May one packet cross the limit?** Here it may: a packet is added while fewer bytes than the limit are waiting, whatever its size. Otherwise a packet that's larger than the limit could never go.
-- **Should `add` check addresses?** Here it trusts them. A fragment inside the driver's buffers is accepted, and can go out with another packet's bytes. The driver could refuse those, but it would have to be told the memory's bounds to refuse any other bad address.
 - **Should `stop` be compulsory?** Here a driver may be dropped, and then the card goes on reading packets that never get a notice. `must finish` would forbid that, and make every host stop the driver on each path that fails.
 - **Should the limit rise without a refusal?** Here it doesn't, so a sender that stops at `limit()` by itself keeps it at one byte. If reaching the limit were enough, a lone packet on a quiet wire could raise it.
 - **Should slack allow for slow notifications?** Here it only measures what the wire takes between polls. With 10 ms notifications and the default patience, the limit falls too far and the wire is 93% busy. An option could tell the driver that delay.
@@ -19,11 +18,12 @@
 8. No answer from the card makes the driver panic.
 9. A packet reaches only the card of the batch that it was offered to, and its notice comes only from that batch's driver.
 10. A sender can't swap, replace or keep a driver's queue, or offer a packet once its batch has ended.
+11. No accepted packet has a byte of its sender's memory inside the driver's buffers, in use or not.
 
 ## Other rules
-- Empty fragments are skipped, and don't count toward the 8 pieces.
-- A packet's size is checked first. Then it's refused for the first of these that applies: the link is down, the limit is reached, the ring is full, no buffer is free.
-- A packet that's refused isn't counted in any total, and gets no notice.
+- Empty fragments are skipped, whatever their addresses, and don't count toward the 8 pieces.
+- A packet's size is checked first, and its addresses next. Then it's refused for the first of these that applies: the link is down, the limit is reached, the ring is full, no buffer is free.
+- A packet that's bad or refused isn't counted in any total, and gets no notice.
 - A batch is announced even if its closure fails, and a batch that adds nothing costs no notification.
 - The card has hung if it holds packets and finishes none for the hang timeout (1 s by default) plus the time that the largest packet takes on the wire.
 - A host that sleeps past the deadline looks like a card that has stopped interrupting. If everything has been sent by then, the card is reset, which costs no packet.

@@ -42,7 +42,7 @@ fn main() {
 | `Driver(now, buffers, options)` | Resets the card. `Options` sets the ring's size, the time that counts as a hang, and the limit's bounds and patience. |
 | `without_waiting(work)` | Gives `work` the `NoWait` that `send` needs. The compiler refuses any wait inside it, since that would hold up a batch's notification. One can serve several batches. |
 | `send(now, no_wait, fill)` | Lends `fill` the function `add`, and then notifies the card once. `add` always uses the card that its `send` was given, so two cards' batches can be nested. |
-| `add(tag, fragments)` | Returns `:accepted`, or else `:limit_reached`, `:ring_full`, `:buffers_full` or `:link_down`, and then you offer the packet again after a poll. It fails unless the packet has 1 to 9,216 bytes. A packet with more than 8 pieces is copied into a buffer. |
+| `add(tag, fragments)` | Returns `:accepted`, or else `:limit_reached`, `:ring_full`, `:buffers_full` or `:link_down`, and then you offer the packet again after a poll. It fails with `:empty` or `:too_large` unless the packet has 1 to 9,216 bytes, and with `:bad_address` if one of those is in the driver's buffers or past the last 64-bit address. A packet with more than 8 pieces is copied into a buffer. |
 | `poll(now, edit notices)` | Appends a notice for each finished packet, whose memory is then yours again. After a hang, a missed interrupt, a change of link or an impossible count, it resets the card, fails the packets that hadn't left and returns the cause. |
 | `stop(edit notices)` | Stops the card, and gives the notices that are still owed. |
 | `totals()`, `limit()`, `speed()`, `deadline` | Read the driver's state. |
@@ -79,7 +79,8 @@ These hold whatever the card answers.
 - **The start.** A new driver has reset the card and goes by the speed that it found, with nothing counted and the lowest limit. It keeps the `Options` and `Buffers` that it was given.
 - **Offers.** What's said here of a packet holds for the `add` that `send` lends. After a batch, its driver owes new notices for just the packets that `add` accepted.
 - **Whole chains.** A packet's whole chain is written to free slots, with only its last descriptor marked as the end, or none of it is. The card is only told of whole chains.
-- **The sender's bytes.** A chain names the sender's pieces in order, or else a buffer that they're all copied to, end to end. No copy leaves the driver's buffers, or touches one whose packet hasn't had its notice.
+- **The sender's bytes.** A chain names the sender's pieces in order, or else a buffer that they're all copied to, end to end. No copy leaves the driver's buffers, or touches one whose packet hasn't had its notice. No accepted packet has a byte of its sender's memory in those buffers.
+- **Bad packets.** An offer fails just when its size or an address is bad, and the failure says which, with the size first. That comes before any refusal, changes nothing in the queue or its limit, and causes no write or copy.
 - **The account.** Bytes accepted equal bytes completed, failed or waiting. The waiting bytes are those of the packets that are owed a notice, and a poll or a stop moves just the bytes that its notices report.
 - **Refusals.** No packet is accepted once the limit is reached. A valid packet is only refused for a reason that's true, and an empty queue accepts it while the link is up.
 - **Notifications.** When a call returns, the card has been notified of every packet in the queue, and a batch costs at most one notification.
@@ -92,7 +93,7 @@ These hold whatever the card answers.
 
 ### Where the proofs stop
 - They're about the calls that the driver makes to the card, and not what the card does with them. Only the driver may use the card, whose operations have to return without panicking. A count that's wrong but believable is trusted.
-- A sender has to leave a packet's memory alone until its notice, and keep out of the driver's buffers. The driver doesn't check that a fragment's address is good.
+- A sender has to leave a packet's memory alone until its notice. Every 64-bit address outside the driver's buffers is trusted, since the driver doesn't know what memory the card can read.
 - The host has to provide the same card for each of a driver's own calls, and nothing checks that.
 - `send` is proved for closures that offer packets with `add`, and not for one that panics.
 - The host has to poll at the deadline, and call `stop`, since a driver that's just dropped leaves the card sending. Running out of memory isn't covered.

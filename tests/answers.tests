@@ -2,7 +2,7 @@
 // card can move on, or break, between its status and its reset.
 
 import ../card { Card, Descriptor, Progress, Restart, RingSize, Speed }
-import ../shortq { Cause, Driver, Notice, Outcome, without_waiting }
+import ../shortq { Cause, Driver, Fragment, Notice, Outcome, without_waiting }
 import ./rig { buffers, packet }
 
 data ScriptedCard {
@@ -131,6 +131,17 @@ test "after a missed interrupt, the status says what was sent and the reset says
   expect notices.map(notice => notice.outcome) == [:sent, :sent]
   expect driver.speed() == speed
   expect driver.limit() == if speed == 1000 { 1251 } else { 1 }
+}
+
+// This is here since the scripted card takes any address.
+test "a packet may end at the last address, and not run past it" {
+  var driver = started()
+  with Card = ScriptedCard {} {
+    without_waiting(no_wait => driver.send(start, no_wait, add => {
+      expect add(1, [Fragment { address: u64.max_value(), size: 1 }]) == :accepted
+      expect add(2, [Fragment { address: u64.max_value(), size: 2 }]) fails :bad_address
+    }))
+  }
 }
 
 // Counts are small here, so that many of them are believable.
