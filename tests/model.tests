@@ -5,7 +5,7 @@ import random
 import ../card { Card }
 import ../shortq { Admission, Cause, Fragment, Learning, Notice, Options, Outcome, Totals }
 import ../simulated { Fault }
-import ./rig { Rig, contents, packet }
+import ./rig { Rig, buffers, contents, packet }
 
 type PieceSize = Int where 0 <= it <= 700
 type Pieces = List<PieceSize> where it.size <= 12
@@ -13,6 +13,7 @@ type Link = down | slow | fast
 
 type Step =
   | send(List<Pieces>)
+  | send_bad_address(Pieces)
   | wait(u8)
   | poll
   | wait_and_poll
@@ -180,6 +181,14 @@ fn Model.perform(edit self, edit rig: Rig, step: Step) {
 
       @send(edit rig, packets)
     }
+    :send_bad_address(pieces) => {
+      fragments =
+        packet(pieces.map(size => Int(size))) + [Fragment { address: buffers.address, size: 1 }]
+
+      untouched = copy rig.card
+      expect rig.send([fragments]) fails :bad_address
+      expect rig.card == untouched
+    }
     :wait(micros) => _ = rig.card.wait(Int(micros) * 1us)
     :poll => @poll(edit rig)
     :wait_and_poll => {
@@ -237,6 +246,7 @@ fn likely_step(edit rng: random.Rng) -> Step {
     3..=29 => :wait(u8(rng.below(60)))
     30..=59 => :poll
     60..=99 => :wait_and_poll
+    100..=104 => :send_bad_address(Pieces(List.filled(rng.below(13), PieceSize(10))))
     else => :send(List.filled_by(rng.below(8), _ => {
       Pieces(List.filled_by(rng.below(13), _ => PieceSize(rng.below(4) * rng.below(20))))
     }))
