@@ -1,12 +1,5 @@
 # Notes
 
-## Open questions
-- **Should the driver resend what a reset throws away?** SPEC.md only says that it recovers. Here those packets fail, and their senders are told. That lets a sender put urgent packets first again, which matters most just after the link has slowed down.
-- **May one packet cross the limit?** Here it may: a packet is added while fewer bytes than the limit are waiting, whatever its size. Otherwise a packet that's larger than the limit could never go.
-- **Should `stop` be compulsory?** Here a driver may be dropped, and then the card goes on reading packets that never get a notice. `must finish` would forbid that, and make every host stop the driver on each path that fails.
-- **Should the limit rise without a refusal?** Here it doesn't, so a sender that stops at `limit()` by itself keeps it at one byte. If reaching the limit were enough, a lone packet on a quiet wire could raise it.
-- **Should slack allow for slow notifications?** Here it only measures what the wire takes between polls. With 10 ms notifications and the default patience, the limit falls too far and the wire is 93% busy. An option could tell the driver that delay.
-
 ## Rules that always hold
 1. The card never sees part of a packet's descriptor chain.
 2. Bytes accepted always equal bytes completed, failed or still waiting.
@@ -23,12 +16,15 @@
 ## Other rules
 - Empty fragments are skipped, whatever their addresses, and don't count toward the 8 pieces.
 - A packet's size is checked first, and its addresses next. Then it's refused for the first of these that applies: the link is down, the limit is reached, the ring is full, no buffer is free.
+- One packet may cross the limit. It's added while fewer bytes than the limit are waiting, whatever its size, or one that's larger than the limit could never go.
 - A packet that's bad or refused isn't counted in any total, and gets no notice.
 - A batch is announced even if its closure fails, and a batch that adds nothing costs no notification.
 - The card has hung if it holds packets and finishes none for the hang timeout (1 s by default) plus the time that the largest packet takes on the wire.
 - A host that sleeps past the deadline looks like a card that has stopped interrupting. If everything has been sent by then, the card is reset, which costs no packet.
+- A reset fails the packets that hadn't left, and the driver doesn't resend them. That lets a sender put urgent packets first again.
 - A reset keeps the learned limit unless it finds the link at another speed, or down.
 - After an impossible count, every packet that has had no notice fails, even one that may have left.
+- The limit rises only after a refusal, so a sender that stops at `limit()` by itself never raises it.
 - A wire that's idle for lack of traffic, or because the ring or the buffers are full, doesn't raise the limit.
 - A packet that meets both the limit and a full ring, or no free buffer, counts as refused by the limit. So a wire that runs dry there does raise it.
 - Only time between two polls with the wire busy throughout counts toward slack's 100 ms. An idle spell or a reset stops that clock without starting it over, so short bursts add up.

@@ -54,6 +54,8 @@ The limit starts at one byte, which lets one packet through at a time. If the wi
 
 Only a refusal tells the driver that you had more to send. So offer packets until one is refused, and don't stop at `limit()` yourself.
 
+Slack doesn't allow for the time that a notification takes to reach the card. If yours are slow, lengthen the patience, as in `Learning { patience: 1s }`. With 10 ms notifications at 1 Gb/s, 1,500-byte packets and the largest ring, the wire was 93.7% busy at the default of 100 ms, and 99.1% at 1 s.
+
 demo/main.stet sends urgent packets beside a download, on the simulated card. The delay is the median time from making an urgent packet to its notice.
 
     stet build demo/main.stet -o tmp/demo && tmp/demo
@@ -96,7 +98,8 @@ These hold whatever the card answers.
 - A sender has to leave a packet's memory alone until its notice. Every 64-bit address outside the driver's buffers is trusted, since the driver doesn't know what memory the card can read.
 - The host has to provide the same card for each of a driver's own calls, and nothing checks that.
 - `send` is proved for closures that offer packets with `add`, and not for one that panics.
-- The host has to poll at the deadline, and call `stop`, since a driver that's just dropped leaves the card sending. Running out of memory isn't covered.
+- The host has to poll at the deadline. Running out of memory isn't covered.
+- A driver may be dropped without `stop`. The card then goes on reading its packets, which never get a notice.
 
 ## What the compiler ensures
 The language's own rules keep `add` on the card that its `send` was given, and stop a sender from swapping it, keeping it, reaching the queue or waiting in a batch. tests/two_cards.tests and test/misuse.sh try those.

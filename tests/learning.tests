@@ -161,3 +161,13 @@ test "bursts that are each too short to lower the limit do so together" {
 
   expect rig.driver.limit() <= 10_000
 }
+
+test "a longer patience keeps the wire busy when notifications are slow" {
+  var rig = Rig(
+    Options { ring_size: 32768, learning: Learning { patience: 1s } },
+    Hardware { ..plain, notify_delay: 10ms },
+  )
+
+  _ = rig.flood(1s)
+  expect rig.flood(10s) >= 990
+}
