@@ -453,6 +453,11 @@ proof fn next_is_free(queue: Queue) {
   }
 }
 
+// A packet's size, if it's one that `add` wouldn't fail.
+internal fn Queue.checked_size(self, fragments: [Fragment]) -> u16 fails BadPacket {
+  u16(measure(fragments, @buffers).size)
+}
+
 // `pieces` counts the fragments that aren't empty.
 data Shape { size: Int, pieces: Int }
 

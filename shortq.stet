@@ -2,19 +2,25 @@
 
 pub module
 
+part line_driver
+
 import ./card { Card, RingSize, Speed, max_packet_size }
 import ./limit
+import ./lines { Lines, max_lines }
 import ./queue { Queue }
 
 pub type Admission = queue.Admission
+pub type BadLine = lines.BadLine
 pub type BadPacket = queue.BadPacket
 pub type Buffers = queue.Buffers
 pub type Cause = queue.Cause
 pub type Fragment = queue.Fragment
 pub type Learning = limit.Learning
 pub type LimitBytes = limit.LimitBytes
+pub type Line = lines.Line
 pub type Notice = queue.Notice
 pub type Outcome = queue.Outcome
+pub type Posting = lines.Posting
 pub type Totals = queue.Totals
 
 pub data Options {
@@ -116,9 +122,7 @@ pub fn Driver.send<E>(
     @is_watching_from(now)
   }
 
-  // Only a card that has no work yet gets more time, or a steady sender could hide a hang. And with
-  // the link down, the deadline has to come, in case the link's interrupt is lost.
-  if @is_idle() and @speed() is not none { @restart_watchdog(now) }
+  @open_batch(now)
 
   // A closure uses the card that's provided where it's written, whoever calls it. And unlike the
   // queue itself, it can't be swapped or kept.
@@ -238,6 +242,12 @@ pub fn Driver.stop(take self, edit notices: List<Notice>) -> ignorable Totals us
 
   @queue.reset(:stopped, edit notices)
   @queue.totals
+}
+
+// Only a card that has no work yet gets more time, or a steady sender could hide a hang. And with
+// the link down, the deadline has to come, in case the link's interrupt is lost.
+fn Driver.open_batch(edit self, now: MonotonicTime) {
+  if @is_idle() and @speed() is not none { @restart_watchdog(now) }
 }
 
 fn Driver.recover(

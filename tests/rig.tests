@@ -21,13 +21,18 @@ pub const plain = Hardware { ..capturing, is_capturing: false }
 // For tests that aren't about the limit.
 pub const unlimited = Options { learning: Learning { min_bytes: 1 << 30 } }
 
+pub fn patterned_card(hardware: Hardware) -> SimulatedCard {
+  var card = SimulatedCard(hardware)
+  card.memory[..packet_memory].copy_from(pattern)
+  card
+}
+
 pub fn Rig.new(
   options: Options = unlimited,
   hardware: Hardware = capturing,
   reserved: Buffers = buffers,
 ) -> Rig {
-  var card = SimulatedCard(hardware)
-  card.memory[..packet_memory].copy_from(pattern)
+  var card = patterned_card(hardware)
   now = card.now()
   driver = with Card = edit card { Driver(now, reserved, options) }
   Rig { card, driver }

@@ -1,0 +1,63 @@
+// A driver that holds the packets which the card can't take yet, and sends urgent ones first.
+
+part of shortq
+
+// Drives one card, as a Driver does, so each of its calls needs the same provider of Card.
+pub unique type LineDriver { driver: Driver, lines: Lines }
+
+// Resets the card, and takes charge of it. The lines are numbered from 0, most urgent first.
+pub fn LineDriver.new(
+  now: MonotonicTime,
+  buffers: Buffers,
+  lines: [Line],
+  options: Options = Options {},
+) -> LineDriver uses card.Card {
+  require 1 <= lines.size <= max_lines
+
+  LineDriver { driver: Driver(now, buffers, options), lines: Lines(lines) }
+}
+
+// No packet is handed to the card while it has this many bytes.
+pub fn LineDriver.limit(self) -> Int { @driver.limit() }
+
+// The link's speed as of the last poll, or none if it's down.
+pub fn LineDriver.speed(self) -> Speed? { @driver.speed() }
+
+// Poll by this time even if there's no interrupt, since a card that has hung won't raise one.
+pub fn LineDriver.deadline(self) -> MonotonicTime { @driver.deadline }
+
+// Lends `fill` a function that posts a packet to a line, and then notifies the card once, even if
+// `fill` fails. If a packet is accepted, its list of fragments may be reused, but their memory has
+// to stay as it is until its notice.
+pub fn LineDriver.send<E>(
+  edit self,
+  now: MonotonicTime,
+  _no_wait: NoWait,
+  fill: fn(
+    post: fn(line: Int, tag: u64, fragments: [Fragment]) -> Posting fails BadLine | BadPacket,
+  ) fails E,
+) fails E uses card.Card {
+  @driver.open_batch(now)
+  fill(
+    (line, tag, fragments) => @lines.post(edit @driver.queue, line, tag, fragments)
+  ) catch problem {
+    @driver.queue.announce()
+    fail problem
+  }
+
+  @driver.queue.announce()
+}
+
+// Polls the card as a Driver does, and then hands it the held packets that it can take.
+pub fn LineDriver.poll(
+  edit self,
+  now: MonotonicTime,
+  edit notices: List<Notice>,
+) -> ignorable Cause? uses card.Card {
+  cause = @driver.poll(now, edit notices)
+
+  // If the card has nothing, that poll has just renewed its deadline.
+  @lines.feed(edit @driver.queue)
+  @driver.queue.announce()
+  cause
+}

@@ -1,0 +1,99 @@
+import ../card { Card }
+import ../shortq { Fragment, Options, Posting, without_waiting }
+import ./line_rig { LineRig, Post, ended, posts, smallest, wire_of }
+import ./rig { fixed_at }
+
+test "an urgent packet passes those that are held, and not those that the card has" {
+  var rig = LineRig()
+  batch = posts(line: 1, 1, 4) + [Post(line: 0, tag: 5, [100])]
+  expect rig.send(batch) == List.filled(5, Posting.accepted)
+  expect rig.card.notifications == 1
+
+  rig.drain()
+  expect rig.card.captured == wire_of(batch, [1, 2, 5, 3, 4])
+  expect rig.told() == ended([1, 2, 5, 3, 4], :sent)
+}
+
+test "a line holds up to its capacity, and a post's line and packet are checked first" {
+  var rig = LineRig()
+  expect rig.send(posts(line: 1, 1, 9)) == List.filled(8, Posting.accepted) + [:line_full]
+  expect rig.send([Post(line: 1, tag: 10, [216]), Post(line: 1, tag: 11, [1]), Post(0, tag: 12)])
+    == [:accepted, :line_full, :accepted]
+
+  in_buffers = [Fragment { address: 65_536, size: 90 }]
+  expect rig.send([Post { line: 1, tag: 13, fragments: in_buffers }]) fails :bad_address
+  expect rig.send([Post(line: 1, tag: 14, [9217])]) fails :too_large
+  expect rig.send([Post(line: 1, tag: 15, [])]) fails :empty
+  expect rig.send([Post(line: each(2, -1), tag: 16, [])]) fails :no_such_line
+  expect rig.card.notifications == 1
+
+  rig.drain()
+  expect rig.told() == ended([1, 2, 12, 3, 4, 5, 6, 7, 8, 10], :sent)
+}
+
+test "nothing goes in place of a packet that the ring has no room for" {
+  var rig = LineRig(options: Options { ..fixed_at(100_000), ring_size: 8 })
+  batch = [
+    Post(line: 1, tag: 1, List.filled(5, 10)),
+    Post(line: 0, tag: 2, List.filled(4, 10)),
+    Post(line: 1, tag: 3),
+  ]
+
+  rig.send(batch)
+  while rig.card.wait(1ms) {}
+  expect rig.card.captured == wire_of(batch, [1])
+  rig.poll()
+  rig.drain()
+  expect rig.card.captured == wire_of(batch, [1, 2, 3])
+}
+
+test "a packet that waits for a buffer keeps its own fragments, and only holds up its turn" {
+  var rig = LineRig(options: fixed_at(100_000))
+  batch = [1, 2, 3].map(tag => Post(line: 1, tag, List.filled(9, 10)))
+    + [Post(line: 1, tag: 4), Post(line: 0, tag: 5)]
+
+  now = rig.card.now()
+  with Card = edit rig.card {
+    without_waiting(no_wait => rig.driver.send(now, no_wait, post => {
+      var reused = List<Fragment>()
+      for Post { line, tag, fragments } in batch {
+        reused.clear()
+        reused.extend(fragments)
+        expect post(line, tag, reused) == :accepted
+      }
+    }))
+  }
+
+  while rig.card.wait(1ms) {}
+  expect rig.card.captured == wire_of(batch, [1, 2, 5])
+  rig.poll()
+  rig.drain()
+  expect rig.card.captured == wire_of(batch, [1, 2, 5, 3, 4])
+}
+
+test "each of eight lines waits for those above it" {
+  var rig = LineRig(List.filled(8, smallest), fixed_at(1))
+  rig.send([7, 7, 3, 5, 0, 6, 1, 4, 2].map(line => Post(line, tag: line)))
+  rig.drain()
+  expect rig.told() == ended([7, 0, 1, 2, 3, 4, 5, 6, 7], :sent)
+}
+
+test "a batch or a poll only notifies the card if it hands something over" {
+  var rig = LineRig()
+  rig.send(posts(line: 1, 1, 2))
+  rig.send(posts(line: 1, 3, 4))
+  rig.poll()
+  expect rig.card.notifications == 1
+  rig.step()
+  expect rig.card.notifications == 2
+  rig.step()
+  expect rig.card.notifications == 2 and rig.notices.size == 4
+}
+
+test "a batch of posts that fails is still announced" {
+  var rig = LineRig()
+  expect rig.send(posts(line: 1, 1, 3) + [Post(line: 2, tag: 4)]) fails :no_such_line
+  expect rig.card.notifications == 1
+  rig.drain()
+  expect rig.told() == ended([1, 2, 3], :sent)
+}
