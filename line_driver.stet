@@ -17,6 +17,13 @@ pub fn LineDriver.new(
   LineDriver { driver: Driver(now, buffers, options), lines: Lines(lines) }
 }
 
+// The sums over the lines.
+pub fn LineDriver.totals(self) -> Totals { @lines.totals() }
+
+pub fn LineDriver.line_totals(self, line: Int) -> LineTotals fails BadLine {
+  @lines.totals_of(line)
+}
+
 // No packet is handed to the card while it has this many bytes.
 pub fn LineDriver.limit(self) -> Int { @driver.limit() }
 
@@ -54,7 +61,9 @@ pub fn LineDriver.poll(
   now: MonotonicTime,
   edit notices: List<Notice>,
 ) -> ignorable Cause? uses card.Card {
+  first = notices.size
   cause = @driver.poll(now, edit notices)
+  @lines.settle(notices[first..])
 
   // If the card has nothing, that poll has just renewed its deadline.
   @lines.feed(edit @driver.queue)

@@ -1,7 +1,7 @@
 // The packets that are held for the card, in lines from the most urgent to the least.
 
 import ./card { Card, max_packet_size }
-import ./queue { BadPacket, Fragment, Queue }
+import ./queue { BadPacket, Fragment, Notice, Outcome, Queue, Totals, totals_are_full }
 
 pub const max_lines = 8
 
@@ -20,14 +20,50 @@ BadLine is Shown {
 // A packet that isn't accepted stays with its sender.
 pub type Posting = accepted | line_full
 
+// Counts of one line's bytes since the driver started.
+pub data LineTotals {
+  accepted: Int = 0,
+  completed: Int = 0,
+  failed: Int = 0,
+  waiting: Int = 0,
+
+  // How many of the waiting bytes haven't been handed to the card.
+  held: Int = 0,
+}
+
 type Held { tag: u64, size: u16, fragments: List<Fragment> }
 
-type WaitingLine { setup: Line, held: Deque<Held> = Deque(), held_bytes: Int = 0 }
+type WaitingLine { setup: Line, held: Deque<Held> = Deque(), totals: LineTotals = LineTotals {} }
 
-internal unique type Lines { lines: List<WaitingLine> }
+// A packet that the card has, whose notice will count toward this line.
+type Handed { line: u8, size: u16 }
+
+internal unique type Lines {
+  lines: List<WaitingLine>,
+
+  // In the queue's order.
+  handed: Deque<Handed> = Deque(),
+
+  // The bytes that all the lines have accepted. No other count can overflow before this does.
+  accepted: Int = 0,
+}
 
 internal fn Lines.new(setups: [Line]) -> Lines {
   Lines { lines: setups.map(setup => WaitingLine { setup }) }
+}
+
+internal fn Lines.totals_of(self, number: Int) -> LineTotals fails BadLine {
+  line = @lines.get(number) else fail :no_such_line
+  line.totals
+}
+
+internal fn Lines.totals(self) -> Totals {
+  Totals {
+    accepted: @accepted,
+    completed: @lines.sum(line => line.totals.completed),
+    failed: @lines.sum(line => line.totals.failed),
+    waiting: @lines.sum(line => line.totals.waiting),
+  }
 }
 
 // Answers a sender's post of a packet.
@@ -40,32 +76,52 @@ internal fn Lines.post(
 ) -> Posting fails BadLine | BadPacket {
   edit line = @lines.get(number) else fail BadLine.no_such_line
   size = queue.checked_size(fragments)
-  if size > line.setup.capacity - line.held_bytes { return :line_full }
+  if size > line.setup.capacity - line.totals.held { return :line_full }
+
+  @accepted = @accepted.checked_add(size) else totals_are_full()
 
   // Without the empty fragments, a line's capacity bounds its memory too.
-  line.held.push_back(Held {
-    tag,
-    size,
-    fragments: fragments.filter(fragment => fragment.size > 0),
-  })
-
-  line.held_bytes += size
+  line.hold(Held { tag, size, fragments: fragments.filter(fragment => fragment.size > 0) })
   @feed(edit queue)
   :accepted
+}
+
+fn WaitingLine.hold(edit self, take packet: Held) {
+  @totals.accepted += packet.size
+  @totals.waiting += packet.size
+  @totals.held += packet.size
+  @held.push_back(packet)
 }
 
 // Hands over packets in their turn, until none is held or one is refused. It doesn't notify the
 // card.
 internal fn Lines.feed(edit self, edit queue: Queue) {
-  for edit line in @lines {
+  for number, edit line in @lines {
     while line.held.first() is some(packet) {
       answer = queue.add(packet.tag, packet.fragments) catch _ {
         panic("a packet is checked before it's held")
       }
 
       if answer is not :accepted { return }
-      line.held_bytes -= packet.size
+      @handed.push_back(Handed { line: u8(number), size: packet.size })
+      line.totals.held -= packet.size
       line.held.pop_front()
     }
+  }
+}
+
+// Counts the notices that the queue has just given, each toward the line that its packet came from.
+internal fn Lines.settle(edit self, notices: [Notice]) {
+  for notice in notices {
+    Handed { line, size } = @handed.pop_front() else panic("the queue only has what it was fed")
+    @lines[line].totals.settle(size, notice.outcome)
+  }
+}
+
+fn LineTotals.settle(edit self, size: u16, outcome: Outcome) {
+  @waiting -= size
+  match outcome {
+    :sent => @completed += size
+    :failed(_) => @failed += size
   }
 }

@@ -443,7 +443,7 @@ internal fn Queue.add(edit self, tag: u64, fragments: [Fragment]) -> Admission f
 }
 
 // The fastest link takes 23 years to carry this much.
-fn totals_are_full() -> never { panic("the driver has accepted 2^63 bytes") }
+internal fn totals_are_full() -> never { panic("the driver has accepted 2^63 bytes") }
 
 // Buffers are taken and given back in the same order, so if any is free then the next one is.
 proof fn next_is_free(queue: Queue) {

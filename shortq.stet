@@ -18,6 +18,7 @@ pub type Fragment = queue.Fragment
 pub type Learning = limit.Learning
 pub type LimitBytes = limit.LimitBytes
 pub type Line = lines.Line
+pub type LineTotals = lines.LineTotals
 pub type Notice = queue.Notice
 pub type Outcome = queue.Outcome
 pub type Posting = lines.Posting

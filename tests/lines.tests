@@ -1,5 +1,5 @@
 import ../card { Card }
-import ../shortq { Fragment, Options, Posting, without_waiting }
+import ../shortq { Fragment, LineTotals, Options, Posting, Totals, without_waiting }
 import ./line_rig { LineRig, Post, ended, posts, smallest, wire_of }
 import ./rig { fixed_at }
 
@@ -8,10 +8,15 @@ test "an urgent packet passes those that are held, and not those that the card h
   batch = posts(line: 1, 1, 4) + [Post(line: 0, tag: 5, [100])]
   expect rig.send(batch) == List.filled(5, Posting.accepted)
   expect rig.card.notifications == 1
+  expect rig.driver.line_totals(1) == LineTotals { accepted: 6000, waiting: 6000, held: 3000 }
+  expect rig.driver.line_totals(0) == LineTotals { accepted: 100, waiting: 100, held: 100 }
 
   rig.drain()
   expect rig.card.captured == wire_of(batch, [1, 2, 5, 3, 4])
   expect rig.told() == ended([1, 2, 5, 3, 4], :sent)
+  expect rig.driver.line_totals(1) == LineTotals { accepted: 6000, completed: 6000 }
+  expect rig.driver.line_totals(0) == LineTotals { accepted: 100, completed: 100 }
+  expect rig.driver.totals() == Totals { accepted: 6100, completed: 6100 }
 }
 
 test "a line holds up to its capacity, and a post's line and packet are checked first" {
@@ -26,6 +31,7 @@ test "a line holds up to its capacity, and a post's line and packet are checked 
   expect rig.send([Post(line: 1, tag: 15, [])]) fails :empty
   expect rig.send([Post(line: each(2, -1), tag: 16, [])]) fails :no_such_line
   expect rig.card.notifications == 1
+  expect rig.driver.totals() == Totals { accepted: 13_716, waiting: 13_716 }
 
   rig.drain()
   expect rig.told() == ended([1, 2, 12, 3, 4, 5, 6, 7, 8, 10], :sent)
@@ -96,4 +102,23 @@ test "a batch of posts that fails is still announced" {
   expect rig.card.notifications == 1
   rig.drain()
   expect rig.told() == ended([1, 2, 3], :sent)
+}
+
+test "a line that isn't there has no totals" {
+  expect LineRig().driver.line_totals(each(-1, 2)) fails :no_such_line
+}
+
+test "a reset fails what the card had, each in its own line, and feeds what was held" {
+  var rig = LineRig()
+  batch = [Post(line: 1, tag: 1), Post(line: 0, tag: 2, [1600]), Post(1, tag: 3), Post(0, tag: 4)]
+  rig.send(batch)
+  rig.card.change_link(100)
+  expect rig.step() == :link_change
+  expect rig.told() == ended([1, 2], :failed(:link_change)) and rig.card.notifications == 2
+  expect rig.driver.line_totals(0) == LineTotals { accepted: 3100, failed: 1600, waiting: 1500 }
+  expect rig.driver.line_totals(1) == LineTotals { accepted: 3000, failed: 1500, waiting: 1500 }
+
+  rig.drain()
+  expect rig.card.captured == wire_of(batch, [4, 3])
+  expect rig.driver.totals() == Totals { accepted: 6100, completed: 3000, failed: 3100 }
 }
