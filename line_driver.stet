@@ -70,3 +70,12 @@ pub fn LineDriver.poll(
   @driver.queue.announce()
   cause
 }
+
+// Stops the card, and appends a notice for each of its packets, and then for each that's held.
+pub fn LineDriver.stop(take self, edit notices: List<Notice>) -> ignorable Totals uses card.Card {
+  first = notices.size
+  (take @driver).stop(edit notices)
+  @lines.settle(notices[first..])
+  @lines.stop(edit notices)
+  @lines.totals()
+}

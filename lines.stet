@@ -1,7 +1,7 @@
 // The packets that are held for the card, in lines from the most urgent to the least.
 
 import ./card { Card, max_packet_size }
-import ./queue { BadPacket, Fragment, Notice, Outcome, Queue, Totals, totals_are_full }
+import ./queue { BadPacket, Cause, Fragment, Notice, Outcome, Queue, Totals, totals_are_full }
 
 pub const max_lines = 8
 
@@ -124,4 +124,20 @@ fn LineTotals.settle(edit self, size: u16, outcome: Outcome) {
     :sent => @completed += size
     :failed(_) => @failed += size
   }
+}
+
+// Fails every held packet, by line and oldest first.
+internal fn Lines.stop(edit self, edit notices: List<Notice>) {
+  for edit line in @lines { line.stop(edit notices) }
+}
+
+fn WaitingLine.stop(edit self, edit notices: List<Notice>) {
+  while @held.pop_front() is some(packet) { @totals.fail_held(packet, :stopped, edit notices) }
+}
+
+// Tells the sender of a packet that has left its line without reaching the card.
+fn LineTotals.fail_held(edit self, packet: Held, cause: Cause, edit notices: List<Notice>) {
+  @held -= packet.size
+  @settle(packet.size, :failed(cause))
+  notices.push(Notice { tag: packet.tag, size: packet.size, outcome: :failed(cause) })
 }

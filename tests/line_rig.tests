@@ -2,7 +2,8 @@
 
 import ../card { Card }
 import ../shortq {
-  Buffers, Cause, Fragment, Line, LineDriver, Notice, Options, Outcome, Posting, without_waiting,
+  Buffers, Cause, Fragment, Line, LineDriver, Notice, Options, Outcome, Posting, Totals,
+  without_waiting,
 }
 import ../simulated { Hardware, SimulatedCard }
 import ./rig { capturing, contents, fixed_at, packet, patterned_card }
@@ -63,6 +64,13 @@ pub fn LineRig.step(edit self) -> ignorable Cause? {
 // Answers interrupts until the card goes quiet.
 pub fn LineRig.drain(edit self) {
   while @card.wait(100ms) { @poll() }
+}
+
+// Returns the last totals, and the tag and the outcome of each notice that there has been.
+pub fn LineRig.stop(take self) -> (Totals, List<(u64, Outcome)>) {
+  var card = take @card, notices = take @notices
+  totals = with Card = edit card { (take @driver).stop(edit notices) }
+  (totals, notices.map(notice => (notice.tag, notice.outcome)))
 }
 
 // The tag and the outcome of each notice.

@@ -122,3 +122,21 @@ test "a reset fails what the card had, each in its own line, and feeds what was 
   expect rig.card.captured == wire_of(batch, [4, 3])
   expect rig.driver.totals() == Totals { accepted: 6100, completed: 3000, failed: 3100 }
 }
+
+test "stopping fails the card's packets, and then those that are held, by line" {
+  var rig = LineRig()
+  rig.send(posts(line: 1, 1, 4) + [Post(line: 0, tag: 5, [100])])
+  (totals, told) = rig.stop()
+  expect told == ended([1, 2, 5, 3, 4], :failed(:stopped))
+  expect totals == Totals { accepted: 6100, failed: 6100 }
+}
+
+test "stopping counts what had left as sent, and hands nothing more over" {
+  var rig = LineRig()
+  rig.send(posts(line: 1, 1, 5))
+  rig.step()
+  _ = rig.card.wait(15us)
+  (totals, told) = rig.stop()
+  expect told == ended([1, 2, 3], :sent) + ended([4, 5], :failed(:stopped))
+  expect totals == Totals { accepted: 7500, completed: 4500, failed: 3000 }
+}
