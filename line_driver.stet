@@ -46,7 +46,7 @@ pub fn LineDriver.send<E>(
 ) fails E uses card.Card {
   @driver.open_batch(now)
   fill(
-    (line, tag, fragments) => @lines.post(edit @driver.queue, line, tag, fragments)
+    (line, tag, fragments) => @lines.post(edit @driver.queue, now, line, tag, fragments)
   ) catch problem {
     @driver.queue.announce()
     fail problem
@@ -55,7 +55,8 @@ pub fn LineDriver.send<E>(
   @driver.queue.announce()
 }
 
-// Polls the card as a Driver does, and then hands it the held packets that it can take.
+// Polls the card as a Driver does, and fails the packets that have been held too long. Then it
+// hands the card those that it can take, for one notification.
 pub fn LineDriver.poll(
   edit self,
   now: MonotonicTime,
@@ -64,6 +65,7 @@ pub fn LineDriver.poll(
   first = notices.size
   cause = @driver.poll(now, edit notices)
   @lines.settle(notices[first..])
+  @lines.expire(now, edit notices)
 
   // If the card has nothing, that poll has just renewed its deadline.
   @lines.feed(edit @driver.queue)

@@ -9,7 +9,10 @@ pub const max_lines = 8
 pub data Line {
   // How many bytes it may hold. An empty line has room for any packet.
   capacity: Int,
-} where capacity >= max_packet_size
+
+  // A poll fails each packet that has been held for this long.
+  longest_wait: Duration? = none,
+} where capacity >= max_packet_size and (longest_wait is not some(wait) or wait > 0s)
 
 pub type BadLine = no_such_line
 
@@ -31,7 +34,7 @@ pub data LineTotals {
   held: Int = 0,
 }
 
-type Held { tag: u64, size: u16, fragments: List<Fragment> }
+type Held { tag: u64, size: u16, fragments: List<Fragment>, posted_at: MonotonicTime }
 
 type WaitingLine { setup: Line, held: Deque<Held> = Deque(), totals: LineTotals = LineTotals {} }
 
@@ -70,6 +73,7 @@ internal fn Lines.totals(self) -> Totals {
 internal fn Lines.post(
   edit self,
   edit queue: Queue,
+  now: MonotonicTime,
   number: Int,
   tag: u64,
   fragments: [Fragment],
@@ -81,7 +85,8 @@ internal fn Lines.post(
   @accepted = @accepted.checked_add(size) else totals_are_full()
 
   // Without the empty fragments, a line's capacity bounds its memory too.
-  line.hold(Held { tag, size, fragments: fragments.filter(fragment => fragment.size > 0) })
+  pieces = fragments.filter(fragment => fragment.size > 0)
+  line.hold(Held { tag, size, fragments: pieces, posted_at: now })
   @feed(edit queue)
   :accepted
 }
@@ -123,6 +128,19 @@ fn LineTotals.settle(edit self, size: u16, outcome: Outcome) {
   match outcome {
     :sent => @completed += size
     :failed(_) => @failed += size
+  }
+}
+
+// Fails each packet that has been held for its line's longest wait, by line and oldest first.
+internal fn Lines.expire(edit self, now: MonotonicTime, edit notices: List<Notice>) {
+  for edit line in @lines { line.expire(now, edit notices) }
+}
+
+fn WaitingLine.expire(edit self, now: MonotonicTime, edit notices: List<Notice>) {
+  wait = @setup.longest_wait else return
+  while @held.first() is some(packet) and now - packet.posted_at >= wait {
+    @totals.fail_held(packet, :expired, edit notices)
+    @held.pop_front()
   }
 }
 

@@ -30,9 +30,10 @@ BadPacket is Shown {
 // A packet that isn't accepted stays with its sender, who can offer it again after the next poll.
 pub type Admission = accepted | limit_reached | ring_full | buffers_full | link_down
 
-// Why the card was reset. :bad_count means that it claimed to have sent what it was never given.
-// :missed_interrupt means that it had sent everything, and no poll saw that until the deadline.
-pub type Cause = link_change | hang | missed_interrupt | bad_count | stopped
+// Why the card was reset, or a packet failed. :bad_count means that the card claimed to have sent
+// what it was never given. :missed_interrupt means that it had sent everything, and no poll saw
+// that until the deadline. :expired means that a packet was held too long, and is never a reset's.
+pub type Cause = link_change | hang | missed_interrupt | bad_count | stopped | expired
 
 // A packet fails unless the card gave a believable count that covers it.
 pub type Outcome = sent | failed(Cause)

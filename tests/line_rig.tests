@@ -61,6 +61,13 @@ pub fn LineRig.step(edit self) -> ignorable Cause? {
   @poll()
 }
 
+// Lets time pass, ignoring any interrupts, and polls.
+pub fn LineRig.poll_after(edit self, length: Duration) -> ignorable Cause? {
+  end = @card.now() + length
+  while @card.wait(end - @card.now()) {}
+  @poll()
+}
+
 // Answers interrupts until the card goes quiet.
 pub fn LineRig.drain(edit self) {
   while @card.wait(100ms) { @poll() }

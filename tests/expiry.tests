@@ -1,0 +1,94 @@
+import ../shortq { Line, LineTotals, Outcome }
+import ../simulated { Hardware }
+import ./line_rig { LineRig, Post, ended, posts, roomy, smallest, wire_of }
+
+const brief = Line { ..smallest, longest_wait: 5ms }
+const unplugged = Hardware { ..roomy, speed: none }
+const expired = Outcome.failed(:expired)
+
+test "a held packet expires at its longest wait, and the card's packets and deadline stay" {
+  var rig = LineRig([brief, smallest])
+  rig.card.inject(:stuck_transmitter)
+  deadline = rig.card.now() + 1_000_074us
+  batch = posts(line: 0, 1, 3) + [Post(line: 1, tag: 4)]
+  rig.send(batch)
+  expect rig.driver.deadline() == deadline
+  expect rig.poll_after(4999us) is none
+  expect rig.notices.is_empty() and rig.driver.deadline() == deadline
+  expect rig.poll_after(1us) is none
+  expect rig.told() == [(3, expired)]
+  expect rig.card.notifications == 1 and rig.driver.deadline() == deadline
+
+  expect rig.step() == :hang
+  expect rig.card.now() == deadline and rig.card.notifications == 2
+  expect rig.told() == [(3, expired)] + ended([1, 2], :failed(:hang))
+  rig.drain()
+  expect rig.told()[3..] == [(4, :sent)] and rig.card.captured == wire_of(batch, [4])
+  expect rig.driver.line_totals(0) == LineTotals { accepted: 4500, failed: 4500 }
+}
+
+test "the poll that finds the link up expires packets before it feeds the card" {
+  var rig = LineRig([brief, smallest], hardware: unplugged)
+  batch = [Post(line: 1, tag: 1), Post(line: 0, tag: 2)]
+  expect rig.send(batch) == [:accepted, :accepted] and rig.card.notifications == 0
+
+  is_in_time = each(true, false)
+  _ = rig.card.wait(if is_in_time { 4999us } else { 5ms })
+  rig.card.change_link(100)
+  expect rig.step() == :link_change
+  expect rig.card.notifications == 1
+  expect rig.told() == if is_in_time { [] } else { [(2, expired)] }
+
+  rig.drain()
+  expect rig.card.captured == wire_of(batch, if is_in_time { [2, 1] } else { [1] })
+  expect rig.told() == [(2, if is_in_time { :sent } else { expired }), (1, :sent)]
+}
+
+test "a reset's notices come before those of the packets that expire, which go by line" {
+  var rig = LineRig([brief, brief])
+  rig.card.inject(:stuck_transmitter)
+  rig.send(posts(line: 1, 1, 4) + posts(line: 0, 5, 6))
+  expect rig.step() == :hang
+  expect rig.told() == ended([1, 2], :failed(:hang)) + ended([5, 6, 3, 4], expired)
+  expect rig.card.notifications == 1
+}
+
+test "a packet's age counts from its own batch, and a reset doesn't start it over" {
+  var rig = LineRig([brief], hardware: unplugged)
+  rig.send([Post(line: 0, tag: 1)])
+  rig.poll_after(2ms)
+  rig.send([Post(line: 0, tag: 2)])
+  rig.card.change_link(none)
+  expect rig.poll_after(1ms) == :link_change
+  rig.poll_after(2ms)
+  expect rig.told() == [(1, expired)]
+  rig.poll_after(2ms)
+  expect rig.told() == ended([1, 2], expired)
+}
+
+test "a post expires nothing, even to make room" {
+  var rig = LineRig([brief], hardware: unplugged)
+  rig.send([Post(line: 0, tag: 1, [9216])])
+  _ = rig.card.wait(1h)
+  expect rig.send([Post(line: 0, tag: 2)]) == [:line_full]
+  rig.poll()
+  expect rig.send([Post(line: 0, tag: 2)]) == [:accepted]
+}
+
+test "held packets alone never make a hang, and without a longest wait they stay" {
+  var rig = LineRig([smallest], hardware: unplugged)
+  rig.send([Post(line: 0, tag: 1)])
+  for _ in 0..5 { expect rig.step() is none }
+  expect rig.notices.is_empty()
+  rig.card.change_link(1000)
+  rig.drain()
+  expect rig.told() == [(1, :sent)]
+}
+
+test "a longest wait may be as good as forever" {
+  line = Line { ..smallest, longest_wait: Duration.from_seconds(Int.max_value()) }
+  var rig = LineRig([line], hardware: unplugged)
+  rig.send([Post(line: 0, tag: 1)])
+  rig.poll_after(1_000_000h)
+  expect rig.notices.is_empty()
+}
