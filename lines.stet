@@ -36,7 +36,17 @@ pub data LineTotals {
 
 type Held { tag: u64, size: u16, fragments: List<Fragment>, posted_at: MonotonicTime }
 
-type WaitingLine { setup: Line, held: Deque<Held> = Deque(), totals: LineTotals = LineTotals {} }
+type WaitingLine {
+  setup: Line,
+  held: Deque<Held> = Deque(),
+  totals: LineTotals = LineTotals {},
+
+  // A host may give a batch an earlier time than the one before, as when two threads read the clock
+  // and then take a lock. Since the line was last empty, no batch's time was after `latest`, or
+  // more than `disorder` before an earlier batch's.
+  latest: MonotonicTime = MonotonicTime.distant_past(),
+  disorder: Duration = 0s,
+}
 
 // A packet that the card has, whose notice will count toward this line.
 type Handed { line: u8, size: u16 }
@@ -92,6 +102,10 @@ internal fn Lines.post(
 }
 
 fn WaitingLine.hold(edit self, take packet: Held) {
+  if @held.is_empty() { (@latest, @disorder) = (packet.posted_at, 0s) }
+  @latest = max(@latest, packet.posted_at)
+  @disorder = max(@disorder, @latest - packet.posted_at)
+
   @totals.accepted += packet.size
   @totals.waiting += packet.size
   @totals.held += packet.size
@@ -138,10 +152,20 @@ internal fn Lines.expire(edit self, now: MonotonicTime, edit notices: List<Notic
 
 fn WaitingLine.expire(edit self, now: MonotonicTime, edit notices: List<Notice>) {
   wait = @setup.longest_wait else return
-  while @held.first() is some(packet) and now - packet.posted_at >= wait {
-    @totals.fail_held(packet, :expired, edit notices)
-    @held.pop_front()
+
+  // This only looks as far as a packet could have expired. While times are in order, that's up to
+  // the first that hasn't.
+  var spared = List<Held>()
+  while @held.first() is some(first) and now - first.posted_at >= wait - @disorder {
+    packet = @held.remove(0)
+    if now - packet.posted_at >= wait {
+      @totals.fail_held(packet, :expired, edit notices)
+    } else {
+      spared.push(packet)
+    }
   }
+
+  while spared.pop() is some(packet) { @held.push_front(packet) }
 }
 
 // Fails every held packet, by line and oldest first.

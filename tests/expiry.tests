@@ -92,3 +92,20 @@ test "a longest wait may be as good as forever" {
   rig.poll_after(1_000_000h)
   expect rig.notices.is_empty()
 }
+
+test "a packet expires on time behind one whose batch had a later time" {
+  var rig = LineRig([brief], hardware: unplugged)
+  start = rig.card.now()
+  batch = posts(line: 0, 0, 4)
+  for at, time in [start + 2ms, MonotonicTime.distant_future(), start, start + 3ms, start + 1ms] {
+    rig.send_at(time, [batch[at]])
+  }
+
+  rig.poll_after(5ms)
+  expect rig.told() == [(2, expired)]
+  rig.poll_after(1ms)
+  expect rig.told() == ended([2, 4], expired)
+  rig.card.change_link(1000)
+  rig.drain()
+  expect rig.card.captured == wire_of(batch, [0, 1, 3])
+}

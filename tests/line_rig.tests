@@ -39,8 +39,11 @@ pub fn posts(line: Int, first: Int, last: Int) -> List<Post> {
 
 // Posts some packets in one batch.
 pub fn LineRig.send(edit self, batch: [Post]) -> ignorable List<Posting> {
+  @send_at(@card.now(), batch)
+}
+
+pub fn LineRig.send_at(edit self, now: MonotonicTime, batch: [Post]) -> ignorable List<Posting> {
   var answers = List<Posting>()
-  now = @card.now()
   with Card = edit @card {
     without_waiting(no_wait => @driver.send(now, no_wait, post => {
       for Post { line, tag, fragments } in batch { answers.push(post(line, tag, fragments)) }
