@@ -1,16 +1,20 @@
 #!/bin/sh
-# Checks that a sender can do nothing with a batch but offer packets to it while it's open. Each
-# other use has to be refused by the compiler, as it would be in a user's project.
+# Checks that a sender can do nothing with a batch but offer or post packets to it while it's open.
+# Each other use has to be refused by the compiler, as it would be in a user's project.
 
 mkdir -p tmp
 program=tmp/misuse.stet
 trap 'rm -f $program' EXIT
 status=0
 
-# Checks a host that runs the statements $1 inside two nested batches, a and b, and declares $2.
+# Checks a host that runs the statements $1 inside two nested batches, a and b, and declares $2. The
+# expression $driver makes each of its drivers.
 check() {
   cat > $program <<END
-import shortq { Admission, BadPacket, Buffers, Driver, Fragment, NoWait, without_waiting }
+import shortq {
+  Admission, BadLine, BadPacket, Buffers, Driver, Fragment, Line, LineDriver, NoWait, Posting,
+  without_waiting,
+}
 import shortq/card { Card }
 import shortq/simulated { SimulatedCard }
 $2
@@ -20,10 +24,10 @@ fn main() {
   buffers = Buffers { address: 65_536, count: 2 }
   packet = [Fragment { address: 0, size: 100 }]
   with Card = SimulatedCard() {
-    var first = Driver(now, buffers)
+    var first = $driver
     without_waiting(no_wait => first.send(now, no_wait, a => {
       with Card = SimulatedCard() {
-        var second = Driver(now, buffers)
+        var second = $driver
         second.send(now, no_wait, b => { $1 })
       }
     }))
@@ -45,6 +49,7 @@ refuses() {
   fi
 }
 
+driver='Driver(now, buffers)'
 report=$(check '_ = a(1, packet); _ = b(2, packet)') || { echo "$report"; exit 1; }
 
 # What a batch lends can't be swapped, replaced or kept.
@@ -66,5 +71,21 @@ refuses waits '_ = tasks.sleep(1s)' 'import tasks'
 # A NoWait can't be forged, or taken to where waiting is allowed.
 refuses private-field '_ = NoWait {}'
 refuses unmet-trait 'var kept: NoWait? = none; without_waiting(lent => kept = lent)'
+
+# The same goes for a driver with lines.
+driver='LineDriver(now, buffers, [Line { capacity: 9216 }])'
+report=$(check '_ = a(0, 1, packet); _ = b(0, 2, packet)') || { echo "$report"; exit 1; }
+
+refuses function-stored 'swap(edit a, edit b)'
+refuses function-stored '_ = Kept { post: (line, tag, fragments) => a(line, tag, fragments) }' \
+  'data Kept { post: later fn(Int, u64, [Fragment]) -> Posting fails BadLine | BadPacket }'
+
+refuses private-field '' 'fn mix(edit x: LineDriver, edit y: Driver) { swap(edit x.driver, edit y) }'
+refuses private-field '' \
+  'fn mix(edit x: LineDriver, edit y: LineDriver) { swap(edit x.lines, edit y.lines) }'
+
+refuses not-listed '' 'import shortq/lines { Lines }'
+refuses edit-overlap 'var notices = List<shortq.Notice>(); first.poll(now, edit notices)'
+refuses waits '_ = tasks.sleep(1s)' 'import tasks'
 
 exit $status

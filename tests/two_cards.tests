@@ -2,6 +2,7 @@
 
 import ../card { Card }
 import ../shortq { Admission, Fragment, Learning, Notice, Options, without_waiting }
+import ./line_rig { LineRig, Post, ended, posts, wire_of }
 import ./rig { Rig, contents, packet }
 
 type Side = outer | inner
@@ -110,4 +111,50 @@ test "each card and its driver do just what they would alone" (rounds: List<List
       expect nested[at].notices == alone[at].notices
     }
   }
+}
+
+// Opens a batch on `inner` inside one on `outer`, and makes every post from there.
+fn forward_posts(edit outer: LineRig, edit inner: LineRig, batch: [(Side, Post)]) {
+  (outer_now, inner_now) = (outer.card.now(), inner.card.now())
+  with Card = edit outer.card {
+    without_waiting(no_wait => outer.driver.send(outer_now, no_wait, post_outer => {
+      with Card = edit inner.card {
+        inner.driver.send(inner_now, no_wait, post_inner => {
+          for (side, Post { line, tag, fragments }) in batch {
+            answer = match side {
+              :outer => post_outer(line, tag, fragments)
+              :inner => post_inner(line, tag, fragments)
+            }
+
+            expect answer == :accepted
+          }
+        })
+      }
+    }))
+  }
+}
+
+test "posts go to their own cards, even if a failure ends both batches" {
+  var a = LineRig(), b = LineRig()
+  for_a = posts(line: 1, 1, 3)
+  for_b = Post(line: 0, tag: 4)
+  batch =
+    for_a.map(post => (Side.outer, post)) + [(:inner, for_b), (:outer, Post(line: 0, tag: 5, []))]
+
+  expect forward_posts(edit a, edit b, batch) fails :empty
+  expect a.card.notifications == 1 and b.card.notifications == 1
+  a.drain()
+  b.drain()
+  expect a.card.captured == wire_of(for_a, [1, 2, 3]) and a.told() == ended([1, 2, 3], :sent)
+  expect b.card.captured == wire_of([for_b], [4]) and b.told() == [(4, :sent)]
+}
+
+test "a post writes and copies only to its own batch's card" {
+  var a = LineRig(), b = LineRig()
+  batch = [Post(line: 1, tag: 1, List.filled(9, 10))] + posts(line: 1, 2, 5)
+  untouched = copy b.card
+  forward_posts(edit a, edit b, batch.map(post => (Side.outer, post)))
+  a.drain()
+  expect a.card.captured == wire_of(batch, [1, 2, 3, 4, 5])
+  expect b.card == untouched
 }
