@@ -1,5 +1,6 @@
-import ../shortq { Learning, Options }
+import ../shortq { Learning, Line, Options }
 import ../simulated { Hardware }
+import ./line_rig { LineRig, Post, posts, roomy, smallest }
 import ./rig { Rig, fixed_at, packet, plain }
 
 test "a packet may cross the limit, and none follows it" {
@@ -170,4 +171,46 @@ test "a longer patience keeps the wire busy when notifications are slow" {
 
   _ = rig.flood(1s)
   expect rig.flood(10s) >= 990
+}
+
+fn rig_with_bulk_line() -> LineRig {
+  LineRig(
+    [smallest, Line { capacity: 2_000_000 }],
+    Options {},
+    Hardware { ..roomy, is_capturing: false },
+  )
+}
+
+test "held packets teach the limit, for a host that only posts and polls" {
+  var rig = rig_with_bulk_line()
+  start = rig.card.now()
+  rig.send(posts(line: 1, 1, 1000))
+  while rig.driver.totals().waiting > 0 { rig.step() }
+  expect rig.card.now() - start <= 12_500us
+  expect rig.driver.totals().completed == 1_500_000 and rig.driver.limit() == 7501
+}
+
+test "urgent packets pass a megabyte of bulk, and the wire stays busy" {
+  var rig = rig_with_bulk_line(), posted_at = List<MonotonicTime>(), told = 0
+  start = rig.card.now()
+  while rig.card.now() < start + 1s {
+    var batch = List.filled((1_000_000 - rig.driver.line_totals(1).held) / 1500, Post(1, tag: 1000))
+    if rig.card.now() >= start + posted_at.size * 5ms {
+      batch.push(Post(line: 0, tag: posted_at.size, [100]))
+      posted_at.push(rig.card.now())
+    }
+
+    expect rig.send(batch).all(answer => answer is :accepted)
+    wake_at = min(rig.driver.deadline(), start + posted_at.size * 5ms)
+    if rig.card.wait(wake_at - rig.card.now()) { rig.poll() }
+    for notice in replace(edit rig.notices, []) {
+      expect notice.outcome is :sent
+      if notice.tag == 1000 { continue }
+      expect rig.card.now() - posted_at[Int(notice.tag)] <= 200us
+      told += 1
+    }
+  }
+
+  expect told == 200
+  expect rig.card.sent_bytes * 8 >= 990_000_000
 }
