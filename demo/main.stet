@@ -1,10 +1,13 @@
 // A download and a stream of urgent packets share one card, first with only the ring to limit them
 // and then with a learned limit. Meanwhile the link changes speed, and the card hangs.
 
-import shortq { Buffers, Driver, Fragment, Learning, Notice, Options, without_waiting }
+import shortq { Buffers, Fragment, Learning, Line, LineDriver, Notice, Options, without_waiting }
 import shortq/card { Card }
 import shortq/simulated { SimulatedCard }
 
+const lines = [Line { capacity: 9216 }, Line { capacity: 1_000_000 }]
+const urgent_line = 0
+const bulk_line = 1
 const bulk_tag: u64 = 0
 const urgent_tag: u64 = 1
 const bulk_packet = [Fragment { address: 0, size: 54 }, Fragment { address: 4096, size: 1446 }]
@@ -13,7 +16,7 @@ const urgent_interval = 5ms
 
 type Host {
   card: SimulatedCard,
-  driver: Driver,
+  driver: LineDriver,
   next_urgent_at: MonotonicTime,
 
   // When each urgent packet was made, for those that the driver hasn't accepted and those it has.
@@ -29,22 +32,22 @@ fn Host.new(learning: Learning) -> Host {
   now = card.now()
   buffers = Buffers { address: 1 << 16, count: 32 }
   options = Options { learning, hang_timeout: 100ms }
-  driver = with Card = edit card { Driver(now, buffers, options) }
+  driver = with Card = edit card { LineDriver(now, buffers, lines, options) }
   Host { card, driver, next_urgent_at: now }
 }
 
-// The driver only keeps the card's queue short. It's the host that puts urgent packets first.
-fn Host.offer(edit self) {
+// The download always has more, so its line is kept full. The driver puts urgent packets first.
+fn Host.post(edit self) {
   now = @card.now()
   with Card = edit @card {
-    without_waiting(no_wait => @driver.send(now, no_wait, add => {
+    without_waiting(no_wait => @driver.send(now, no_wait, post => {
       while @unsent.first() is some(made) {
-        if add(urgent_tag, urgent_packet) is not :accepted { return }
+        if post(urgent_line, urgent_tag, urgent_packet) is not :accepted { break }
         @in_flight.push_back(made)
         @unsent.pop_front()
       }
 
-      while add(bulk_tag, bulk_packet) is :accepted {}
+      while post(bulk_line, bulk_tag, bulk_packet) is :accepted {}
     }))
   }
 }
@@ -71,9 +74,9 @@ fn Host.run(edit self, length: Duration) {
       @next_urgent_at += urgent_interval
     }
 
-    @offer()
-    wake_at = min(min(@driver.deadline, @next_urgent_at), end)
-    if @card.wait(wake_at - @card.now()) or @card.now() >= @driver.deadline { @collect() }
+    @post()
+    wake_at = min(min(@driver.deadline(), @next_urgent_at), end)
+    if @card.wait(wake_at - @card.now()) or @card.now() >= @driver.deadline() { @collect() }
   }
 }
 
@@ -84,9 +87,10 @@ fn Host.report(edit self, title: Str) {
   @delays.clear()
   @run(1s)
 
+  held = @driver.line_totals(urgent_line).held + @driver.line_totals(bulk_line).held
   print_row(title, [
     "{(@card.sent_bytes - sent_before) * 8 / 1_000_000}",
-    @driver.totals().waiting.with_commas(),
+    (@driver.totals().waiting - held).with_commas(),
     (@driver.totals().failed - failed_before).with_commas(),
     "{@delays.sorted()[@delays.size / 2]}",
   ])
@@ -97,7 +101,7 @@ fn print_row(title: Str, cells: [Text]) {
 }
 
 fn tell_story(title: Str, learning: Learning) {
-  print_row(title, ["wire, Mb/s", "bytes queued", "bytes failed", "urgent delay"])
+  print_row(title, ["wire, Mb/s", "bytes on card", "bytes failed", "urgent delay"])
   var host = Host(learning)
   host.report("  at 1 Gb/s")
   host.card.change_link(100)
