@@ -1,27 +1,11 @@
-// Times the driver by itself, against a card that sends everything as soon as it's told.
+// Times direct offers.
 
-import shortq { Buffers, Driver, Fragment, Learning, Notice, Options, without_waiting }
-import shortq/card { Card, Descriptor, Progress, Restart, RingSize }
-
-type InstantCard { ring: List<Descriptor> = [], announced: u16 = 0, copied: Int = 0 }
-
-InstantCard is Card {
-  fn reset(edit self, ring_size: RingSize) -> Restart {
-    @ring = List.filled(ring_size, Descriptor { address: 0, size: 0, is_last: false })
-    Restart { done: replace(edit @announced, 0), speed: 100_000 }
-  }
-
-  fn write(edit self, slot: Size, descriptor: Descriptor) { @ring[slot] = descriptor }
-  fn copy_memory(edit self, _from: u64, _to: u64, size: u16) { @copied += size }
-  fn notify(edit self, written: u16) { @announced = written }
-  fn status(edit self) -> Progress { Progress { done: @announced, ran_dry_at: none } }
-}
-
-const packet_count = 50_000_000
+import shortq { Driver, Learning, Notice, Options, without_waiting }
+import shortq/card { Card }
+import ./rig { InstantCard, buffers, packet, packet_count, report }
 
 fn time(pieces: Size, batch_size: Int) {
-  fragments = List.filled_by(pieces, at => Fragment { address: u64(at * 4096), size: 64 })
-  buffers = Buffers { address: 1 << 20, count: 4096 }
+  fragments = packet(pieces)
   options = Options { ring_size: 32768, learning: Learning { min_bytes: 1 << 30 } }
   start = Clock.monotonic()
   var notices = List<Notice>()
@@ -41,10 +25,7 @@ fn time(pieces: Size, batch_size: Int) {
     if driver.totals().completed != packet_count * pieces * 64 { panic("bytes went missing") }
   }
 
-  each = (Clock.monotonic() - start).float_seconds() * 1e9 / F64(packet_count)
-  Console.print(
-    "{pieces.with_noun("piece", "pieces")}, in batches of {batch_size}: {each.to_fixed(1)} ns a packet"
-  )
+  report("{pieces.with_noun("piece", "pieces")}, in batches of {batch_size}", start)
 }
 
 fn main() {
