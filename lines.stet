@@ -115,18 +115,27 @@ fn WaitingLine.hold(edit self, take packet: Held) {
 // Hands over packets in their turn, until none is held or one is refused. It doesn't notify the
 // card.
 internal fn Lines.feed(edit self, edit queue: Queue) {
-  for number, edit line in @lines {
-    while line.held.first() is some(packet) {
-      answer = queue.add(packet.tag, packet.fragments) catch _ {
-        panic("a packet is checked before it's held")
-      }
-
-      if answer is not :accepted { return }
-      @handed.push_back(Handed { line: u8(number), size: packet.size })
-      line.totals.held -= packet.size
-      line.held.pop_front()
-    }
+  while @turn() is some(number) {
+    if not @hand_over(edit queue, number) { return }
   }
+}
+
+// The most urgent line that holds any packets.
+fn Lines.turn(self) -> Int? { @lines.find_where(line => not line.held.is_empty()) }
+
+// Offers the queue a line's oldest packet, and returns whether it was accepted.
+fn Lines.hand_over(edit self, edit queue: Queue, number: Int) -> Bool {
+  edit line = @lines[number]
+  packet = line.held[0]
+  answer = queue.add(packet.tag, packet.fragments) catch _ {
+    panic("a packet is checked before it's held")
+  }
+
+  if answer is not :accepted { return false }
+  @handed.push_back(Handed { line: u8(number), size: packet.size })
+  line.totals.held -= packet.size
+  line.held.pop_front()
+  true
 }
 
 // Counts the notices that the queue has just given, each toward the line that its packet came from.
