@@ -4,6 +4,7 @@ part of shortq
 
 // Drives one card, as a Driver does, so each of its calls needs the same provider of Card.
 pub unique type LineDriver { driver: Driver, lines: Lines }
+  claim @lines.is_feeding(@driver.queue)
 
 // Resets the card, and takes charge of it. The lines are numbered from 0, most urgent first.
 pub fn LineDriver.new(
@@ -44,6 +45,9 @@ pub fn LineDriver.send<E>(
     post: fn(line: Int, tag: u64, fragments: [Fragment]) -> Posting fails BadLine | BadPacket,
   ) fails E,
 ) fails E uses card.Card {
+  claim Card.notify.calls.size <= 1 except [fill]
+  claim Card.reset never called except [fill]
+
   @driver.open_batch(now)
   fill(
     (line, tag, fragments) => @lines.post(edit @driver.queue, now, line, tag, fragments)

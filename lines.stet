@@ -1,7 +1,10 @@
 // The packets that are held for the card, in lines from the most urgent to the least.
 
 import ./card { Card, max_packet_size }
-import ./queue { BadPacket, Cause, Fragment, Notice, Outcome, Queue, Totals, totals_are_full }
+import ./queue {
+  BadPacket, Buffers, Cause, Fragment, Notice, Outcome, Queue, Totals, failed_bytes, fault_of,
+  sent_bytes, size_of, totals_are_full,
+}
 
 pub const max_lines = 8
 
@@ -35,6 +38,7 @@ pub data LineTotals {
 }
 
 type Held { tag: u64, size: u16, fragments: List<Fragment>, posted_at: MonotonicTime }
+  claim @size == size_of(@fragments) and 1 <= @size <= max_packet_size
 
 type WaitingLine {
   setup: Line,
@@ -47,6 +51,10 @@ type WaitingLine {
   latest: MonotonicTime = MonotonicTime.distant_past(),
   disorder: Duration = 0s,
 }
+  claim @totals.accepted == @totals.completed + @totals.failed + @totals.waiting
+  claim @totals.held == @held.items().sum(packet => packet.size)
+  claim 0 <= @totals.held <= @totals.waiting and @totals.held <= @setup.capacity
+  claim 0 <= @totals.completed and 0 <= @totals.failed
 
 // A packet that the card has, whose notice will count toward this line.
 type Handed { line: u8, size: u16 }
@@ -60,8 +68,40 @@ internal unique type Lines {
   // The bytes that all the lines have accepted. No other count can overflow before this does.
   accepted: Int = 0,
 }
+  claim @lines.size <= max_lines
+  claim @accepted == @lines.sum(line => line.totals.accepted)
+  claim every packet in @handed.items() { packet.line < @lines.size }
+  claim every number, line in @lines {
+    line.totals.waiting - line.totals.held == bytes_from(@handed.items(), number)
+  }
+
+spec fn bytes_from(handed: [Handed], number: Int) -> Int {
+  handed.sum(packet => if packet.line == number { Int(packet.size) } else { 0 })
+}
+
+internal spec fn Lines.handed_sizes(self) -> [u16] { @handed.items().map(packet => packet.size) }
+
+spec fn Held.is_clear_of(self, buffers: Buffers) -> Bool {
+  opaque
+  buffers.is_clear_of(@fragments)
+}
+
+spec fn WaitingLine.is_clear_of(self, buffers: Buffers) -> Bool {
+  every packet in @held.items() { packet.is_clear_of(buffers) }
+}
+
+internal spec fn Lines.is_clear_of(self, buffers: Buffers) -> Bool {
+  every line in @lines { line.is_clear_of(buffers) }
+}
+
+// Whether the queue has just what it was handed, and wouldn't fail any packet that's held.
+internal spec fn Lines.is_feeding(self, queue: Queue) -> Bool {
+  @handed_sizes() == queue.sizes() and @is_clear_of(queue.buffers)
+}
 
 internal fn Lines.new(setups: [Line]) -> Lines {
+  proved require setups.size <= max_lines
+
   Lines { lines: setups.map(setup => WaitingLine { setup }) }
 }
 
@@ -71,6 +111,23 @@ internal fn Lines.totals_of(self, number: Int) -> LineTotals fails BadLine {
 }
 
 internal fn Lines.totals(self) -> Totals {
+  claim never panics
+  claim result.accepted == result.completed + result.failed + result.waiting
+
+  prove every count in 0..=@lines.size {
+    some_lines = @lines[..count]
+    some_lines.sum(line => line.totals.accepted) <= @accepted
+      and 0
+        <= some_lines.sum(line => line.totals.completed)
+        <= some_lines.sum(line => line.totals.accepted)
+      and 0
+        <= some_lines.sum(line => line.totals.failed)
+        <= some_lines.sum(line => line.totals.accepted)
+      and 0
+        <= some_lines.sum(line => line.totals.waiting)
+        <= some_lines.sum(line => line.totals.accepted)
+  }
+
   Totals {
     accepted: @accepted,
     completed: @lines.sum(line => line.totals.completed),
@@ -88,6 +145,10 @@ internal fn Lines.post(
   tag: u64,
   fragments: [Fragment],
 ) -> Posting fails BadLine | BadPacket {
+  proved require @is_feeding(queue)
+  claim @is_feeding(queue) and queue.speed == old queue.speed
+
+  prove every line in @lines { line.totals.accepted <= @accepted }
   edit line = @lines.get(number) else fail BadLine.no_such_line
   size = queue.checked_size(fragments)
   if size > line.setup.capacity - line.totals.held { return :line_full }
@@ -102,6 +163,9 @@ internal fn Lines.post(
 }
 
 fn WaitingLine.hold(edit self, take packet: Held) {
+  proved require @totals.held + packet.size <= @setup.capacity
+  proved require @totals.accepted + packet.size <= Int.max_value()
+
   if @held.is_empty() { (@latest, @disorder) = (packet.posted_at, 0s) }
   @latest = max(@latest, packet.posted_at)
   @disorder = max(@disorder, @latest - packet.posted_at)
@@ -115,7 +179,13 @@ fn WaitingLine.hold(edit self, take packet: Held) {
 // Hands over packets in their turn, until none is held or one is refused. It doesn't notify the
 // card.
 internal fn Lines.feed(edit self, edit queue: Queue) {
+  proved require @is_feeding(queue)
+  claim @is_feeding(queue) and queue.speed == old queue.speed
+
   while @turn() is some(number) {
+    invariant @is_feeding(queue) and queue.speed == old queue.speed
+    decreases @lines.sum(line => line.held.size)
+
     if not @hand_over(edit queue, number) { return }
   }
 }
@@ -125,8 +195,13 @@ fn Lines.turn(self) -> Int? { @lines.find_where(line => not line.held.is_empty()
 
 // Offers the queue a line's oldest packet, and returns whether it was accepted.
 fn Lines.hand_over(edit self, edit queue: Queue, number: Int) -> Bool {
+  proved require @is_feeding(queue) and @turn() == number
+  claim @is_feeding(queue) and queue.speed == old queue.speed
+
   edit line = @lines[number]
   packet = line.held[0]
+  prove packet.is_clear_of(queue.buffers)
+  prove fault_of(packet.fragments, queue.buffers) is none
   answer = queue.add(packet.tag, packet.fragments) catch _ {
     panic("a packet is checked before it's held")
   }
@@ -140,7 +215,17 @@ fn Lines.hand_over(edit self, edit queue: Queue, number: Int) -> Bool {
 
 // Counts the notices that the queue has just given, each toward the line that its packet came from.
 internal fn Lines.settle(edit self, notices: [Notice]) {
-  for notice in notices {
+  proved require notices.size <= @handed_sizes().size
+  claim @handed_sizes() == (old self).handed_sizes()[notices.size..]
+  claim every buffers: Buffers {
+    if (old self).is_clear_of(buffers) { @is_clear_of(buffers) }
+  }
+
+  for at, notice in notices {
+    invariant @handed.items() == (old @handed.items())[at..]
+    invariant @lines.size == old @lines.size
+    invariant every number, line in @lines { identical(line.held, (old @lines)[number].held) }
+
     Handed { line, size } = @handed.pop_front() else panic("the queue only has what it was fed")
     @lines[line].totals.settle(size, notice.outcome)
   }
@@ -156,16 +241,38 @@ fn LineTotals.settle(edit self, size: u16, outcome: Outcome) {
 
 // Fails each packet that has been held for its line's longest wait, by line and oldest first.
 internal fn Lines.expire(edit self, now: MonotonicTime, edit notices: List<Notice>) {
+  claim @handed_sizes() == (old self).handed_sizes()
+  claim every buffers: Buffers {
+    if (old self).is_clear_of(buffers) { @is_clear_of(buffers) }
+  }
+
   for edit line in @lines { line.expire(now, edit notices) }
 }
 
 fn WaitingLine.expire(edit self, now: MonotonicTime, edit notices: List<Notice>) {
+  claim @totals.accepted == old @totals.accepted
+  claim @totals.waiting - @totals.held == old @totals.waiting - old @totals.held
+  claim every buffers: Buffers {
+    if (old self).is_clear_of(buffers) { @is_clear_of(buffers) }
+  }
+
   wait = @setup.longest_wait else return
 
   // This only looks as far as a packet could have expired. While times are in order, that's up to
   // the first that hasn't.
   var spared = List<Held>()
   while @held.first() is some(first) and now - first.posted_at >= wait - @disorder {
+    invariant @totals.held
+      == spared.sum(packet => packet.size) + @held.items().sum(packet => packet.size)
+    invariant every buffers: Buffers {
+      if (old self).is_clear_of(buffers) {
+        (every one in spared { one.is_clear_of(buffers) })
+          and every one in @held.items() { one.is_clear_of(buffers) }
+      }
+    }
+
+    decreases @held.size
+
     packet = @held.remove(0)
     if now - packet.posted_at >= wait {
       @totals.fail_held(packet, :expired, edit notices)
@@ -174,7 +281,20 @@ fn WaitingLine.expire(edit self, now: MonotonicTime, edit notices: List<Notice>)
     }
   }
 
-  while spared.pop() is some(packet) { @held.push_front(packet) }
+  while spared.pop() is some(packet) {
+    invariant @totals.held
+      == spared.sum(packet => packet.size) + @held.items().sum(packet => packet.size)
+    invariant every buffers: Buffers {
+      if (old self).is_clear_of(buffers) {
+        (every one in spared { one.is_clear_of(buffers) })
+          and every one in @held.items() { one.is_clear_of(buffers) }
+      }
+    }
+
+    decreases spared.size
+
+    @held.push_front(packet)
+  }
 }
 
 // Fails every held packet, by line and oldest first.
@@ -183,6 +303,9 @@ internal fn Lines.stop(edit self, edit notices: List<Notice>) {
 }
 
 fn WaitingLine.stop(edit self, edit notices: List<Notice>) {
+  claim @totals.accepted == old @totals.accepted
+  claim @totals.waiting - @totals.held == old @totals.waiting - old @totals.held
+
   while @held.pop_front() is some(packet) { @totals.fail_held(packet, :stopped, edit notices) }
 }
 

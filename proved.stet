@@ -4,7 +4,7 @@
 
 import ./card
 import ./queue
-import ./shortq { Buffers, Driver, Fragment, Notice, Options, without_waiting }
+import ./shortq { Buffers, Driver, Fragment, Line, LineDriver, Notice, Options, without_waiting }
 import ./simulated
 
 // Something that a host does, at any time that it likes.
@@ -77,5 +77,37 @@ pub fn runs_without_panic(
 
   var driver = Driver(now, buffers, options)
   for call in calls { perform(edit driver, call, edit notices) }
+  driver.stop(edit notices)
+}
+
+// Something that a host with lines does. Each packet comes with its line and its tag.
+pub type LineCall = poll(MonotonicTime) | send(MonotonicTime, List<(Int, u64, List<Fragment>)>)
+
+fn perform_on_lines(edit driver: LineDriver, call: LineCall, edit notices: List<Notice>) {
+  match call {
+    :poll(now) => driver.poll(now, edit notices)
+    :send(now, packets) => without_waiting(no_wait => driver.send(now, no_wait, post => {
+      for (line, tag, fragments) in packets {
+        _ = post(line, tag, fragments) catch _ {}
+      }
+    }))
+  }
+}
+
+// A driver with lines doesn't panic either.
+pub fn lines_run_without_panic(
+  now: MonotonicTime,
+  buffers: Buffers,
+  lines: [Line],
+  options: Options,
+  calls: [LineCall],
+  edit notices: List<Notice>,
+) uses card.Card {
+  require 1 <= lines.size <= 8
+  claim terminates
+  claim never panics except [queue.totals_are_full]
+
+  var driver = LineDriver(now, buffers, lines, options)
+  for call in calls { perform_on_lines(edit driver, call, edit notices) }
   driver.stop(edit notices)
 }
