@@ -6,6 +6,9 @@ part of shortq
 pub unique type LineDriver { driver: Driver, lines: Lines }
   claim @lines.is_feeding(@driver.queue)
 
+  // Between calls, a packet is only held if the card can't take the one whose turn it is.
+  claim @lines.is_held_up_by(@driver.queue)
+
 // Resets the card, and takes charge of it. The lines are numbered from 0, most urgent first.
 pub fn LineDriver.new(
   now: MonotonicTime,
@@ -14,6 +17,9 @@ pub fn LineDriver.new(
   options: Options = Options {},
 ) -> LineDriver uses card.Card {
   require 1 <= lines.size <= max_lines
+  claim result.lines.is_new_with(lines)
+  claim result.driver.queue.is_set_up_with(options.ring_size, buffers, options.learning)
+  claim result.driver.hang_timeout == options.hang_timeout
 
   LineDriver { driver: Driver(now, buffers, options), lines: Lines(lines) }
 }

@@ -99,8 +99,45 @@ internal spec fn Lines.is_feeding(self, queue: Queue) -> Bool {
   @handed_sizes() == queue.sizes() and @is_clear_of(queue.buffers)
 }
 
+// Whether this line holds a packet, and no more urgent one does.
+spec fn Lines.is_turn_of(self, number: Int) -> Bool {
+  0 <= number < @lines.size
+    and @lines[number].held.size > 0
+    and every above in 0..number { @lines[above].held.size == 0 }
+}
+
+// Whether nothing is held, or else the card can't take the packet whose turn it is.
+internal spec fn Lines.is_held_up_by(self, queue: Queue) -> Bool {
+  every number, line in @lines {
+    if @is_turn_of(number) { not queue.has_room_for(line.held[0].fragments) }
+  }
+}
+
+spec fn WaitingLine.tags(self) -> [u64] { @held.items().map(packet => packet.tag) }
+
+// The tags of the held packets, by line and oldest first.
+spec fn tags_in_turn(lines: [WaitingLine]) -> [u64] { lines.flat_map(line => line.tags()) }
+
+// Whether each line has only lost some of its oldest packets, whose bytes are still waiting.
+spec fn Lines.has_only_handed_over(self, before: Lines) -> Bool {
+  @lines.size == before.lines.size and every number, line in @lines {
+    was = before.lines[number]
+    line.setup == was.setup
+      and line.totals == LineTotals { ..was.totals, held: line.totals.held }
+      and line.held.size <= was.held.size
+      and identical(line.held.items(), was.held.items()[was.held.size - line.held.size..])
+  }
+}
+
+internal spec fn Lines.is_new_with(self, setups: [Line]) -> Bool {
+  @lines.size == setups.size and every number, line in @lines {
+    line.setup == setups[number] and line.totals == LineTotals {}
+  }
+}
+
 internal fn Lines.new(setups: [Line]) -> Lines {
   proved require setups.size <= max_lines
+  claim result.is_new_with(setups)
 
   Lines { lines: setups.map(setup => WaitingLine { setup }) }
 }
@@ -147,6 +184,36 @@ internal fn Lines.post(
 ) -> Posting fails BadLine | BadPacket {
   proved require @is_feeding(queue)
   claim @is_feeding(queue) and queue.speed == old queue.speed
+  claim if (old self).is_held_up_by(old queue) { @is_held_up_by(queue) }
+  claim if not (0 <= number < old @lines.size) {
+    fails :no_such_line
+  } else if fault_of(fragments, old queue.buffers) is some(fault) {
+    fails BadPacket(found) and found == fault
+  } else {
+    was = (old @lines)[number]
+    succeeds
+      and (result is :line_full) == (was.totals.held + size_of(fragments) > was.setup.capacity)
+  }
+
+  claim if fails or result is :line_full {
+    identical(self, old self) and identical(queue, old queue)
+  }
+
+  // An accepted packet counts toward its own line at once, and is held as the sender gave it.
+  claim @lines.size == old @lines.size
+  claim every at, was in old @lines {
+    added = if succeeds and result is :accepted and at == number { size_of(fragments) } else { 0 }
+    @lines[at].setup == was.setup
+      and @lines[at].totals.accepted == was.totals.accepted + added
+      and @lines[at].totals.waiting == was.totals.waiting + added
+      and @lines[at].totals.failed == was.totals.failed
+  }
+
+  claim before WaitingLine.hold(_, packet) {
+    packet.tag == tag
+      and packet.posted_at == now
+      and packet.fragments == fragments.filter(fragment => fragment.size > 0)
+  }
 
   prove every line in @lines { line.totals.accepted <= @accepted }
   edit line = @lines.get(number) else fail BadLine.no_such_line
@@ -165,6 +232,7 @@ internal fn Lines.post(
 fn WaitingLine.hold(edit self, take packet: Held) {
   proved require @totals.held + packet.size <= @setup.capacity
   proved require @totals.accepted + packet.size <= Int.max_value()
+  claim identical(@held.items(), old @held.items() + [old packet])
 
   if @held.is_empty() { (@latest, @disorder) = (packet.posted_at, 0s) }
   @latest = max(@latest, packet.posted_at)
@@ -181,9 +249,15 @@ fn WaitingLine.hold(edit self, take packet: Held) {
 internal fn Lines.feed(edit self, edit queue: Queue) {
   proved require @is_feeding(queue)
   claim @is_feeding(queue) and queue.speed == old queue.speed
+  claim @is_held_up_by(queue) and @has_only_handed_over(old self)
+
+  // Packets join the queue in just the order that they were waiting in.
+  claim queue.owed() + tags_in_turn(@lines) == (old queue).owed() + tags_in_turn(old @lines)
 
   while @turn() is some(number) {
     invariant @is_feeding(queue) and queue.speed == old queue.speed
+    invariant @has_only_handed_over(old self)
+    invariant queue.owed() + tags_in_turn(@lines) == (old queue).owed() + tags_in_turn(old @lines)
     decreases @lines.sum(line => line.held.size)
 
     if not @hand_over(edit queue, number) { return }
@@ -195,8 +269,28 @@ fn Lines.turn(self) -> Int? { @lines.find_where(line => not line.held.is_empty()
 
 // Offers the queue a line's oldest packet, and returns whether it was accepted.
 fn Lines.hand_over(edit self, edit queue: Queue, number: Int) -> Bool {
-  proved require @is_feeding(queue) and @turn() == number
+  proved require @is_feeding(queue) and @is_turn_of(number)
   claim @is_feeding(queue) and queue.speed == old queue.speed
+
+  // This is one direct offer, so it writes the same chain and teaches the limit the same.
+  spec oldest = (old @lines)[number].held[0]
+  claim Queue.add.calls.size == 1
+  claim before Queue.add(found, tag, fragments) {
+    identical(found, old queue) and tag == oldest.tag and fragments == oldest.fragments
+  }
+
+  claim every Queue.add(left, _, _) returned answer {
+    result == (answer is :accepted) and identical(queue, left)
+  }
+
+  claim if result {
+    @lines.sum(line => line.held.size) < (old @lines).sum(line => line.held.size)
+  } else {
+    identical(self, old self) and @is_held_up_by(queue)
+  }
+
+  claim @has_only_handed_over(old self)
+  claim queue.owed() + tags_in_turn(@lines) == (old queue).owed() + tags_in_turn(old @lines)
 
   edit line = @lines[number]
   packet = line.held[0]
@@ -210,7 +304,20 @@ fn Lines.hand_over(edit self, edit queue: Queue, number: Int) -> Bool {
   @handed.push_back(Handed { line: u8(number), size: packet.size })
   line.totals.held -= packet.size
   line.held.pop_front()
+  proof takes_first_tag(old @lines, @lines, number)
   true
+}
+
+// With the lines above it empty, a line's oldest packet is the first of all.
+proof fn takes_first_tag(before: [WaitingLine], after: [WaitingLine], number: Int) {
+  require 0 <= number < before.size and after.size == before.size
+  require before[number].tags().size > 0 and after[number].tags() == before[number].tags()[1..]
+  require every at in 0..before.size { at == number or after[at].tags() == before[at].tags() }
+  require every above in 0..number { before[above].tags().size == 0 }
+  claim tags_in_turn(before) == [before[number].tags()[0]] + tags_in_turn(after)
+
+  prove tags_in_turn(before[..number]).size == 0 and tags_in_turn(after[..number]).size == 0
+  prove tags_in_turn(before[number + 1..]) == tags_in_turn(after[number + 1..])
 }
 
 // Counts the notices that the queue has just given, each toward the line that its packet came from.

@@ -54,6 +54,9 @@ claim never uses Card.write except [Queue.add]
 claim never uses Card.notify except [Queue.announce]
 claim never uses Card.copy_memory except [Queue.add]
 
+// A held packet only reaches the queue in its turn.
+claim never uses Queue.add except [Driver.send, Lines.hand_over]
+
 // The card's counts only start again when the queue's do.
 claim never uses Card.reset except [Queue.new, Queue.reset]
 
