@@ -53,6 +53,11 @@ pub fn LineDriver.send<E>(
 ) fails E uses card.Card {
   claim Card.notify.calls.size <= 1 except [fill]
   claim Card.reset never called except [fill]
+  claim if old @driver.queue.totals.waiting > 0 or old @driver.queue.speed is none {
+    @driver.deadline == old @driver.deadline
+  } else {
+    @driver.is_watching_from(now)
+  }
 
   @driver.open_batch(now)
   fill(
@@ -72,6 +77,24 @@ pub fn LineDriver.poll(
   now: MonotonicTime,
   edit notices: List<Notice>,
 ) -> ignorable Cause? uses card.Card {
+  claim terminates
+  claim Card.notify.calls.size <= 1
+  claim Card.reset.calls.size == if result is none { 0 } else { 1 }
+
+  // The card's packets fare just as a Driver's do, and then come the packets that have expired.
+  // Neither expiring nor feeding moves the deadline, and an idle card has its full time.
+  claim Driver.poll.calls.size == 1
+  claim before Driver.poll(found, time, earlier) {
+    identical(found, old @driver) and time == now and earlier == old notices
+  }
+
+  claim every Driver.poll(left, _, told) returned cause {
+    result == cause
+      and notices == told + (old @lines).expiries(now)
+      and @driver.deadline == left.deadline
+      and (not left.is_idle() or @driver.is_watching_from(now))
+  }
+
   first = notices.size
   cause = @driver.poll(now, edit notices)
   @lines.settle(notices[first..])
@@ -85,6 +108,16 @@ pub fn LineDriver.poll(
 
 // Stops the card, and appends a notice for each of its packets, and then for each that's held.
 pub fn LineDriver.stop(take self, edit notices: List<Notice>) -> ignorable Totals uses card.Card {
+  claim terminates
+  claim Card.write never called and Card.notify never called
+  claim Driver.stop.calls.size == 1
+  claim before Driver.stop(found, earlier) {
+    identical(found, old @driver) and earlier == old notices
+  }
+
+  claim every Driver.stop(_, told) returned _ { notices == told + (old @lines).stop_notices() }
+  claim result.waiting == 0 and result.accepted == result.completed + result.failed
+
   first = notices.size
   (take @driver).stop(edit notices)
   @lines.settle(notices[first..])

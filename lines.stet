@@ -52,9 +52,19 @@ type WaitingLine {
   disorder: Duration = 0s,
 }
   claim @totals.accepted == @totals.completed + @totals.failed + @totals.waiting
-  claim @totals.held == @held.items().sum(packet => packet.size)
+  claim @totals.held == bytes_of(@held.items())
   claim 0 <= @totals.held <= @totals.waiting and @totals.held <= @setup.capacity
   claim 0 <= @totals.completed and 0 <= @totals.failed
+  claim every packet in @held.items() { packet.posted_at <= @latest }
+  claim @disorder >= 0s and is_in_order(@held.items(), @disorder)
+
+spec fn bytes_of(packets: [Held]) -> Int { packets.sum(packet => packet.size) }
+
+spec fn is_in_order(packets: [Held], disorder: Duration) -> Bool {
+  every at, packet in packets {
+    every earlier in 0..at { packets[earlier].posted_at - packet.posted_at <= disorder }
+  }
+}
 
 // A packet that the card has, whose notice will count toward this line.
 type Handed { line: u8, size: u16 }
@@ -127,6 +137,42 @@ spec fn Lines.has_only_handed_over(self, before: Lines) -> Bool {
       and line.held.size <= was.held.size
       and identical(line.held.items(), was.held.items()[was.held.size - line.held.size..])
   }
+}
+
+spec fn Line.has_expired(self, packet: Held, now: MonotonicTime) -> Bool {
+  @longest_wait is some(wait) and now - packet.posted_at >= wait
+}
+
+spec fn failures(packets: [Held], cause: Cause) -> [Notice] {
+  packets.map(packet => Notice { tag: packet.tag, size: packet.size, outcome: :failed(cause) })
+}
+
+// What a poll at this time makes of some of a line's packets: those that stay, and the others'
+// notices.
+spec fn Line.spares(self, packets: [Held], now: MonotonicTime) -> [Held] {
+  packets.filter(packet => not @has_expired(packet, now))
+}
+
+spec fn Line.expires(self, packets: [Held], now: MonotonicTime) -> [Notice] {
+  failures(packets.filter(packet => @has_expired(packet, now)), :expired)
+}
+
+spec fn WaitingLine.is_left_at(self, now: MonotonicTime, before: WaitingLine) -> Bool {
+  @setup == before.setup and identical(@held.items(), @setup.spares(before.held.items(), now))
+}
+
+spec fn WaitingLine.expiries(self, now: MonotonicTime) -> [Notice] {
+  @setup.expires(@held.items(), now)
+}
+
+internal spec fn Lines.expiries(self, now: MonotonicTime) -> [Notice] {
+  @lines.flat_map(line => line.expiries(now))
+}
+
+spec fn WaitingLine.stop_notices(self) -> [Notice] { failures(@held.items(), :stopped) }
+
+internal spec fn Lines.stop_notices(self) -> [Notice] {
+  @lines.flat_map(line => line.stop_notices())
 }
 
 internal spec fn Lines.is_new_with(self, setups: [Line]) -> Bool {
@@ -324,6 +370,8 @@ proof fn takes_first_tag(before: [WaitingLine], after: [WaitingLine], number: In
 internal fn Lines.settle(edit self, notices: [Notice]) {
   proved require notices.size <= @handed_sizes().size
   claim @handed_sizes() == (old self).handed_sizes()[notices.size..]
+  claim every now: MonotonicTime { @expiries(now) == (old self).expiries(now) }
+  claim @stop_notices() == (old self).stop_notices()
   claim every buffers: Buffers {
     if (old self).is_clear_of(buffers) { @is_clear_of(buffers) }
   }
@@ -331,7 +379,9 @@ internal fn Lines.settle(edit self, notices: [Notice]) {
   for at, notice in notices {
     invariant @handed.items() == (old @handed.items())[at..]
     invariant @lines.size == old @lines.size
-    invariant every number, line in @lines { identical(line.held, (old @lines)[number].held) }
+    invariant every number, line in @lines {
+      identical(line.held, (old @lines)[number].held) and line.setup == (old @lines)[number].setup
+    }
 
     Handed { line, size } = @handed.pop_front() else panic("the queue only has what it was fed")
     @lines[line].totals.settle(size, notice.outcome)
@@ -348,15 +398,24 @@ fn LineTotals.settle(edit self, size: u16, outcome: Outcome) {
 
 // Fails each packet that has been held for its line's longest wait, by line and oldest first.
 internal fn Lines.expire(edit self, now: MonotonicTime, edit notices: List<Notice>) {
-  claim @handed_sizes() == (old self).handed_sizes()
+  claim @handed_sizes() == (old self).handed_sizes() and @lines.size == old @lines.size
+  claim every number, line in @lines { line.is_left_at(now, (old @lines)[number]) }
   claim every buffers: Buffers {
     if (old self).is_clear_of(buffers) { @is_clear_of(buffers) }
   }
 
-  for edit line in @lines { line.expire(now, edit notices) }
+  claim notices == old notices + (old self).expiries(now)
+
+  for number, edit line in @lines {
+    invariant every at in 0..number { @lines[at].is_left_at(now, (old @lines)[at]) }
+    invariant notices == old notices + (old @lines)[..number].flat_map(one => one.expiries(now))
+
+    line.expire(now, edit notices)
+  }
 }
 
 fn WaitingLine.expire(edit self, now: MonotonicTime, edit notices: List<Notice>) {
+  claim @is_left_at(now, old self) and notices == old notices + (old self).expiries(now)
   claim @totals.accepted == old @totals.accepted
   claim @totals.waiting - @totals.held == old @totals.waiting - old @totals.held
   claim every buffers: Buffers {
@@ -368,16 +427,15 @@ fn WaitingLine.expire(edit self, now: MonotonicTime, edit notices: List<Notice>)
   // This only looks as far as a packet could have expired. While times are in order, that's up to
   // the first that hasn't.
   var spared = List<Held>()
+  spec all = @held.items()
+  spec setup = @setup
   while @held.first() is some(first) and now - first.posted_at >= wait - @disorder {
-    invariant @totals.held
-      == spared.sum(packet => packet.size) + @held.items().sum(packet => packet.size)
-    invariant every buffers: Buffers {
-      if (old self).is_clear_of(buffers) {
-        (every one in spared { one.is_clear_of(buffers) })
-          and every one in @held.items() { one.is_clear_of(buffers) }
-      }
-    }
+    spec seen = all.size - @held.size
 
+    invariant seen >= 0 and identical(@held.items(), all[seen..])
+    invariant identical(spared, setup.spares(all[..seen], now))
+    invariant notices == old notices + setup.expires(all[..seen], now)
+    invariant @totals.held == bytes_of(spared) + bytes_of(@held.items())
     decreases @held.size
 
     packet = @held.remove(0)
@@ -388,32 +446,65 @@ fn WaitingLine.expire(edit self, now: MonotonicTime, edit notices: List<Notice>)
     }
   }
 
+  proof spares_the_rest(setup, all, all.size - @held.size, now, @disorder)
   while spared.pop() is some(packet) {
-    invariant @totals.held
-      == spared.sum(packet => packet.size) + @held.items().sum(packet => packet.size)
-    invariant every buffers: Buffers {
-      if (old self).is_clear_of(buffers) {
-        (every one in spared { one.is_clear_of(buffers) })
-          and every one in @held.items() { one.is_clear_of(buffers) }
-      }
-    }
-
+    invariant identical(spared + @held.items(), setup.spares(all, now))
     decreases spared.size
 
     @held.push_front(packet)
   }
+
+  prove identical(@held.items(), setup.spares(all, now))
+  proof sparing_keeps_order(setup, all, now, @disorder)
+}
+
+// Behind a packet that's further than `disorder` from expiring, none has expired.
+proof fn spares_the_rest(
+  setup: Line,
+  packets: [Held],
+  seen: Int,
+  now: MonotonicTime,
+  disorder: Duration,
+) {
+  require 0 <= seen <= packets.size and disorder >= 0s and is_in_order(packets, disorder)
+  require setup.longest_wait is some(wait)
+    and (seen == packets.size or now - packets[seen].posted_at < wait - disorder)
+  claim identical(setup.spares(packets, now), setup.spares(packets[..seen], now) + packets[seen..])
+  claim setup.expires(packets, now) == setup.expires(packets[..seen], now)
+
+  prove every packet in packets[seen..] { not setup.has_expired(packet, now) }
+  prove identical(packets, packets[..seen] + packets[seen..])
+}
+
+proof fn sparing_keeps_order(setup: Line, packets: [Held], now: MonotonicTime, disorder: Duration) {
+  require is_in_order(packets, disorder)
+  claim is_in_order(setup.spares(packets, now), disorder)
 }
 
 // Fails every held packet, by line and oldest first.
 internal fn Lines.stop(edit self, edit notices: List<Notice>) {
-  for edit line in @lines { line.stop(edit notices) }
+  claim notices == old notices + (old self).stop_notices()
+  claim @handed_sizes() == (old self).handed_sizes()
+    and every line in @lines { line.held.size == 0 }
+
+  for number, edit line in @lines {
+    invariant every at in 0..number { @lines[at].held.size == 0 }
+    invariant notices == old notices + (old @lines)[..number].flat_map(one => one.stop_notices())
+
+    line.stop(edit notices)
+  }
 }
 
 fn WaitingLine.stop(edit self, edit notices: List<Notice>) {
+  claim @held.size == 0 and notices == old notices + (old self).stop_notices()
   claim @totals.accepted == old @totals.accepted
   claim @totals.waiting - @totals.held == old @totals.waiting - old @totals.held
 
-  while @held.pop_front() is some(packet) { @totals.fail_held(packet, :stopped, edit notices) }
+  while @held.pop_front() is some(packet) {
+    invariant notices + failures(@held.items(), :stopped) == old notices + (old self).stop_notices()
+
+    @totals.fail_held(packet, :stopped, edit notices)
+  }
 }
 
 // Tells the sender of a packet that has left its line without reaching the card.
