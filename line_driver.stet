@@ -9,6 +9,11 @@ pub unique type LineDriver { driver: Driver, lines: Lines }
   // Between calls, a packet is only held if the card can't take the one whose turn it is.
   claim @lines.is_held_up_by(@driver.queue)
 
+// How many packets with this tag are still owed a notice, whether they're held or the card's.
+internal spec fn LineDriver.owes(self, tag: u64) -> Int {
+  @driver.owed().count_of(tag) + @lines.count_of(tag)
+}
+
 // Resets the card, and takes charge of it. The lines are numbered from 0, most urgent first.
 pub fn LineDriver.new(
   now: MonotonicTime,
@@ -17,7 +22,7 @@ pub fn LineDriver.new(
   options: Options = Options {},
 ) -> LineDriver uses card.Card {
   require 1 <= lines.size <= max_lines
-  claim result.lines.is_new_with(lines)
+  claim result.lines.is_new_with(lines) and every tag: u64 { result.owes(tag) == 0 }
   claim result.driver.queue.is_set_up_with(options.ring_size, buffers, options.learning)
   claim result.driver.hang_timeout == options.hang_timeout
 
@@ -81,6 +86,19 @@ pub fn LineDriver.poll(
   claim Card.notify.calls.size <= 1
   claim Card.reset.calls.size == if result is none { 0 } else { 1 }
 
+  // No notice is lost, made up or given twice.
+  claim every tag: u64 {
+    tags(notices).count_of(tag) + @owes(tag)
+      == tags(old notices).count_of(tag) + (old self).owes(tag)
+  }
+
+  // With the link up, a host that only polls is never left waiting for a held packet.
+  claim if now >= (old self).deadline()
+      and (old self).totals().waiting > 0
+      and (old self).speed() is not none {
+    notices.size > old notices.size
+  }
+
   // The card's packets fare just as a Driver's do, and then come the packets that have expired.
   // Neither expiring nor feeding moves the deadline, and an idle card has its full time.
   claim Driver.poll.calls.size == 1
@@ -95,8 +113,10 @@ pub fn LineDriver.poll(
       and (not left.is_idle() or @driver.is_watching_from(now))
   }
 
+  proof keeps_card_busy(@lines, @driver.queue)
   first = notices.size
   cause = @driver.poll(now, edit notices)
+  proof counts_match(tags(notices), @driver.owed(), tags(old notices), (old @driver).owed())
   @lines.settle(notices[first..])
   @lines.expire(now, edit notices)
 
@@ -116,11 +136,23 @@ pub fn LineDriver.stop(take self, edit notices: List<Notice>) -> ignorable Total
   }
 
   claim every Driver.stop(_, told) returned _ { notices == told + (old @lines).stop_notices() }
+  claim every tag: u64 {
+    tags(notices).count_of(tag) == tags(old notices).count_of(tag) + (old self).owes(tag)
+  }
+
   claim result.waiting == 0 and result.accepted == result.completed + result.failed
 
   first = notices.size
   (take @driver).stop(edit notices)
+  proof counts_match(tags(notices), [], tags(old notices), (old @driver).owed())
   @lines.settle(notices[first..])
   @lines.stop(edit notices)
   @lines.totals()
+}
+
+proof fn counts_match(told: [u64], owed: [u64], told_before: [u64], owed_before: [u64]) {
+  require told + owed == told_before + owed_before
+  claim every tag: u64 {
+    told.count_of(tag) + owed.count_of(tag) == told_before.count_of(tag) + owed_before.count_of(tag)
+  }
 }

@@ -3,7 +3,7 @@
 import ./card { Card, max_packet_size }
 import ./queue {
   BadPacket, Buffers, Cause, Fragment, Notice, Outcome, Queue, Totals, failed_bytes, fault_of,
-  sent_bytes, size_of, totals_are_full,
+  sent_bytes, size_of, tags, totals_are_full,
 }
 
 pub const max_lines = 8
@@ -128,6 +128,11 @@ spec fn WaitingLine.tags(self) -> [u64] { @held.items().map(packet => packet.tag
 // The tags of the held packets, by line and oldest first.
 spec fn tags_in_turn(lines: [WaitingLine]) -> [u64] { lines.flat_map(line => line.tags()) }
 
+// How many held packets have this tag.
+internal spec fn Lines.count_of(self, tag: u64) -> Int {
+  @lines.sum(line => line.tags().count_of(tag))
+}
+
 // Whether each line has only lost some of its oldest packets, whose bytes are still waiting.
 spec fn Lines.has_only_handed_over(self, before: Lines) -> Bool {
   @lines.size == before.lines.size and every number, line in @lines {
@@ -175,6 +180,14 @@ internal spec fn Lines.stop_notices(self) -> [Notice] {
   @lines.flat_map(line => line.stop_notices())
 }
 
+// Whether there's one new notice for each packet that has left the lines, and no other.
+spec fn Lines.has_settled(self, before: Lines, notices: [Notice], earlier: [Notice]) -> Bool {
+  every tag: u64 {
+    tags(notices).count_of(tag) + @count_of(tag)
+      == tags(earlier).count_of(tag) + before.count_of(tag)
+  }
+}
+
 internal spec fn Lines.is_new_with(self, setups: [Line]) -> Bool {
   @lines.size == setups.size and every number, line in @lines {
     line.setup == setups[number] and line.totals == LineTotals {}
@@ -183,7 +196,7 @@ internal spec fn Lines.is_new_with(self, setups: [Line]) -> Bool {
 
 internal fn Lines.new(setups: [Line]) -> Lines {
   proved require setups.size <= max_lines
-  claim result.is_new_with(setups)
+  claim result.is_new_with(setups) and every tag: u64 { result.count_of(tag) == 0 }
 
   Lines { lines: setups.map(setup => WaitingLine { setup }) }
 }
@@ -255,6 +268,13 @@ internal fn Lines.post(
       and @lines[at].totals.failed == was.totals.failed
   }
 
+  claim every other: u64 {
+    queue.owed().count_of(other) + @count_of(other)
+      == (old queue).owed().count_of(other)
+        + (old self).count_of(other)
+        + Int(succeeds and result is :accepted and other == tag)
+  }
+
   claim before WaitingLine.hold(_, packet) {
     packet.tag == tag
       and packet.posted_at == now
@@ -299,11 +319,20 @@ internal fn Lines.feed(edit self, edit queue: Queue) {
 
   // Packets join the queue in just the order that they were waiting in.
   claim queue.owed() + tags_in_turn(@lines) == (old queue).owed() + tags_in_turn(old @lines)
+  claim every tag: u64 {
+    queue.owed().count_of(tag) + @count_of(tag)
+      == (old queue).owed().count_of(tag) + (old self).count_of(tag)
+  }
 
   while @turn() is some(number) {
     invariant @is_feeding(queue) and queue.speed == old queue.speed
     invariant @has_only_handed_over(old self)
     invariant queue.owed() + tags_in_turn(@lines) == (old queue).owed() + tags_in_turn(old @lines)
+    invariant every tag: u64 {
+      queue.owed().count_of(tag) + @count_of(tag)
+        == (old queue).owed().count_of(tag) + (old self).count_of(tag)
+    }
+
     decreases @lines.sum(line => line.held.size)
 
     if not @hand_over(edit queue, number) { return }
@@ -337,6 +366,10 @@ fn Lines.hand_over(edit self, edit queue: Queue, number: Int) -> Bool {
 
   claim @has_only_handed_over(old self)
   claim queue.owed() + tags_in_turn(@lines) == (old queue).owed() + tags_in_turn(old @lines)
+  claim every tag: u64 {
+    queue.owed().count_of(tag) + @count_of(tag)
+      == (old queue).owed().count_of(tag) + (old self).count_of(tag)
+  }
 
   edit line = @lines[number]
   packet = line.held[0]
@@ -366,12 +399,27 @@ proof fn takes_first_tag(before: [WaitingLine], after: [WaitingLine], number: In
   prove tags_in_turn(before[number + 1..]) == tags_in_turn(after[number + 1..])
 }
 
+// An empty queue has room for any packet, so while the link is up, none is held behind one.
+internal proof fn keeps_card_busy(lines: Lines, queue: Queue) {
+  require lines.is_feeding(queue) and lines.is_held_up_by(queue)
+  claim if lines.totals().waiting > 0 and queue.speed is not none { queue.totals.waiting > 0 }
+
+  if lines.turn() is some(number) {
+    prove lines.is_turn_of(number)
+  } else if queue.totals.waiting == 0 {
+    prove lines.handed.size == 0
+    prove every line in lines.lines { line.totals.waiting == 0 }
+  }
+}
+
 // Counts the notices that the queue has just given, each toward the line that its packet came from.
 internal fn Lines.settle(edit self, notices: [Notice]) {
   proved require notices.size <= @handed_sizes().size
+  claim never panics
   claim @handed_sizes() == (old self).handed_sizes()[notices.size..]
   claim every now: MonotonicTime { @expiries(now) == (old self).expiries(now) }
   claim @stop_notices() == (old self).stop_notices()
+  claim every tag: u64 { @count_of(tag) == (old self).count_of(tag) }
   claim every buffers: Buffers {
     if (old self).is_clear_of(buffers) { @is_clear_of(buffers) }
   }
@@ -405,8 +453,14 @@ internal fn Lines.expire(edit self, now: MonotonicTime, edit notices: List<Notic
   }
 
   claim notices == old notices + (old self).expiries(now)
+  claim @has_settled(old self, notices, old notices)
 
   for number, edit line in @lines {
+    invariant every tag: u64 {
+      tags(notices).count_of(tag) + @lines.sum(one => one.tags().count_of(tag))
+        == tags(old notices).count_of(tag) + (old self).count_of(tag)
+    }
+
     invariant every at in 0..number { @lines[at].is_left_at(now, (old @lines)[at]) }
     invariant notices == old notices + (old @lines)[..number].flat_map(one => one.expiries(now))
 
@@ -415,7 +469,15 @@ internal fn Lines.expire(edit self, now: MonotonicTime, edit notices: List<Notic
 }
 
 fn WaitingLine.expire(edit self, now: MonotonicTime, edit notices: List<Notice>) {
+  claim never panics
   claim @is_left_at(now, old self) and notices == old notices + (old self).expiries(now)
+  claim every tag: u64 {
+    tags(notices).count_of(tag) + @tags().count_of(tag)
+      == tags(old notices).count_of(tag) + (old self).tags().count_of(tag)
+  } by {
+    splits_tags(old @setup, old @held.items(), now, tag)
+  }
+
   claim @totals.accepted == old @totals.accepted
   claim @totals.waiting - @totals.held == old @totals.waiting - old @totals.held
   claim every buffers: Buffers {
@@ -436,6 +498,8 @@ fn WaitingLine.expire(edit self, now: MonotonicTime, edit notices: List<Notice>)
     invariant identical(spared, setup.spares(all[..seen], now))
     invariant notices == old notices + setup.expires(all[..seen], now)
     invariant @totals.held == bytes_of(spared) + bytes_of(@held.items())
+    invariant @totals.accepted == @totals.completed + @totals.failed + @totals.waiting
+    invariant @totals.held <= @totals.waiting and bytes_of(spared) >= 0
     decreases @held.size
 
     packet = @held.remove(0)
@@ -476,6 +540,12 @@ proof fn spares_the_rest(
   prove identical(packets, packets[..seen] + packets[seen..])
 }
 
+proof fn splits_tags(setup: Line, packets: [Held], now: MonotonicTime, tag: u64) {
+  claim tags(setup.expires(packets, now)).count_of(tag)
+      + setup.spares(packets, now).map(packet => packet.tag).count_of(tag)
+    == packets.map(packet => packet.tag).count_of(tag)
+}
+
 proof fn sparing_keeps_order(setup: Line, packets: [Held], now: MonotonicTime, disorder: Duration) {
   require is_in_order(packets, disorder)
   claim is_in_order(setup.spares(packets, now), disorder)
@@ -484,11 +554,17 @@ proof fn sparing_keeps_order(setup: Line, packets: [Held], now: MonotonicTime, d
 // Fails every held packet, by line and oldest first.
 internal fn Lines.stop(edit self, edit notices: List<Notice>) {
   claim notices == old notices + (old self).stop_notices()
+  claim @has_settled(old self, notices, old notices) and every tag: u64 { @count_of(tag) == 0 }
   claim @handed_sizes() == (old self).handed_sizes()
     and every line in @lines { line.held.size == 0 }
 
   for number, edit line in @lines {
     invariant every at in 0..number { @lines[at].held.size == 0 }
+    invariant every tag: u64 {
+      tags(notices).count_of(tag) + @lines.sum(one => one.tags().count_of(tag))
+        == tags(old notices).count_of(tag) + (old self).count_of(tag)
+    }
+
     invariant notices == old notices + (old @lines)[..number].flat_map(one => one.stop_notices())
 
     line.stop(edit notices)
@@ -496,7 +572,9 @@ internal fn Lines.stop(edit self, edit notices: List<Notice>) {
 }
 
 fn WaitingLine.stop(edit self, edit notices: List<Notice>) {
+  claim never panics
   claim @held.size == 0 and notices == old notices + (old self).stop_notices()
+  claim tags(notices) == tags(old notices) + (old self).tags()
   claim @totals.accepted == old @totals.accepted
   claim @totals.waiting - @totals.held == old @totals.waiting - old @totals.held
 

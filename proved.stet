@@ -94,6 +94,31 @@ fn perform_on_lines(edit driver: LineDriver, call: LineCall, edit notices: List<
   }
 }
 
+// Returns the tags that a sender was told were accepted. Its driver owes new notices for just
+// those, and the whole batch costs at most one notification and no reset.
+pub fn posts_are_owed(
+  edit driver: LineDriver,
+  now: MonotonicTime,
+  packets: [(Int, u64, List<Fragment>)],
+) -> List<u64> uses card.Card {
+  claim every tag: u64 {
+    driver.owes(tag) == (old driver).owes(tag) + result.count_of(tag)
+  }
+
+  claim card.Card.notify.calls.size <= 1
+  claim card.Card.reset never called
+
+  var accepted = List<u64>()
+  without_waiting(no_wait => driver.send(now, no_wait, post => {
+    for (line, tag, fragments) in packets {
+      answer = post(line, tag, fragments) catch _ { continue }
+      if answer is :accepted { accepted.push(tag) }
+    }
+  }))
+
+  accepted
+}
+
 // A driver with lines doesn't panic either.
 pub fn lines_run_without_panic(
   now: MonotonicTime,

@@ -234,7 +234,7 @@ internal spec fn Queue.has_followed_link(self, before: Queue) -> Bool {
   if @speed == before.speed { @limit.bytes == before.limit.bytes } else { @limit.is_fresh() }
 }
 
-spec fn tags(notices: [Notice]) -> [u64] { notices.map(notice => notice.tag) }
+internal spec fn tags(notices: [Notice]) -> [u64] { notices.map(notice => notice.tag) }
 
 internal spec fn sent_bytes(notices: [Notice]) -> Int {
   notices.sum(notice => if notice.outcome is :sent { notice.size } else { 0 })

@@ -6,8 +6,8 @@ part line_driver
 
 import ./card { Card, RingSize, Speed, max_packet_size }
 import ./limit
-import ./lines { Lines, max_lines }
-import ./queue { Queue }
+import ./lines { Lines, keeps_card_busy, max_lines }
+import ./queue { Queue, tags }
 
 pub type Admission = queue.Admission
 pub type BadLine = lines.BadLine
@@ -237,6 +237,7 @@ pub fn Driver.stop(take self, edit notices: List<Notice>) -> ignorable Totals us
   claim terminates
   claim notices.size == old notices.size + (old self).queue.owed().size
   claim (old self).queue.is_named_by(notices, old notices)
+  claim tags(notices) == tags(old notices) + (old self).owed()
   claim result.waiting == 0 and result.accepted == result.completed + result.failed
   claim result.follows((old self).totals(), notices, old notices)
   claim Card.reset.calls.size == 1
