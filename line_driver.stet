@@ -86,6 +86,8 @@ pub fn LineDriver.poll(
   claim Card.notify.calls.size <= 1
   claim Card.reset.calls.size == if result is none { 0 } else { 1 }
 
+  claim @totals().follows((old self).totals(), notices, old notices)
+
   // No notice is lost, made up or given twice.
   claim every tag: u64 {
     tags(notices).count_of(tag) + @owes(tag)
@@ -140,6 +142,7 @@ pub fn LineDriver.stop(take self, edit notices: List<Notice>) -> ignorable Total
     tags(notices).count_of(tag) == tags(old notices).count_of(tag) + (old self).owes(tag)
   }
 
+  claim result.follows((old self).totals(), notices, old notices)
   claim result.waiting == 0 and result.accepted == result.completed + result.failed
 
   first = notices.size

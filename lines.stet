@@ -128,6 +128,16 @@ spec fn WaitingLine.tags(self) -> [u64] { @held.items().map(packet => packet.tag
 // The tags of the held packets, by line and oldest first.
 spec fn tags_in_turn(lines: [WaitingLine]) -> [u64] { lines.flat_map(line => line.tags()) }
 
+spec fn Lines.completed(self) -> Int { @lines.sum(line => line.totals.completed) }
+spec fn Lines.failed(self) -> Int { @lines.sum(line => line.totals.failed) }
+
+// Whether the totals have grown by just the bytes that the new notices report.
+spec fn Lines.follows(self, before: Lines, notices: [Notice], earlier: [Notice]) -> Bool {
+  @accepted == before.accepted
+    and @completed() - before.completed() == sent_bytes(notices) - sent_bytes(earlier)
+    and @failed() - before.failed() == failed_bytes(notices) - failed_bytes(earlier)
+}
+
 // How many held packets have this tag.
 internal spec fn Lines.count_of(self, tag: u64) -> Int {
   @lines.sum(line => line.tags().count_of(tag))
@@ -188,6 +198,22 @@ spec fn Lines.has_settled(self, before: Lines, notices: [Notice], earlier: [Noti
   }
 }
 
+// Whether the new notices are all failures, and just their bytes have gone from held to failed.
+spec fn LineTotals.has_failed(
+  self,
+  before: LineTotals,
+  notices: [Notice],
+  earlier: [Notice],
+) -> Bool {
+  bytes = failed_bytes(notices) - failed_bytes(earlier)
+  sent_bytes(notices) == sent_bytes(earlier)
+    and @accepted == before.accepted
+    and @completed == before.completed
+    and @failed == before.failed + bytes
+    and @waiting == before.waiting - bytes
+    and @held == before.held - bytes
+}
+
 internal spec fn Lines.is_new_with(self, setups: [Line]) -> Bool {
   @lines.size == setups.size and every number, line in @lines {
     line.setup == setups[number] and line.totals == LineTotals {}
@@ -209,6 +235,8 @@ internal fn Lines.totals_of(self, number: Int) -> LineTotals fails BadLine {
 internal fn Lines.totals(self) -> Totals {
   claim never panics
   claim result.accepted == result.completed + result.failed + result.waiting
+  claim result.accepted == @lines.sum(line => line.totals.accepted)
+  claim result.completed == @completed() and result.failed == @failed()
 
   prove every count in 0..=@lines.size {
     some_lines = @lines[..count]
@@ -241,9 +269,8 @@ internal fn Lines.post(
   tag: u64,
   fragments: [Fragment],
 ) -> Posting fails BadLine | BadPacket {
-  proved require @is_feeding(queue)
-  claim @is_feeding(queue) and queue.speed == old queue.speed
-  claim if (old self).is_held_up_by(old queue) { @is_held_up_by(queue) }
+  proved require @is_feeding(queue) and @is_held_up_by(queue)
+  claim @is_feeding(queue) and @is_held_up_by(queue) and queue.speed == old queue.speed
   claim if not (0 <= number < old @lines.size) {
     fails :no_such_line
   } else if fault_of(fragments, old queue.buffers) is some(fault) {
@@ -315,7 +342,7 @@ fn WaitingLine.hold(edit self, take packet: Held) {
 internal fn Lines.feed(edit self, edit queue: Queue) {
   proved require @is_feeding(queue)
   claim @is_feeding(queue) and queue.speed == old queue.speed
-  claim @is_held_up_by(queue) and @has_only_handed_over(old self)
+  claim @is_held_up_by(queue) and @has_only_handed_over(old self) and @follows(old self, [], [])
 
   // Packets join the queue in just the order that they were waiting in.
   claim queue.owed() + tags_in_turn(@lines) == (old queue).owed() + tags_in_turn(old @lines)
@@ -326,7 +353,7 @@ internal fn Lines.feed(edit self, edit queue: Queue) {
 
   while @turn() is some(number) {
     invariant @is_feeding(queue) and queue.speed == old queue.speed
-    invariant @has_only_handed_over(old self)
+    invariant @has_only_handed_over(old self) and @follows(old self, [], [])
     invariant queue.owed() + tags_in_turn(@lines) == (old queue).owed() + tags_in_turn(old @lines)
     invariant every tag: u64 {
       queue.owed().count_of(tag) + @count_of(tag)
@@ -364,7 +391,7 @@ fn Lines.hand_over(edit self, edit queue: Queue, number: Int) -> Bool {
     identical(self, old self) and @is_held_up_by(queue)
   }
 
-  claim @has_only_handed_over(old self)
+  claim @has_only_handed_over(old self) and @follows(old self, [], [])
   claim queue.owed() + tags_in_turn(@lines) == (old queue).owed() + tags_in_turn(old @lines)
   claim every tag: u64 {
     queue.owed().count_of(tag) + @count_of(tag)
@@ -415,7 +442,9 @@ internal proof fn keeps_card_busy(lines: Lines, queue: Queue) {
 // Counts the notices that the queue has just given, each toward the line that its packet came from.
 internal fn Lines.settle(edit self, notices: [Notice]) {
   proved require notices.size <= @handed_sizes().size
+  proved require every at, notice in notices { notice.size == @handed_sizes()[at] }
   claim never panics
+  claim @follows(old self, notices, [])
   claim @handed_sizes() == (old self).handed_sizes()[notices.size..]
   claim every now: MonotonicTime { @expiries(now) == (old self).expiries(now) }
   claim @stop_notices() == (old self).stop_notices()
@@ -426,7 +455,7 @@ internal fn Lines.settle(edit self, notices: [Notice]) {
 
   for at, notice in notices {
     invariant @handed.items() == (old @handed.items())[at..]
-    invariant @lines.size == old @lines.size
+    invariant @lines.size == old @lines.size and @follows(old self, notices[..at], [])
     invariant every number, line in @lines {
       identical(line.held, (old @lines)[number].held) and line.setup == (old @lines)[number].setup
     }
@@ -453,9 +482,10 @@ internal fn Lines.expire(edit self, now: MonotonicTime, edit notices: List<Notic
   }
 
   claim notices == old notices + (old self).expiries(now)
-  claim @has_settled(old self, notices, old notices)
+  claim @has_settled(old self, notices, old notices) and @follows(old self, notices, old notices)
 
   for number, edit line in @lines {
+    invariant @follows(old self, notices, old notices)
     invariant every tag: u64 {
       tags(notices).count_of(tag) + @lines.sum(one => one.tags().count_of(tag))
         == tags(old notices).count_of(tag) + (old self).count_of(tag)
@@ -478,8 +508,7 @@ fn WaitingLine.expire(edit self, now: MonotonicTime, edit notices: List<Notice>)
     splits_tags(old @setup, old @held.items(), now, tag)
   }
 
-  claim @totals.accepted == old @totals.accepted
-  claim @totals.waiting - @totals.held == old @totals.waiting - old @totals.held
+  claim @totals.has_failed(old @totals, notices, old notices)
   claim every buffers: Buffers {
     if (old self).is_clear_of(buffers) { @is_clear_of(buffers) }
   }
@@ -499,6 +528,7 @@ fn WaitingLine.expire(edit self, now: MonotonicTime, edit notices: List<Notice>)
     invariant notices == old notices + setup.expires(all[..seen], now)
     invariant @totals.held == bytes_of(spared) + bytes_of(@held.items())
     invariant @totals.accepted == @totals.completed + @totals.failed + @totals.waiting
+    invariant @totals.has_failed(old @totals, notices, old notices)
     invariant @totals.held <= @totals.waiting and bytes_of(spared) >= 0
     decreases @held.size
 
@@ -555,11 +585,17 @@ proof fn sparing_keeps_order(setup: Line, packets: [Held], now: MonotonicTime, d
 internal fn Lines.stop(edit self, edit notices: List<Notice>) {
   claim notices == old notices + (old self).stop_notices()
   claim @has_settled(old self, notices, old notices) and every tag: u64 { @count_of(tag) == 0 }
+  claim @follows(old self, notices, old notices)
+  claim if @handed_sizes().size == 0 { @totals().waiting == 0 } by {
+    prove every line in @lines { line.totals.waiting == 0 }
+  }
+
   claim @handed_sizes() == (old self).handed_sizes()
     and every line in @lines { line.held.size == 0 }
 
   for number, edit line in @lines {
     invariant every at in 0..number { @lines[at].held.size == 0 }
+    invariant @follows(old self, notices, old notices)
     invariant every tag: u64 {
       tags(notices).count_of(tag) + @lines.sum(one => one.tags().count_of(tag))
         == tags(old notices).count_of(tag) + (old self).count_of(tag)
@@ -575,10 +611,10 @@ fn WaitingLine.stop(edit self, edit notices: List<Notice>) {
   claim never panics
   claim @held.size == 0 and notices == old notices + (old self).stop_notices()
   claim tags(notices) == tags(old notices) + (old self).tags()
-  claim @totals.accepted == old @totals.accepted
-  claim @totals.waiting - @totals.held == old @totals.waiting - old @totals.held
+  claim @totals.has_failed(old @totals, notices, old notices)
 
   while @held.pop_front() is some(packet) {
+    invariant @totals.has_failed(old @totals, notices, old notices)
     invariant notices + failures(@held.items(), :stopped) == old notices + (old self).stop_notices()
 
     @totals.fail_held(packet, :stopped, edit notices)
