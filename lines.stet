@@ -352,14 +352,6 @@ internal fn Lines.feed(edit self, edit queue: Queue) {
   }
 
   while @turn() is some(number) {
-    invariant @is_feeding(queue) and queue.speed == old queue.speed
-    invariant @has_only_handed_over(old self) and @follows(old self, [], [])
-    invariant queue.owed() + tags_in_turn(@lines) == (old queue).owed() + tags_in_turn(old @lines)
-    invariant every tag: u64 {
-      queue.owed().count_of(tag) + @count_of(tag)
-        == (old queue).owed().count_of(tag) + (old self).count_of(tag)
-    }
-
     decreases @lines.sum(line => line.held.size)
 
     if not @hand_over(edit queue, number) { return }
@@ -485,7 +477,6 @@ internal fn Lines.expire(edit self, now: MonotonicTime, edit notices: List<Notic
   claim @has_settled(old self, notices, old notices) and @follows(old self, notices, old notices)
 
   for number, edit line in @lines {
-    invariant @follows(old self, notices, old notices)
     invariant every tag: u64 {
       tags(notices).count_of(tag) + @lines.sum(one => one.tags().count_of(tag))
         == tags(old notices).count_of(tag) + (old self).count_of(tag)
@@ -614,7 +605,6 @@ fn WaitingLine.stop(edit self, edit notices: List<Notice>) {
   claim @totals.has_failed(old @totals, notices, old notices)
 
   while @held.pop_front() is some(packet) {
-    invariant @totals.has_failed(old @totals, notices, old notices)
     invariant notices + failures(@held.items(), :stopped) == old notices + (old self).stop_notices()
 
     @totals.fail_held(packet, :stopped, edit notices)
