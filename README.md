@@ -1,42 +1,53 @@
 # shortq
 
-A transmit driver for an invented network card. A packet in the card's ring can't be overtaken, so the driver learns how few bytes keep the wire busy, and turns the rest away. They wait with their sender, who can still put urgent ones first.
+A transmit driver for an invented network card. A packet in the card's ring can't be overtaken, so the driver learns how few bytes keep the wire busy, and gives the card no more. The rest wait in lines, where urgent ones can still go first.
 
     stet add PATH/TO/shortq local/shortq
 
 ```stet
-import local/shortq { Buffers, Driver, Fragment, Notice, without_waiting }
+import local/shortq { Buffers, Fragment, Line, LineDriver, Notice, without_waiting }
 import local/shortq/card { Card }
 import local/shortq/simulated { SimulatedCard }
+
+const urgent = 0
+const bulk = 1
 
 fn main() {
   var card = SimulatedCard()
   var now = card.now()
   buffers = Buffers { address: 1 << 16, count: 16 }  // Memory for flattened packets.
-  var driver = with Card = edit card { Driver(now, buffers) }
+  lines = [Line { capacity: 9216, longest_wait: 5ms }, Line { capacity: 2_000_000 }]
+  var driver = with Card = edit card { LineDriver(now, buffers, lines) }
 
   // A header and a body, by their addresses in the memory that the card reads.
   packet = [Fragment { address: 0, size: 54 }, Fragment { address: 4096, size: 1446 }]
-  var next_tag: u64 = 0, notices = List<Notice>()
-  while notices.size < 1000 {
-    // Offer packets until one is refused. The card is notified once, when the closure ends.
-    with Card = edit card {
-      without_waiting(no_wait => driver.send(now, no_wait, add => {
-        while next_tag < 1000 and add(next_tag, packet) is :accepted { next_tag += 1 }
-      }))
-    }
 
-    // Poll on each interrupt, and at the driver's deadline even if there's none.
-    _ = card.wait(driver.deadline - now)
+  // The card is notified once, when the closure ends. What it can't take yet is held.
+  with Card = edit card {
+    without_waiting(no_wait => driver.send(now, no_wait, post => {
+      for tag in 0..1000 {
+        line = if tag == 999 { urgent } else { bulk }
+        if post(line, u64(tag), packet) is :line_full { Console.print("dropped {tag}") }
+      }
+    }))
+  }
+
+  // Poll on each interrupt, and at the driver's deadline even if there's none.
+  var notices = List<Notice>()
+  while driver.totals().waiting > 0 {
+    _ = card.wait(driver.deadline() - now)
     now = card.now()
     with Card = edit card { driver.poll(now, edit notices) }
   }
 
   sent = notices.count(notice => notice.outcome is :sent)
-  Console.print("{sent} sent, with a limit of {driver.limit()} bytes")
+  Console.print("{sent} sent, starting with {notices.first_items(3).map(notice => notice.tag)}")
 }
 ```
 
+A host chooses at the start between a `LineDriver`, which holds what the card can't take yet, and a `Driver`, which takes direct offers and leaves a refused packet with its sender.
+
+## Direct offers
 | Call | What it does |
 |-|-|
 | `Driver(now, buffers, options)` | Resets the card. `Options` sets the ring's size, the time that counts as a hang, and the limit's bounds and patience. |
@@ -47,37 +58,56 @@ fn main() {
 | `stop(edit notices)` | Stops the card, and gives the notices that are still owed. |
 | `totals()`, `limit()`, `speed()`, `deadline` | Read the driver's state. |
 
+## Lines
+A `LineDriver` has the same `send`, `poll`, `stop`, `limit()` and `speed()`, and these differences. A packet is *held* until it's handed to the card, and only bytes that the card has count against the limit.
+
+| Call | What it does |
+|-|-|
+| `LineDriver(now, buffers, lines, options)` | Takes 1 to 8 lines, numbered from 0, most urgent first. A `Line` has a `capacity` of at least 9,216 bytes, and may have a `longest_wait`, above zero. |
+| `post(line, tag, fragments)` | `send` lends this in place of `add`. It fails with `:no_such_line`, or else as `add` does. It returns `:line_full` if the line's held bytes and the packet's would exceed its capacity, and otherwise `:accepted`, even with the link down. You may then reuse the list of fragments, but not their memory until the notice. |
+| `poll(now, edit notices)` | Gives the notices for the card's packets, and then fails as `:expired` each held packet that has waited its line's longest wait since its batch, by line and oldest first. A reset fails only what the card had. |
+| `stop(edit notices)` | Gives the notices for the card's packets, and then fails every held packet as `:stopped`, by line and oldest first. |
+| `line_totals(line)` | Reads a line's bytes accepted, completed, failed and waiting, and how many of the waiting ones are held. It can fail with `:no_such_line`. |
+| `totals()`, `deadline()` | Read the sums over the lines, and the time to poll by. |
+
+After each accepted post, and last in each poll, the driver hands the card the oldest packet of the most urgent line that holds any, until nothing is held or one is refused. Nothing goes in place of that one. A batch or a poll costs at most one notification.
+
+**A busy line starves those below it.** They send nothing for as long as it holds a packet, so limit the rate of what you post to an urgent line.
+
+Only a poll expires packets, and the deadline doesn't come early for that. While the card is silent, poll sooner if you need them back on time.
+
+## The card
 card.stet describes the card as a port, for you to provide. simulated.stet is a provider with a wire, a clock and faults to inject.
 
 ## How it learns
 The limit starts at one byte, which lets one packet through at a time. If the wire goes idle just where the limit had turned a sender away, the limit rises to a quarter more than was waiting then. If the wire always takes less than the limit between polls, for 100 ms of busy time, half of that slack is removed. A new link speed starts it over.
 
-Only a refusal tells the driver that you had more to send. So offer packets until one is refused, and don't stop at `limit()` yourself.
+Only a refusal tells the driver that you had more to send. Lines see to that, but with direct offers, offer packets until one is refused, and don't stop at `limit()` yourself.
 
 Slack doesn't allow for the time that a notification takes to reach the card. If yours are slow, lengthen the patience, as in `Learning { patience: 1s }`. With 10 ms notifications at 1 Gb/s, 1,500-byte packets and the largest ring, the wire was 93.7% busy at the default of 100 ms, and 99.1% at 1 s.
 
-demo/main.stet sends urgent packets beside a download, on the simulated card. The delay is the median time from making an urgent packet to its notice.
+demo/main.stet posts urgent packets to one line while a download keeps a megabyte in another, on the simulated card. The delay is the median time from making an urgent packet to its notice.
 
     stet build demo/main.stet -o tmp/demo && tmp/demo
 
 ```text
-With a full ring            wire, Mb/s  bytes queued  bytes failed  urgent delay
-  at 1 Gb/s                        999       766,600             0        6.15ms
+With a full ring            wire, Mb/s bytes on card  bytes failed  urgent delay
+  at 1 Gb/s                        999       766,600             0       6.152ms
   slowed to 100 Mb/s                99       760,200       766,700      60.756ms
   hung for 100 ms                   89       760,200       760,200      60.746ms
-  sped up to 10 Gb/s              9999       768,000       760,200       0.631ms
+  sped up to 10 Gb/s              9999       768,000       760,200       0.632ms
 
-With a learned limit        wire, Mb/s  bytes queued  bytes failed  urgent delay
-  at 1 Gb/s                        999         9,000             0       0.089ms
+With a learned limit        wire, Mb/s bytes on card  bytes failed  urgent delay
+  at 1 Gb/s                        999         9,000             0       0.092ms
   slowed to 100 Mb/s                99         3,000         4,500        0.18ms
   hung for 100 ms                   89         3,000         3,100        0.17ms
   sped up to 10 Gb/s              9994        73,500         1,500       0.075ms
 ```
 
-bench/main.stet times the driver against a card that costs almost nothing. In batches of 32, a packet took about 12 ns with one piece, and 20 to 30 ns with eight.
+bench/main.stet times direct offers against a card that costs almost nothing. In batches of 32, a packet took about 12 ns with one piece, and 20 to 30 ns with eight. bench/lines.stet times posts, which took three to five times as long, since each packet's list of fragments is copied. Going from no held packets to a million added a quarter to a half.
 
 ## What's proved
-These hold whatever the card answers.
+These hold whatever the card answers. For a `Driver`:
 - **The start.** A new driver has reset the card and goes by the speed that it found, with nothing counted and the lowest limit. It keeps the `Options` and `Buffers` that it was given.
 - **Offers.** What's said here of a packet holds for the `add` that `send` lends. After a batch, its driver owes new notices for just the packets that `add` accepted.
 - **Whole chains.** A packet's whole chain is written to free slots, with only its last descriptor marked as the end, or none of it is. The card is only told of whole chains.
@@ -93,25 +123,37 @@ These hold whatever the card answers.
 - **The limit.** It stays within the bounds that it was given. A reset forgets it just when the speed differs. Otherwise it only rises when the wire ran dry just where the limit had turned a sender away, and then it passes that backlog, by at most a quarter and a byte, or reaches its upper bound. It only falls in a poll that finds packets finished and a wire that hasn't run dry, and then by at most half.
 - **No panics.** From its start to its stop, each of the driver's calls ends and none panics, until it has accepted 2^63 bytes. That takes 23 years at 100 Gb/s.
 
+A `LineDriver` has a `Driver` inside it. It hands over each packet by one direct offer, and makes one such poll or stop for each of its own, so what's said of those holds for the packets that reach the card. Also:
+- **Posts.** A post fails just when its line, its size or an address is bad, in that order, and is refused just when its line lacks the room. Neither changes anything. Any other counts toward its own line at once.
+- **Turns.** The packet that's offered to the card is always the oldest of the most urgent line that holds any, with the pieces that it's held with.
+- **No needless wait.** After every call, a packet is held only if the link, the limit, the ring or the buffers stop the one whose turn it is. With the link up and any bytes waiting, a poll at the deadline gives a notice.
+- **One notice.** For each tag, a batch adds to the notices that are owed just the posts that it accepted, a poll takes off just those that it gives, and a stop gives the rest. The card's packets come first, and then the held ones that fail, by line and oldest first.
+- **Expiry.** A poll expires just the held packets that have waited their line's longest wait, even if batches' times were out of order. Expiring and feeding don't move the deadline or reset the card.
+- **The account.** Each line's bytes accepted equal those completed, failed or waiting. Its held bytes are those of its held packets, and within its capacity. The driver's totals are the sums, and a poll or a stop moves just the bytes that its notices report.
+- **Notifications.** When a call returns, the card has been notified of all that it was handed, and a batch or a poll costs at most one notification.
+- **No panics,** as above.
+
 ### Where the proofs stop
 - They're about the calls that the driver makes to the card, and not what the card does with them. Only the driver may use the card, whose operations have to return without panicking. A count that's wrong but believable is trusted.
 - A sender has to leave a packet's memory alone until its notice. Every 64-bit address outside the driver's buffers is trusted, since the driver doesn't know what memory the card can read.
 - The host has to provide the same card for each of a driver's own calls, and nothing checks that.
-- `send` is proved for closures that offer packets with `add`, and not for one that panics.
+- `send` is proved for closures that offer packets with `add` or `post`, and not for one that panics.
 - The host has to poll at the deadline. Running out of memory isn't covered.
 - A driver may be dropped without `stop`. The card then goes on reading its packets, which never get a notice.
 
 ## What the compiler ensures
-The language's own rules keep `add` on the card that its `send` was given, and stop a sender from swapping it, keeping it, reaching the queue or waiting in a batch. tests/two_cards.tests and test/misuse.sh try those.
+The language's own rules keep `add` and `post` on the card that their `send` was given, and stop a sender from swapping them, keeping them, reaching the queue or the lines, or waiting in a batch. tests/two_cards.tests and test/misuse.sh try those.
 
 ## What's only tested
 - The limit falls when slack has lasted, with only busy time counted, and the exact sizes of its steps.
 - From 10 Mb/s to 10 Gb/s, with a refill's round trip of up to 220 µs, it keeps the wire at least 98% busy, and settles within a quarter of what that round trip and two packets need. The ring has to hold that much, and so do the buffers if the packets are flattened.
 - On the simulated card, the wire carries the sender's bytes, a healthy card meets its deadlines, and after any run of faults the wire gets busy again, behind a short queue.
 - Which refusal comes first when several apply, and that `send` calls `fill`.
+- With lines: that `send` passes on a post's line, fragments and time as they were given, that a reset leaves held packets in their places, which line's bytes count as completed and which as failed, and that a call which hands nothing over costs no notification.
+- A post or a poll doesn't look through the held packets. test/backlog.stet holds a million. If batches' times go backward, a poll also looks at those that are within that much of expiring.
 - The simulated card itself.
 
-tests/model.tests compares the driver with a plain list that learns its own limit, over generated steps and faults. tests/answers.tests gives it answers that disagree with each other.
+tests/model.tests compares the driver with a plain list that learns its own limit, over generated steps and faults. tests/line_model.tests compares lines with a host that keeps a plain list and makes direct offers. tests/answers.tests gives the driver answers that disagree with each other.
 
 ## What's checked at run time
-`Options`, `Learning` and `Buffers` are checked as they're made, and the simulated card panics if a driver breaks one of its rules. The build keeps some checks of indexes and overflow in the driver, though they're proved never to fail.
+`Options`, `Learning`, `Buffers`, each `Line` and the number of lines are checked as they're made, and the simulated card panics if a driver breaks one of its rules. The build keeps some checks of indexes and overflow in the driver, though they're proved never to fail.
