@@ -1,5 +1,7 @@
+import sim
+import tasks
 import ../card { Card }
-import ../shortq { Fragment, LineTotals, Options, Posting, Totals, without_waiting }
+import ../shortq { Fragment, Line, LineTotals, Options, Posting, Totals, without_waiting }
 import ./line_rig { LineRig, Post, ended, posts, smallest, wire_of }
 import ./rig { fixed_at }
 
@@ -139,4 +141,13 @@ test "stopping counts what had left as sent, and hands nothing more over" {
   (totals, told) = rig.stop()
   expect told == ended([1, 2, 3], :sent) + ended([4, 5], :failed(:stopped))
   expect totals == Totals { accepted: 7500, completed: 4500, failed: 3000 }
+}
+
+test "a driver has 1 to 8 lines, each with room for any packet and no wait of zero" {
+  sim.allow_panics(2)
+  count = each(0, 9)
+  (capacity, wait) = each((9215, 1us), (9216, 0s))
+  expect tasks.isolated(() => _ = LineRig(List.filled(count, smallest))) fails _
+  expect tasks.isolated(() => Line { capacity, longest_wait: wait }) fails _
+  expect tasks.isolated(() => Line { capacity: 9216, longest_wait: 1us }).capacity == 9216
 }
