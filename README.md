@@ -74,6 +74,8 @@ After each accepted post, and last in each poll, the driver hands the card the o
 
 **A busy line starves those below it.** They send nothing for as long as it holds a packet, so limit the rate of what you post to an urgent line.
 
+A line copies a packet's list of fragments, at 16 bytes for each that isn't empty, and not the packet itself.
+
 Only a poll expires packets, and the deadline doesn't come early for that. While the card is silent, poll sooner if you need them back on time.
 
 ## The card

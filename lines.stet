@@ -228,6 +228,8 @@ internal fn Lines.new(setups: [Line]) -> Lines {
 }
 
 internal fn Lines.totals_of(self, number: Int) -> LineTotals fails BadLine {
+  claim if 0 <= number < @lines.size { succeeds and result == @lines[number].totals } else { fails }
+
   line = @lines.get(number) else fail :no_such_line
   line.totals
 }
@@ -238,6 +240,7 @@ internal fn Lines.totals(self) -> Totals {
   claim result.accepted == @lines.sum(line => line.totals.accepted)
   claim result.completed == @completed() and result.failed == @failed()
 
+  // No sum overflows on the way, since each is at most what those lines have accepted.
   prove every count in 0..=@lines.size {
     some_lines = @lines[..count]
     some_lines.sum(line => line.totals.accepted) <= @accepted
