@@ -192,7 +192,8 @@ fn after_steps(steps: [Step]) -> (Model, LineRig) {
 
 // Whatever has happened, polls alone settle every packet once the link is back.
 fn finishes_as_model(steps: [Step]) {
-  (finished, finished_rig) = after_steps(steps + [:change_link(:fast), :poll])
+  // The wait takes the link's own interrupt, so that each later poll has a packet to settle.
+  (finished, finished_rig) = after_steps(steps + [:change_link(:fast), :poll, :wait(255)])
   var model = take finished, rig = take finished_rig
   for _ in 0..model.packets.size {
     if rig.driver.totals().waiting > 0 { model.perform(edit rig, :wait_and_poll) }
@@ -204,6 +205,10 @@ fn finishes_as_model(steps: [Step]) {
 
 test "lines agree with a host that keeps a plain list" (steps: List<Step>) {
   finishes_as_model(steps)
+}
+
+test "a packet that was posted with the link down goes once it's back" {
+  finishes_as_model([:change_link(:down), :wait_and_poll, :send(0, [(0, [])])])
 }
 
 test "lines agree with that host when they're stopped" (steps: List<Step>) {
