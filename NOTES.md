@@ -1,5 +1,8 @@
 # Notes
 
+## Open question
+- Should a withdrawal also say how many packets in its range the card already has? Those can't be taken back without a reset (rule 5), so they aren't withdrawn or counted, and get their usual notices later. Today a host has to count notices to know when all of a connection's memory is free.
+
 ## Rules that always hold
 1. The card never sees part of a packet's descriptor chain.
 2. Bytes accepted always equal bytes completed, failed or still waiting, for the driver and for each of its lines.
@@ -15,13 +18,15 @@
 12. No packet is handed to the card while an older one of its line, or any of a more urgent line, is held.
 13. After every call, a packet is held only if the card can't take the one whose turn it is.
 14. Only a poll expires a packet, and never one that the card has.
+15. A withdrawn packet is never sent, and gets no second notice. So only a held packet can be withdrawn.
+16. No packet with a tag outside a withdrawal's range is withdrawn, and those that remain keep their order.
 
 ## Other rules
 - Empty fragments are skipped, whatever their addresses, and don't count toward the 8 pieces.
 - A packet's size is checked first, and its addresses next. Then a direct offer is refused for the first of these that applies: the link is down, the limit is reached, the ring is full, no buffer is free.
 - One packet may cross the limit. It's handed over while the card has fewer bytes than the limit, whatever its size, or one that's larger than the limit could never go.
 - A packet that's bad or refused isn't counted in any total, and gets no notice.
-- A batch is announced even if its closure fails, and a batch or a poll that hands nothing over costs no notification.
+- A batch is announced even if its closure fails, and a batch, a poll or a withdrawal that hands nothing over costs no notification.
 - The card has hung if it holds packets and finishes none for the hang timeout (1 s by default) plus the time that the largest packet takes on the wire.
 - A host that sleeps past the deadline looks like a card that has stopped interrupting. If everything has been sent by then, the card is reset, which costs no packet.
 - A reset fails the packets that the card had and hadn't sent, and the driver doesn't resend them. That lets a sender put urgent packets first again. Held packets keep their places and their ages.
@@ -33,7 +38,8 @@
 - Only time between two polls with the wire busy throughout counts toward slack's 100 ms. An idle spell or a reset stops that clock without starting it over, so short bursts add up.
 - A post's line is checked first, then its size and its addresses, and then the line's room. A negative line is `no_such_line` too.
 - Only held bytes count against a line's capacity. A post that fails or is refused feeds nothing, and teaches the limit nothing.
-- A held packet that the limit has refused may still raise it, even if that packet then expires.
+- A held packet that the limit has refused may still raise it, even if that packet then expires or is withdrawn.
 - A packet's wait counts from its own batch's time, even if an earlier batch was given a later time.
-- The deadline doesn't come early for an expiry. So a packet can be held past its longest wait until the next poll, and a post meanwhile may hand it to the card.
+- The deadline doesn't come early for an expiry. So a packet can be held past its longest wait until the next poll, and a post or a withdrawal meanwhile may hand it to the card.
 - In a poll or a stop, the card's packets get their notices first, and then the held packets that fail, by line and oldest first.
+- Withdrawing a packet that was waiting for the ring or a buffer lets those behind it go in the same call, for one notification (rule 13). The card is busy then, and its deadline stands.
