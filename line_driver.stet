@@ -128,6 +128,23 @@ pub fn LineDriver.poll(
   cause
 }
 
+// Fails each held packet whose tag is from `first` to `last`, by line and oldest first, and returns
+// how many there were. Those that the card has can't be taken back, and get their notices as usual.
+pub fn LineDriver.withdraw(
+  edit self,
+  first: u64,
+  last: u64,
+  edit notices: List<Notice>,
+) -> ignorable Int uses card.Card {
+  earlier = notices.size
+  @lines.withdraw(first, last, edit notices)
+
+  // A packet that was waiting for the ring or a buffer may have held up others that fit.
+  @lines.feed(edit @driver.queue)
+  @driver.queue.announce()
+  notices.size - earlier
+}
+
 // Stops the card, and appends a notice for each of its packets, and then for each that's held.
 pub fn LineDriver.stop(take self, edit notices: List<Notice>) -> ignorable Totals uses card.Card {
   claim terminates

@@ -575,6 +575,24 @@ proof fn sparing_keeps_order(setup: Line, packets: [Held], now: MonotonicTime, d
   claim is_in_order(setup.spares(packets, now), disorder)
 }
 
+// Fails each held packet whose tag is from `first` to `last`, by line and oldest first.
+internal fn Lines.withdraw(edit self, first: u64, last: u64, edit notices: List<Notice>) {
+  for edit line in @lines { line.withdraw(first, last, edit notices) }
+}
+
+fn WaitingLine.withdraw(edit self, first: u64, last: u64, edit notices: List<Notice>) {
+  // Each packet leaves the front once, so those that rejoin at the back end up in the same order.
+  count = @held.size
+  for _ in 0..count {
+    packet = @held.remove(0)
+    if first <= packet.tag <= last {
+      @totals.fail_held(packet, :withdrawn, edit notices)
+    } else {
+      @held.push_back(packet)
+    }
+  }
+}
+
 // Fails every held packet, by line and oldest first.
 internal fn Lines.stop(edit self, edit notices: List<Notice>) {
   claim notices == old notices + (old self).stop_notices()

@@ -58,6 +58,10 @@ pub fn LineRig.poll(edit self) -> ignorable Cause? {
   with Card = edit @card { @driver.poll(now, edit @notices) }
 }
 
+pub fn LineRig.withdraw(edit self, first: u64, last: u64) -> Int {
+  with Card = edit @card { @driver.withdraw(first, last, edit @notices) }
+}
+
 // Waits for an interrupt or the driver's deadline, and polls.
 pub fn LineRig.step(edit self) -> ignorable Cause? {
   _ = @card.wait(max(@driver.deadline() - @card.now(), 0s))
