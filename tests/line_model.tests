@@ -18,9 +18,13 @@ type Link = down | slow | fast
 // A batch's time is this many microseconds behind the clock.
 type Lag = u8
 
+// A tag, as a count back from the next one to be given, since recent packets are those still held.
+type Recent = Int where 0 <= it <= 15
+
 type Step =
   | send(Lag, List<(LineNumber, Pieces)>)
   | send_bad(LineNumber)
+  | withdraw(Recent, Recent)
   | wait(u8)
   | poll
   | wait_and_poll
@@ -108,13 +112,26 @@ fn Model.poll(edit self) -> Cause? {
     }
   }
 
+  @offer_held()
+  cause
+}
+
+fn Model.withdraw(edit self, first: u64, last: u64) -> Int {
+  asked_for = held_in_turn(@packets).filter(one => one.post.tag >= first and one.post.tag <= last)
+  for one in asked_for { @fail_held(one, :withdrawn) }
+
+  // Even an empty batch would move an idle card's deadline, and a withdrawal mustn't.
+  if @packets.any(one => one.stage is :held) { @offer_held() }
+  asked_for.size
+}
+
+fn Model.offer_held(edit self) {
+  now = @rig.card.now()
   with Card = edit @rig.card {
     without_waiting(no_wait => @rig.driver.send(now, no_wait, add => {
       feed(edit @packets, next => add(next.tag, next.fragments) is :accepted)
     }))
   }
-
-  cause
 }
 
 fn Model.perform(edit self, edit rig: LineRig, step: Step) {
@@ -129,6 +146,12 @@ fn Model.perform(edit self, edit rig: LineRig, step: Step) {
       fragments = [Fragment { address: 65_536, size: 1 }]
       expect rig.send([Post { line, tag: 0, fragments }]) fails :bad_address
       expect rig.send([Post { line: line + lines.size, tag: 0, fragments }]) fails :no_such_line
+    }
+    :withdraw(from, to) => {
+      (first, last) = (u64(max(@packets.size - from, 0)), u64(max(@packets.size - to, 0)))
+      deadline = rig.driver.deadline()
+      expect rig.withdraw(first, last) == @withdraw(first, last)
+      expect rig.driver.deadline() == deadline
     }
     :wait(micros) => expect rig.card.wait(Int(micros) * 1us) == @rig.card.wait(Int(micros) * 1us)
     :poll => expect rig.poll() == @poll()
@@ -229,7 +252,7 @@ test "lines agree with that host when they're stopped" (steps: List<Step>) {
 
 // Faults are rare here, so that the limit has time to grow and the ring and the buffers fill up.
 fn likely_step(edit rng: random.Rng) -> Step {
-  match rng.below(100) {
+  match rng.below(110) {
     0 => :change_link(Link.all[rng.below(3)])
     1 => :change_link(:fast)
     2 => {
@@ -240,6 +263,7 @@ fn likely_step(edit rng: random.Rng) -> Step {
     15..=29 => :poll
     30..=59 => :wait_and_poll
     60..=62 => :send_bad(LineNumber(rng.below(3)))
+    63..=72 => :withdraw(Recent(rng.below(16)), Recent(rng.below(8)))
     else => {
       largest = [20, 700][rng.below(2)]
       :send(
