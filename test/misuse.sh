@@ -86,6 +86,7 @@ refuses private-field '' \
 
 refuses not-listed '' 'import shortq/lines { Lines }'
 refuses edit-overlap 'var notices = List<shortq.Notice>(); first.poll(now, edit notices)'
+refuses edit-overlap 'var notices = List<shortq.Notice>(); first.withdraw(1, 2, edit notices)'
 refuses waits '_ = tasks.sleep(1s)' 'import tasks'
 
 exit $status
