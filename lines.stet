@@ -581,16 +581,20 @@ internal fn Lines.withdraw(edit self, first: u64, last: u64, edit notices: List<
 }
 
 fn WaitingLine.withdraw(edit self, first: u64, last: u64, edit notices: List<Notice>) {
-  // Each packet leaves the front once, so those that rejoin at the back end up in the same order.
+  // Each packet leaves the back once, so those that rejoin at the front end up in the same order.
+  // Going the other way, as `retain` does, would stop a post's `push_back` from being inlined.
+  earlier = notices.size
   count = @held.size
   for _ in 0..count {
-    packet = @held.remove(0)
+    packet = @held.pop_back() else panic("the line has a packet for each pass")
     if first <= packet.tag <= last {
       @totals.fail_held(packet, :withdrawn, edit notices)
     } else {
-      @held.push_back(packet)
+      @held.push_front(packet)
     }
   }
+
+  notices[earlier..].reverse()
 }
 
 // Fails every held packet, by line and oldest first.
