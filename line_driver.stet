@@ -136,6 +136,25 @@ pub fn LineDriver.withdraw(
   last: u64,
   edit notices: List<Notice>,
 ) -> ignorable Int uses card.Card {
+  claim terminates
+  claim Card.notify.calls.size <= 1 and Card.reset never called and Card.status never called
+  claim @deadline() == (old self).deadline()
+
+  claim notices == old notices + (old @lines).withdrawals(first, last)
+  claim result == notices.size - old notices.size
+  claim @totals().follows((old self).totals(), notices, old notices)
+
+  // No notice is lost, made up or given twice.
+  claim every tag: u64 {
+    tags(notices).count_of(tag) + @owes(tag)
+      == tags(old notices).count_of(tag) + (old self).owes(tag)
+  }
+
+  // The other packets keep their places and their ages, until their turn comes.
+  claim Lines.feed.calls.size == 1
+  claim before Lines.feed(found, _) { found.is_left_without(first, last, old @lines) }
+  claim every Lines.feed(left, _) returned _ { identical(@lines, left) }
+
   earlier = notices.size
   @lines.withdraw(first, last, edit notices)
 

@@ -184,6 +184,35 @@ internal spec fn Lines.expiries(self, now: MonotonicTime) -> [Notice] {
   @lines.flat_map(line => line.expiries(now))
 }
 
+// What a withdrawal makes of some of a line's packets: those that stay, and the others' notices.
+spec fn outside(packets: [Held], first: u64, last: u64) -> [Held] {
+  packets.filter(packet => packet.tag < first or packet.tag > last)
+}
+
+spec fn withdrawals_of(packets: [Held], first: u64, last: u64) -> [Notice] {
+  failures(packets.filter(packet => packet.tag >= first and packet.tag <= last), :withdrawn)
+}
+
+spec fn WaitingLine.withdrawals(self, first: u64, last: u64) -> [Notice] {
+  withdrawals_of(@held.items(), first, last)
+}
+
+internal spec fn Lines.withdrawals(self, first: u64, last: u64) -> [Notice] {
+  @lines.flat_map(line => line.withdrawals(first, last))
+}
+
+// Whether just the packets in this range have gone, and their bytes have failed in their own line.
+spec fn WaitingLine.is_left_without(self, first: u64, last: u64, before: WaitingLine) -> Bool {
+  @setup == before.setup
+    and identical(@held.items(), outside(before.held.items(), first, last))
+    and @totals.has_failed(before.totals, before.withdrawals(first, last), [])
+}
+
+internal spec fn Lines.is_left_without(self, first: u64, last: u64, before: Lines) -> Bool {
+  @lines.size == before.lines.size
+    and every number, line in @lines { line.is_left_without(first, last, before.lines[number]) }
+}
+
 spec fn WaitingLine.stop_notices(self) -> [Notice] { failures(@held.items(), :stopped) }
 
 internal spec fn Lines.stop_notices(self) -> [Notice] {
@@ -577,15 +606,57 @@ proof fn sparing_keeps_order(setup: Line, packets: [Held], now: MonotonicTime, d
 
 // Fails each held packet whose tag is from `first` to `last`, by line and oldest first.
 internal fn Lines.withdraw(edit self, first: u64, last: u64, edit notices: List<Notice>) {
-  for edit line in @lines { line.withdraw(first, last, edit notices) }
+  claim @handed_sizes() == (old self).handed_sizes() and @is_left_without(first, last, old self)
+  claim every buffers: Buffers {
+    if (old self).is_clear_of(buffers) { @is_clear_of(buffers) }
+  }
+
+  claim notices == old notices + (old self).withdrawals(first, last)
+  claim @has_settled(old self, notices, old notices) and @follows(old self, notices, old notices)
+
+  for number, edit line in @lines {
+    invariant every tag: u64 {
+      tags(notices).count_of(tag) + @lines.sum(one => one.tags().count_of(tag))
+        == tags(old notices).count_of(tag) + (old self).count_of(tag)
+    }
+
+    invariant every at in 0..number { @lines[at].is_left_without(first, last, (old @lines)[at]) }
+    invariant notices
+      == old notices + (old @lines)[..number].flat_map(one => one.withdrawals(first, last))
+
+    line.withdraw(first, last, edit notices)
+  }
 }
 
 fn WaitingLine.withdraw(edit self, first: u64, last: u64, edit notices: List<Notice>) {
+  claim never panics
+  claim @is_left_without(first, last, old self)
+  claim notices == old notices + (old self).withdrawals(first, last)
+  claim every tag: u64 {
+    tags(notices).count_of(tag) + @tags().count_of(tag)
+      == tags(old notices).count_of(tag) + (old self).tags().count_of(tag)
+  } by {
+    withdrawing_splits_tags(old @held.items(), first, last, tag)
+  }
+
+  claim @totals.has_failed(old @totals, notices, old notices)
+  claim every buffers: Buffers {
+    if (old self).is_clear_of(buffers) { @is_clear_of(buffers) }
+  }
+
   // Each packet leaves the back once, so those that rejoin at the front end up in the same order.
   // Going the other way, as `retain` does, would stop a post's `push_back` from being inlined.
   earlier = notices.size
   count = @held.size
-  for _ in 0..count {
+  spec all = @held.items()
+  for done in 0..count {
+    spec seen = all[count - done..]
+
+    invariant identical(@held.items(), outside(seen, first, last) + all[..count - done])
+    invariant notices == old notices + withdrawals_of(seen, first, last).reversed()
+    invariant @totals.held == bytes_of(@held.items())
+    invariant @totals.has_failed(old @totals, withdrawals_of(seen, first, last), [])
+
     packet = @held.pop_back() else panic("the line has a packet for each pass")
     if first <= packet.tag <= last {
       @totals.fail_held(packet, :withdrawn, edit notices)
@@ -595,6 +666,18 @@ fn WaitingLine.withdraw(edit self, first: u64, last: u64, edit notices: List<Not
   }
 
   notices[earlier..].reverse()
+  proof withdrawing_keeps_order(all, first, last, @disorder)
+}
+
+proof fn withdrawing_splits_tags(packets: [Held], first: u64, last: u64, tag: u64) {
+  claim tags(withdrawals_of(packets, first, last)).count_of(tag)
+      + outside(packets, first, last).map(packet => packet.tag).count_of(tag)
+    == packets.map(packet => packet.tag).count_of(tag)
+}
+
+proof fn withdrawing_keeps_order(packets: [Held], first: u64, last: u64, disorder: Duration) {
+  require is_in_order(packets, disorder)
+  claim is_in_order(outside(packets, first, last), disorder)
 }
 
 // Fails every held packet, by line and oldest first.

@@ -81,7 +81,10 @@ pub fn runs_without_panic(
 }
 
 // Something that a host with lines does. Each packet comes with its line and its tag.
-pub type LineCall = poll(MonotonicTime) | send(MonotonicTime, List<(Int, u64, List<Fragment>)>)
+pub type LineCall =
+  | poll(MonotonicTime)
+  | send(MonotonicTime, List<(Int, u64, List<Fragment>)>)
+  | withdraw(u64, u64)
 
 fn perform_on_lines(edit driver: LineDriver, call: LineCall, edit notices: List<Notice>) {
   match call {
@@ -91,6 +94,7 @@ fn perform_on_lines(edit driver: LineDriver, call: LineCall, edit notices: List<
         _ = post(line, tag, fragments) catch _ {}
       }
     }))
+    :withdraw(first, last) => driver.withdraw(first, last, edit notices)
   }
 }
 
