@@ -150,13 +150,30 @@ pub fn LineDriver.withdraw(
       == tags(old notices).count_of(tag) + (old self).owes(tag)
   }
 
+  // Nothing in the range is left to be sent but what the card had, and no other packet is touched.
+  claim every tag: u64 {
+    if first <= tag <= last {
+      @lines.count_of(tag) == 0
+        and @driver.owed().count_of(tag) == (old @driver).owed().count_of(tag)
+    } else {
+      tags(notices).count_of(tag) == tags(old notices).count_of(tag)
+    }
+  }
+
+  // The deadline stands, so an idle card that was handed a packet could seem to have hung.
+  claim if (old @driver).is_idle() { @driver.is_idle() }
+
   // The other packets keep their places and their ages, until their turn comes.
   claim Lines.feed.calls.size == 1
-  claim before Lines.feed(found, _) { found.is_left_without(first, last, old @lines) }
+  claim before Lines.feed(found, transmit) {
+    found.is_left_without(first, last, old @lines) and identical(transmit, old @driver.queue)
+  }
+
   claim every Lines.feed(left, _) returned _ { identical(@lines, left) }
 
   earlier = notices.size
   @lines.withdraw(first, last, edit notices)
+  proof idle_card_stays_idle(old @lines, @lines, first, last, @driver.queue)
 
   // A packet that was waiting for the ring or a buffer may have held up others that fit.
   @lines.feed(edit @driver.queue)

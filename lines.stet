@@ -375,6 +375,8 @@ internal fn Lines.feed(edit self, edit queue: Queue) {
   proved require @is_feeding(queue)
   claim @is_feeding(queue) and queue.speed == old queue.speed
   claim @is_held_up_by(queue) and @has_only_handed_over(old self) and @follows(old self, [], [])
+  claim every tag: u64 { @count_of(tag) <= (old self).count_of(tag) }
+  claim if (old self).is_held_up_by(old queue) { queue.totals == old queue.totals }
 
   // Packets join the queue in just the order that they were waiting in.
   claim queue.owed() + tags_in_turn(@lines) == (old queue).owed() + tags_in_turn(old @lines)
@@ -384,6 +386,11 @@ internal fn Lines.feed(edit self, edit queue: Queue) {
   }
 
   while @turn() is some(number) {
+    invariant every tag: u64 { @count_of(tag) <= (old self).count_of(tag) }
+    invariant if (old self).is_held_up_by(old queue) {
+      identical(self, old self) and identical(queue, old queue)
+    }
+
     decreases @lines.sum(line => line.held.size)
 
     if not @hand_over(edit queue, number) { return }
@@ -416,6 +423,7 @@ fn Lines.hand_over(edit self, edit queue: Queue, number: Int) -> Bool {
   }
 
   claim @has_only_handed_over(old self) and @follows(old self, [], [])
+  claim every tag: u64 { @count_of(tag) <= (old self).count_of(tag) }
   claim queue.owed() + tags_in_turn(@lines) == (old queue).owed() + tags_in_turn(old @lines)
   claim every tag: u64 {
     queue.owed().count_of(tag) + @count_of(tag)
@@ -611,6 +619,12 @@ internal fn Lines.withdraw(edit self, first: u64, last: u64, edit notices: List<
     if (old self).is_clear_of(buffers) { @is_clear_of(buffers) }
   }
 
+  claim every tag: u64 {
+    @count_of(tag) == if first <= tag <= last { 0 } else { (old self).count_of(tag) }
+  } by {
+    withdraws_just_the_range(old self, self, first, last, tag)
+  }
+
   claim notices == old notices + (old self).withdrawals(first, last)
   claim @has_settled(old self, notices, old notices) and @follows(old self, notices, old notices)
 
@@ -667,6 +681,37 @@ fn WaitingLine.withdraw(edit self, first: u64, last: u64, edit notices: List<Not
 
   notices[earlier..].reverse()
   proof withdrawing_keeps_order(all, first, last, @disorder)
+}
+
+proof fn withdraws_just_the_range(before: Lines, after: Lines, first: u64, last: u64, tag: u64) {
+  require after.is_left_without(first, last, before)
+  claim after.count_of(tag) == if first <= tag <= last { 0 } else { before.count_of(tag) }
+
+  prove every number, line in after.lines {
+    line.tags().count_of(tag)
+      == if first <= tag <= last { 0 } else { before.lines[number].tags().count_of(tag) }
+  } by {
+    counts_outside(before.lines[number].held.items(), first, last, tag)
+  }
+}
+
+proof fn counts_outside(packets: [Held], first: u64, last: u64, tag: u64) {
+  claim outside(packets, first, last).map(packet => packet.tag).count_of(tag)
+    == if first <= tag <= last { 0 } else { packets.map(packet => packet.tag).count_of(tag) }
+}
+
+// An empty queue only holds packets up while the link is down, and no withdrawal changes that.
+internal proof fn idle_card_stays_idle(
+  before: Lines,
+  after: Lines,
+  first: u64,
+  last: u64,
+  queue: Queue,
+) {
+  require before.is_held_up_by(queue) and after.is_left_without(first, last, before)
+  claim if queue.totals.waiting == 0 { after.is_held_up_by(queue) }
+
+  if before.turn() is some(number) { prove before.is_turn_of(number) }
 }
 
 proof fn withdrawing_splits_tags(packets: [Held], first: u64, last: u64, tag: u64) {

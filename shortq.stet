@@ -6,7 +6,7 @@ part line_driver
 
 import ./card { Card, RingSize, Speed, max_packet_size }
 import ./limit
-import ./lines { Lines, keeps_card_busy, max_lines }
+import ./lines { Lines, idle_card_stays_idle, keeps_card_busy, max_lines }
 import ./queue { Queue, tags }
 
 pub type Admission = queue.Admission
