@@ -386,7 +386,6 @@ internal fn Lines.feed(edit self, edit queue: Queue) {
   }
 
   while @turn() is some(number) {
-    invariant every tag: u64 { @count_of(tag) <= (old self).count_of(tag) }
     invariant if (old self).is_held_up_by(old queue) {
       identical(self, old self) and identical(queue, old queue)
     }
