@@ -66,17 +66,34 @@ A `LineDriver` has the same `send`, `poll`, `stop`, `limit()` and `speed()`, and
 | `LineDriver(now, buffers, lines, options)` | Takes 1 to 8 lines, numbered from 0, most urgent first. A `Line` has a `capacity` of at least 9,216 bytes, and may have a `longest_wait`, above zero. |
 | `post(line, tag, fragments)` | `send` lends this in place of `add`. It fails with `:no_such_line`, or else as `add` does. It returns `:line_full` if the line's held bytes and the packet's would exceed its capacity, and otherwise `:accepted`, even with the link down. You may then reuse the list of fragments, but not their memory until the notice. |
 | `poll(now, edit notices)` | Gives the notices for the card's packets, and then fails as `:expired` each held packet that has waited its line's longest wait since its batch, by line and oldest first. A reset fails only what the card had. |
+| `withdraw(first, last, edit notices)` | Fails as `:withdrawn` each held packet whose tag is from `first` to `last`, both included, by line and oldest first, and returns how many there were. |
 | `stop(edit notices)` | Gives the notices for the card's packets, and then fails every held packet as `:stopped`, by line and oldest first. |
 | `line_totals(line)` | Reads a line's bytes accepted, completed, failed and waiting, and how many of the waiting ones are held. It can fail with `:no_such_line`. |
 | `totals()`, `deadline()` | Read the sums over the lines, and the time to poll by. |
 
-After each accepted post, and last in each poll, the driver hands the card the oldest packet of the most urgent line that holds any, until nothing is held or one is refused. Nothing goes in place of that one. A batch or a poll costs at most one notification.
+After each accepted post, and last in each poll or withdrawal, the driver hands the card the oldest packet of the most urgent line that holds any, until nothing is held or one is refused. Nothing goes in place of that one. A batch, a poll or a withdrawal costs at most one notification.
 
 **A busy line starves those below it.** They send nothing for as long as it holds a packet, so limit the rate of what you post to an urgent line.
 
 A line copies a packet's list of fragments, at 16 bytes for each that isn't empty, and not the packet itself.
 
 Only a poll expires packets, and the deadline doesn't come early for that. While the card is silent, poll sooner if you need them back on time.
+
+### Taking packets back
+When a connection closes, withdraw its packets, outside a batch. Several packets may share a tag, so number each connection's packets together, and one call finds them in every line.
+
+```stet
+// Connection 7 has the tags whose upper half is 7.
+count = with Card = edit card { driver.withdraw(7 << 32, (8 << 32) - 1, edit notices) }
+```
+
+The call itself gives their notices, so their memory is yours again, and their room in the line is free. The other packets keep their places and their ages.
+
+**Packets that the card already has aren't withdrawn,** or counted. They get their usual notices later, so keep their memory until then.
+
+A range that matches nothing, or whose first tag is above its last, withdraws nothing. The call isn't remembered, so later posts may use the same tags. It works with the link down, and on a packet that's overdue but that no poll has expired. It isn't a poll: it gives no other notices, expires nothing, and doesn't move the deadline or reset the card. It needs the card because the packets behind a withdrawn one may now fit.
+
+Each call looks once at every held packet, whatever its range. Withdrawing a million took about 25 ms.
 
 ## The card
 card.stet describes the card as a port, for you to provide. simulated.stet is a provider with a wire, a clock and faults to inject.
@@ -129,10 +146,11 @@ A `LineDriver` has a `Driver` inside it. It hands over each packet by one direct
 - **Posts.** A post fails just when its line, its size or an address is bad, in that order, and is refused just when its line lacks the room. Neither changes anything. Any other counts toward its own line at once.
 - **Turns.** The packet that's offered to the card is always the oldest of the most urgent line that holds any, with the pieces that it's held with.
 - **No needless wait.** After every call, a packet is held only if the link, the limit, the ring or the buffers stop the one whose turn it is. With the link up and any bytes waiting, a poll at the deadline gives a notice.
-- **One notice.** For each tag, a batch adds to the notices that are owed just the posts that it accepted, a poll takes off just those that it gives, and a stop gives the rest. The card's packets come first, and then the held ones that fail, by line and oldest first.
+- **One notice.** For each tag, a batch adds to the notices that are owed just the posts that it accepted, a poll or a withdrawal takes off just those that it gives, and a stop gives the rest. The card's packets come first, and then the held ones that fail, by line and oldest first.
 - **Expiry.** A poll expires just the held packets that have waited their line's longest wait, even if batches' times were out of order. Expiring and feeding don't move the deadline or reset the card.
-- **The account.** Each line's bytes accepted equal those completed, failed or waiting. Its held bytes are those of its held packets, and within its capacity. The driver's totals are the sums, and a poll or a stop moves just the bytes that its notices report.
-- **Notifications.** When a call returns, the card has been notified of all that it was handed, and a batch or a poll costs at most one notification.
+- **Withdrawals.** A withdrawal gives notices for just the held packets in its range, by line and oldest first, and returns their number. It hands the card none of them and leaves none held, and their bytes fail in their own lines. The other packets keep their order and their ages. It doesn't read the card's status, reset it or move the deadline, and hands an idle card nothing.
+- **The account.** Each line's bytes accepted equal those completed, failed or waiting. Its held bytes are those of its held packets, and within its capacity. The driver's totals are the sums, and a poll, a withdrawal or a stop moves just the bytes that its notices report.
+- **Notifications.** When a call returns, the card has been notified of all that it was handed, and a batch, a poll or a withdrawal costs at most one notification.
 - **No panics,** as above.
 
 ### Where the proofs stop
@@ -144,7 +162,7 @@ A `LineDriver` has a `Driver` inside it. It hands over each packet by one direct
 - A driver may be dropped without `stop`. The card then goes on reading its packets, which never get a notice.
 
 ## What the compiler ensures
-The language's own rules keep `add` and `post` on the card that their `send` was given, and stop a sender from swapping them, keeping them, reaching the queue or the lines, or waiting in a batch. tests/two_cards.tests and test/misuse.sh try those.
+The language's own rules keep `add` and `post` on the card that their `send` was given, and stop a sender from swapping them, keeping them, reaching the queue or the lines, or waiting or withdrawing in a batch. tests/two_cards.tests and test/misuse.sh try those.
 
 ## What's only tested
 - The limit falls when slack has lasted, with only busy time counted, and the exact sizes of its steps.
@@ -153,6 +171,7 @@ The language's own rules keep `add` and `post` on the card that their `send` was
 - Which refusal comes first when several apply, and that `send` calls `fill`.
 - With lines: that `send` passes on a post's line, fragments and time as they were given, that a reset leaves held packets in their places, which line's bytes count as completed and which as failed, and that a call which hands nothing over costs no notification.
 - A post or a poll doesn't look through the held packets. test/backlog.stet holds a million. If batches' times go backward, a poll also looks at those that are within that much of expiring.
+- A withdrawal from a million held packets takes less than a second, in test/withdrawal.stet.
 - The simulated card itself.
 
 tests/model.tests compares the driver with a plain list that learns its own limit, over generated steps and faults. tests/line_model.tests compares lines with a host that keeps a plain list and makes direct offers. tests/answers.tests gives the driver answers that disagree with each other.
