@@ -150,7 +150,7 @@ pub fn LineDriver.withdraw(
       == tags(old notices).count_of(tag) + (old self).owes(tag)
   }
 
-  // Nothing in the range is left to be sent but what the card had, and no other packet is touched.
+  // Nothing in the range is left to be sent but what the card had, and no other tag gets a notice.
   claim every tag: u64 {
     if first <= tag <= last {
       @lines.count_of(tag) == 0
