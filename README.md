@@ -126,9 +126,11 @@ With a learned limit        wire, Mb/s bytes on card  bytes failed  urgent delay
 bench/main.stet times direct offers against a card that costs almost nothing. In batches of 32, a packet took about 12 ns with one piece, and 20 to 30 ns with eight. bench/lines.stet times posts, which took three to five times as long, since each packet's list of fragments is copied. Going from no held packets to a million added a quarter to a half.
 
 ## What's proved
-These hold whatever the card answers. For a `Driver`:
+A packet's *chain* is its descriptors in the card's ring. The card's *count* says how many descriptors it has finished. A count is *impossible* if it goes back before the last notice or past what the card was told of, and otherwise it's *believable*.
+
+These rules hold whatever the card answers. For a `Driver`:
 - **The start.** A new driver has reset the card and goes by the speed that it found, with nothing counted and the lowest limit. It keeps the `Options` and `Buffers` that it was given.
-- **Offers.** What's said here of a packet holds for the `add` that `send` lends. After a batch, its driver owes new notices for just the packets that `add` accepted.
+- **Offers.** What's said below of a packet holds for each call of `add`. After a batch, the driver owes new notices for just the packets that `add` accepted.
 - **Whole chains.** A packet's whole chain is written to free slots, with only its last descriptor marked as the end, or none of it is. The card is only told of whole chains.
 - **The sender's bytes.** A chain names the sender's pieces in order, or else a buffer that they're all copied to, end to end. No copy leaves the driver's buffers, or touches one whose packet hasn't had its notice. No accepted packet has a byte of its sender's memory in those buffers.
 - **Bad packets.** An offer fails just when its size or an address is bad, and the failure says which, with the size first. That comes before any refusal, changes nothing in the queue or its limit, and causes no write or copy.
@@ -136,29 +138,31 @@ These hold whatever the card answers. For a `Driver`:
 - **Refusals.** No packet is accepted once the limit is reached. A valid packet is only refused for a reason that's true, and an empty queue accepts it while the link is up.
 - **Notifications.** When a call returns, the card has been notified of every packet in the queue, and a batch costs at most one notification.
 - **Notices.** Each packet gets one, in order, with its tag and size, and `stop` gives all that are owed. It comes at the first poll whose count covers the packet's whole chain, or when the card is reset, and never sooner.
-- **Outcomes.** A notice says `:sent` just when a believable count covers the chain. At a hang, a change of link or a stop, that's the reset's own count, and after an impossible status every waiting packet fails.
-- **Hangs.** No run of polls and sends puts off a waiting queue's deadline without a notice, and a poll at the deadline gives at least one. Each time that it's renewed, it allows the hang timeout, plus the largest packet's time at the link's speed.
-- **Resets.** A poll resets the card just when it sees an impossible count, a change of link, or a deadline that has come with packets waiting and either none of them finished (`:hang`) or all of them (`:missed_interrupt`, which fails no packet). The driver then goes by the speed that the reset found. A send never resets the card.
-- **The limit.** It stays within the bounds that it was given. A reset forgets it just when the speed differs. Otherwise it only rises when the wire ran dry just where the limit had turned a sender away, and then it passes that backlog, by at most a quarter and a byte, or reaches its upper bound. It only falls in a poll that finds packets finished and a wire that hasn't run dry, and then by at most half.
+- **Outcomes.** A notice says `:sent` just when a believable count covers the chain. At a hang, a change of link or a stop, the driver goes by the count that the reset gives. If a poll reads an impossible count, every waiting packet fails.
+- **Hangs.** While packets are waiting, only a poll that gives a notice moves the deadline, and a poll at the deadline gives at least one. A renewed deadline allows the hang timeout, plus the largest packet's time at the link's speed.
+- **Resets.** A poll resets the card if it sees an impossible count or a change of link. At the deadline, with packets waiting, it also does if none of them has finished (`:hang`) or all have (`:missed_interrupt`, which fails no packet). No other poll does. The driver then goes by the speed that the reset found. A send never resets the card.
+- **The limit.** It stays within the bounds that it was given. A reset forgets it just when the speed differs. Otherwise it only rises when the wire went idle just where the limit had turned a sender away. It then exceeds the bytes that were waiting at that refusal, by at most a quarter and a byte, or reaches its upper bound. It only falls in a poll that finds packets finished and a wire that hasn't gone idle, and then by at most half.
 - **No panics.** From its start to its stop, each of the driver's calls ends and none panics, until it has accepted 2^63 bytes. That takes 23 years at 100 Gb/s.
 
-A `LineDriver` has a `Driver` inside it. It hands over each packet by one direct offer, and makes one such poll or stop for each of its own, so what's said of those holds for the packets that reach the card. Also:
+A `LineDriver` has a `Driver` inside it. It hands over each packet by a direct offer, and polls and stops the card through that `Driver`, so the rules above hold for the packets that reach the card. Also:
 - **Posts.** A post fails just when its line, its size or an address is bad, in that order, and is refused just when its line lacks the room. Neither changes anything. Any other counts toward its own line at once.
-- **Turns.** The packet that's offered to the card is always the oldest of the most urgent line that holds any, with the pieces that it's held with.
+- **Turns.** The packet that's offered to the card is always the oldest of the most urgent line that holds any, with its own tag and pieces.
 - **No needless wait.** After every call, a packet is held only if the link, the limit, the ring or the buffers stop the one whose turn it is. With the link up and any bytes waiting, a poll at the deadline gives a notice.
-- **One notice.** For each tag, a batch adds to the notices that are owed just the posts that it accepted, a poll or a withdrawal takes off just those that it gives, and a stop gives the rest. The card's packets come first, and then the held ones that fail, by line and oldest first.
+- **One notice.** Each accepted post is owed one notice with its tag. A poll or a withdrawal only gives notices that are owed, and loses none, and a stop gives the rest. The card's packets come first, and then the held ones that fail, by line and oldest first.
 - **Expiry.** A poll expires just the held packets that have waited their line's longest wait, even if batches' times were out of order. Expiring and feeding don't move the deadline or reset the card.
 - **Withdrawals.** A withdrawal gives notices for just the held packets in its range, by line and oldest first, and returns their number. It hands the card none of them and leaves none held, and their bytes fail in their own lines. The other packets keep their order and their ages. It doesn't read the card's status, reset it or move the deadline, and hands an idle card nothing.
 - **The account.** Each line's bytes accepted equal those completed, failed or waiting. Its held bytes are those of its held packets, and within its capacity. The driver's totals are the sums, and a poll, a withdrawal or a stop moves just the bytes that its notices report.
 - **Notifications.** When a call returns, the card has been notified of all that it was handed, and a batch, a poll or a withdrawal costs at most one notification.
-- **No panics,** as above.
+- **No panics.** Each call ends, and the only panic is the one for full totals. It's meant to come at 2^63 bytes, but with lines that number isn't proved.
 
 ### Where the proofs stop
 - They're about the calls that the driver makes to the card, and not what the card does with them. Only the driver may use the card, whose operations have to return without panicking. A count that's wrong but believable is trusted.
 - A sender has to leave a packet's memory alone until its notice. Every 64-bit address outside the driver's buffers is trusted, since the driver doesn't know what memory the card can read.
 - The host has to provide the same card for each of a driver's own calls, and nothing checks that.
 - `send` is proved for closures that offer packets with `add` or `post`, and not for one that panics.
+- The rules for lines are proved of the code behind `post` and `line_totals`. It's only tested that those two pass on your line, fragments and batch's time unchanged, and give you that code's refusals, failures and totals.
 - The host has to poll at the deadline. Running out of memory isn't covered.
+- Recovery from lost interrupts isn't proved. They're only noticed at the deadline, so a host that also polls on a timer can hide them for good, as REVIEWS.md shows.
 - A driver may be dropped without `stop`. The card then goes on reading its packets, which never get a notice.
 
 ## What the compiler ensures
@@ -169,7 +173,7 @@ The language's own rules keep `add` and `post` on the card that their `send` was
 - From 10 Mb/s to 10 Gb/s, with a refill's round trip of up to 220 µs, it keeps the wire at least 98% busy, and settles within a quarter of what that round trip and two packets need. The ring has to hold that much, and so do the buffers if the packets are flattened.
 - On the simulated card, the wire carries the sender's bytes, a healthy card meets its deadlines, and after any run of faults the wire gets busy again, behind a short queue.
 - Which refusal comes first when several apply, and that `send` calls `fill`.
-- With lines: that `send` passes on a post's line, fragments and time as they were given, that a reset leaves held packets in their places, which line's bytes count as completed and which as failed, and that a call which hands nothing over costs no notification.
+- With lines: that a reset leaves held packets in their places, which line's bytes count as completed and which as failed, and that a call which hands nothing over costs no notification.
 - A post or a poll doesn't look through the held packets. test/backlog.stet holds a million. If batches' times go backward, a poll also looks at those that are within that much of expiring.
 - A withdrawal from a million held packets takes less than a second, in test/withdrawal.stet.
 - The simulated card itself.
