@@ -14,15 +14,16 @@ pub data Post { line: Int, tag: u64, fragments: List<Fragment> }
 pub const smallest = Line { capacity: 9216 }
 pub const roomy = Hardware { ..capturing, memory_size: 1 << 17 }
 
-// The buffers are the bytes 65,536 to 83,967.
+// The buffers start at 65,536, so two of them end at 83,967.
 pub fn LineRig.new(
   lines: [Line] = [smallest, smallest],
   options: Options = fixed_at(3000),
   hardware: Hardware = roomy,
+  buffer_count: u16 = 2,
 ) -> LineRig {
   var card = patterned_card(hardware)
   now = card.now()
-  buffers = Buffers { address: 65_536, count: 2 }
+  buffers = Buffers { address: 65_536, count: buffer_count }
   driver = with Card = edit card { LineDriver(now, buffers, lines, options) }
   LineRig { card, driver }
 }

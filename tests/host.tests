@@ -1,0 +1,89 @@
+// A host that polls as README.md says to, and keeps track of what its users would notice.
+
+import ../card { Card }
+import ../shortq { Fragment, Line, Options, without_waiting }
+import ../simulated { Hardware }
+import ./line_rig { LineRig, smallest }
+
+pub const plain_packet = [Fragment { address: 0, size: 1500 }]
+const urgent_packet = [Fragment { address: 0, size: 100 }]
+
+// What has happened since `start`.
+pub data Measures {
+  start: MonotonicTime,
+  sent_before: Int,
+  most_on_card: Int = 0,
+  worst_urgent_delay: Duration = 0s,
+}
+
+pub data Host {
+  rig: LineRig,
+  seen: Measures,
+
+  // Whether each packet has had its notice. A packet's tag is its place in this list.
+  is_told: List<Bool> = [],
+  urgent_posted_at: Map<u64, MonotonicTime> = Map(),
+}
+
+// Line 0 is for urgent packets, and line 1 for the rest.
+pub fn Host.new(
+  bulk: Line = Line { capacity: 3_000_000 },
+  buffer_count: u16 = 16,
+  options: Options = Options {},
+  hardware: Hardware = Hardware {},
+) -> Host {
+  rig = LineRig([smallest, bulk], options, hardware, buffer_count)
+  Host { seen: Measures { start: rig.card.now(), sent_before: 0 }, rig }
+}
+
+pub fn Host.now(self) -> MonotonicTime { @rig.card.now() }
+
+// The bytes that line 1 holds.
+pub fn Host.held(self) -> Int { @rig.driver.line_totals(1).held }
+
+pub fn Host.wire_megabits(self) -> Int {
+  (@rig.card.sent_bytes - @seen.sent_before) * 8 / (@now() - @seen.start).micros()
+}
+
+// Posts copies of a packet in one batch.
+pub fn Host.post(edit self, count: Int, fragments: [Fragment] = plain_packet, line: Int = 1) {
+  now = @now()
+  with Card = edit @rig.card {
+    without_waiting(no_wait => @rig.driver.send(now, no_wait, post => {
+      for _ in 0..count {
+        expect post(line, u64(@is_told.size), fragments) == :accepted
+        @is_told.push(false)
+      }
+    }))
+  }
+
+  @observe()
+}
+
+pub fn Host.post_urgent(edit self) {
+  @urgent_posted_at[u64(@is_told.size)] = @now()
+  @post(1, urgent_packet, line: 0)
+}
+
+// Polls at each interrupt and deadline until this time.
+pub fn Host.run_until(edit self, end: MonotonicTime) {
+  while @now() < end {
+    poll_by = @rig.driver.deadline()
+    if @rig.card.wait(min(poll_by, end) - @now()) or @now() >= poll_by {
+      @rig.poll()
+      @observe()
+    }
+  }
+}
+
+fn Host.observe(edit self) {
+  for notice in replace(edit @rig.notices, []) {
+    expect not replace(edit @is_told[Int(notice.tag)], true)
+    if @urgent_posted_at.swap_remove(notice.tag) is some(posted_at) {
+      @seen.worst_urgent_delay = max(@seen.worst_urgent_delay, @now() - posted_at)
+    }
+  }
+
+  held = @rig.driver.line_totals(0).held + @held()
+  @seen.most_on_card = max(@seen.most_on_card, @rig.driver.totals().waiting - held)
+}
