@@ -299,12 +299,16 @@ spec fn chain_size(fragments: [Fragment]) -> Int {
   if pieces_of(fragments) > max_chain_size { 1 } else { pieces_of(fragments) }
 }
 
-// Whether the link, the limit, the ring and the buffers would all let this packet go now.
-internal spec fn Queue.has_room_for(self, fragments: [Fragment]) -> Bool {
+// Whether the link, the ring and the buffers would all let this packet go now.
+spec fn Queue.could_send(self, fragments: [Fragment]) -> Bool {
   @speed is not none
-    and @totals.waiting < @limit.bytes
     and @written - @retired + chain_size(fragments) <= @ring_size
     and (pieces_of(fragments) <= max_chain_size or @busy_buffers < @buffers.count)
+}
+
+// Whether the limit would too.
+internal spec fn Queue.has_room_for(self, fragments: [Fragment]) -> Bool {
+  @could_send(fragments) and @totals.waiting < @limit.bytes
 }
 
 internal fn Queue.new(ring_size: RingSize, buffers: Buffers, learning: Learning) -> Queue {
@@ -358,10 +362,15 @@ internal fn Queue.add(edit self, tag: u64, fragments: [Fragment]) -> Admission f
   claim if succeeds and result is not :accepted { not @has_room_for(fragments) }
 
   // Each packet's chain stays where it was, and a new one ends with the last descriptor written.
-  // Only a refusal by the limit marks a packet as one that the wire could starve after.
+  // A packet is only marked as one that the wire could starve after if a higher limit would have
+  // let the next one go.
   claim @retired == old @retired
   claim every at, was in old @entries.items() {
-    is_marked = succeeds and result is :limit_reached and at == @entries.size - 1
+    is_marked = succeeds
+      and result is :limit_reached
+      and (old self).could_send(fragments)
+      and at == @entries.size - 1
+
     if is_marked {
       identical(@entries[at], Entry { ..was, refused_backlog: @entries[at].refused_backlog })
         and @entries[at].refused_backlog == @totals.waiting

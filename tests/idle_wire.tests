@@ -1,6 +1,6 @@
 // A wire that goes idle for any reason but the limit mustn't make the queue long.
 
-import ../shortq { Line }
+import ../shortq { Line, Options }
 import ./host { Host }
 import ./rig { packet }
 
@@ -21,4 +21,30 @@ test "an occasional pair of packets that wait for the one buffer leaves the queu
   expect host.seen.most_on_card <= 20_000
   expect host.seen.worst_urgent_delay <= 250us
   expect host.wire_megabits() >= 980
+}
+
+// Runs of plain packets, each followed by some that need many slots or a buffer.
+type RunSize = Int where 10 <= it <= 60
+type OddCount = Int where 1 <= it <= 8
+type BufferCount = u16 where 1 <= it <= 3
+type RingShift = Int where 3 <= it <= 10
+data Mix { run: RunSize, odd: OddCount, is_flattened: Bool }
+
+test "no lack of slots or buffers builds up a long queue" (
+  mix: Mix,
+  buffer_count: BufferCount,
+  ring_shift: RingShift,
+) {
+  options = Options { ring_size: 1 << ring_shift }
+  var host = Host(Line { capacity: 30_000_000 }, buffer_count, options)
+  odd_packet = packet(if mix.is_flattened { List.filled(10, 150) } else { List.filled(8, 187) })
+  for round in 0..100 {
+    host.post(mix.run + round % 20)
+    host.post(mix.odd, odd_packet)
+  }
+
+  while host.held() > 0 {
+    host.run_until(host.now() + 1ms)
+    expect host.rig.driver.limit() <= 20_000
+  }
 }
