@@ -34,7 +34,7 @@
 - After an impossible count, every packet of the card's that has had no notice fails, even one that may have left.
 - The limit rises only after a refusal, so a sender that stops at `limit()` by itself never raises it.
 - A wire that's idle for lack of traffic, or because the ring or the buffers are full, doesn't raise the limit.
-- A packet that meets both the limit and a full ring, or no free buffer, counts as refused by the limit. So a wire that runs dry there does raise it.
+- A packet that meets both the limit and a full ring, or no free buffer, is answered `limit_reached`, but that refusal can't raise the limit.
 - Only time between two polls with the wire busy throughout counts toward slack's 100 ms. An idle spell or a reset stops that clock without starting it over, so short bursts add up.
 - A post's line is checked first, then its size and its addresses, and then the line's room. A negative line is `no_such_line` too.
 - Only held bytes count against a line's capacity. A post that fails or is refused feeds nothing, and teaches the limit nothing.

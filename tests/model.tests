@@ -29,7 +29,8 @@ data Waiting {
   bytes: List<u8>,
   pieces: Int,
 
-  // What was waiting when the limit last refused the packet that would have followed this one.
+  // What was waiting when the limit alone last refused the packet that would have followed this
+  // one.
   backlog_at_refusal: Int? = none,
 }
 
@@ -64,6 +65,10 @@ fn slots(pieces: Int) -> Int {
 fn Model.admission(self, pieces: Int) -> Admission {
   if @known_speed is none { return :link_down }
   if @waiting.sum(one => one.bytes.size) >= @limit { return :limit_reached }
+  @admission_with_no_limit(pieces)
+}
+
+fn Model.admission_with_no_limit(self, pieces: Int) -> Admission {
   if @waiting.sum(one => slots(one.pieces)) + slots(pieces) > ring_size { return :ring_full }
   if pieces > 8 and @waiting.count(one => one.pieces > 8) == 3 { return :buffers_full }
   :accepted
@@ -75,7 +80,7 @@ fn Model.send(edit self, edit rig: Rig, packets: [List<Fragment>]) {
     pieces = fragments.count(fragment => fragment.size > 0)
     answer = @admission(pieces)
     expected.push(answer)
-    if answer is :limit_reached {
+    if answer is :limit_reached and @admission_with_no_limit(pieces) is :accepted {
       @waiting[@waiting.size - 1].backlog_at_refusal = @waiting.sum(one => one.bytes.size)
     }
 
