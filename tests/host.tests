@@ -1,7 +1,7 @@
 // A host that polls as README.md says to, and keeps track of what its users would notice.
 
 import ../card { Card }
-import ../shortq { Fragment, Line, Options, without_waiting }
+import ../shortq { Cause, Fragment, Line, Options, without_waiting }
 import ../simulated { Hardware }
 import ./line_rig { LineRig, smallest }
 
@@ -19,6 +19,7 @@ pub data Measures {
 pub data Host {
   rig: LineRig,
   seen: Measures,
+  causes: List<Cause> = [],
 
   // Whether each packet has had its notice. A packet's tag is its place in this list.
   is_told: List<Bool> = [],
@@ -65,15 +66,26 @@ pub fn Host.post_urgent(edit self) {
   @post(1, urgent_packet, line: 0)
 }
 
-// Polls at each interrupt and deadline until this time.
-pub fn Host.run_until(edit self, end: MonotonicTime) {
-  while @now() < end {
-    poll_by = @rig.driver.deadline()
-    if @rig.card.wait(min(poll_by, end) - @now()) or @now() >= poll_by {
-      @rig.poll()
-      @observe()
-    }
+pub fn Host.withdraw(edit self, first: Int, count: Int) {
+  _ = @rig.withdraw(u64(first), u64(first + count - 1))
+  @observe()
+}
+
+// Waits for an interrupt or the deadline and polls, unless `end` comes first.
+pub fn Host.step(edit self, end: MonotonicTime = MonotonicTime.distant_future()) {
+  poll_by = @rig.driver.deadline()
+  if @rig.card.wait(min(poll_by, end) - @now()) or @now() >= poll_by {
+    if @rig.poll() is some(cause) { @causes.push(cause) }
+    @observe()
   }
+}
+
+pub fn Host.run_until(edit self, end: MonotonicTime) {
+  while @now() < end { @step(end) }
+}
+
+pub fn Host.drain(edit self) {
+  while @rig.driver.totals().waiting > 0 { @step() }
 }
 
 fn Host.observe(edit self) {

@@ -1,8 +1,39 @@
 // A wire that goes idle for any reason but the limit mustn't make the queue long.
 
-import ../shortq { Line, Options }
+import ../shortq { Buffers, Line, Options }
+import ../simulated { Hardware }
 import ./host { Host }
-import ./rig { packet }
+import ./rig { Rig, packet }
+
+test "downloads that are withdrawn or expire leave the queue short" {
+  set_time_limit(120s)
+  longest_wait: Duration? = each(none, 5ms)
+  var host = Host(Line { capacity: 3_000_000, longest_wait })
+  for _ in 0..300 {
+    (start, first_tag) = (host.now(), host.is_told.size)
+    host.post(2000)
+    host.run_until(start + 2ms)
+    host.post_urgent()
+    host.run_until(start + 10ms)
+    if longest_wait is none { host.withdraw(first_tag, count: 2000) }
+    host.drain()
+    host.run_until(host.now() + 100ms)
+    expect host.rig.driver.limit() <= 20_000
+  }
+
+  expect host.seen.worst_urgent_delay <= 250us and host.causes.is_empty()
+}
+
+test "a sender that gives up after a refusal leaves the queue short" {
+  var rig = Rig(Options {}, Hardware {}, Buffers { address: 65_536, count: 16 })
+  for _ in 0..300 {
+    _ = rig.flood(10ms)
+    rig.fill()
+    while rig.driver.totals().waiting > 0 { rig.step() }
+    rig.sleep(100ms)
+    expect rig.driver.limit() <= 20_000
+  }
+}
 
 test "an occasional pair of packets that wait for the one buffer leaves the queue short" {
   set_time_limit(120s)
