@@ -71,13 +71,15 @@ pub fn Host.withdraw(edit self, first: Int, count: Int) {
   @observe()
 }
 
+pub fn Host.poll(edit self) {
+  if @rig.poll() is some(cause) { @causes.push(cause) }
+  @observe()
+}
+
 // Waits for an interrupt or the deadline and polls, unless `end` comes first.
 pub fn Host.step(edit self, end: MonotonicTime = MonotonicTime.distant_future()) {
   poll_by = @rig.driver.deadline()
-  if @rig.card.wait(min(poll_by, end) - @now()) or @now() >= poll_by {
-    if @rig.poll() is some(cause) { @causes.push(cause) }
-    @observe()
-  }
+  if @rig.card.wait(min(poll_by, end) - @now()) or @now() >= poll_by { @poll() }
 }
 
 pub fn Host.run_until(edit self, end: MonotonicTime) {

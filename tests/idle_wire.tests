@@ -1,5 +1,6 @@
 // A wire that goes idle for any reason but the limit mustn't make the queue long.
 
+import random
 import ../shortq { Buffers, Line, Options }
 import ../simulated { Hardware }
 import ./host { Host }
@@ -33,6 +34,62 @@ test "a sender that gives up after a refusal leaves the queue short" {
     rig.sleep(100ms)
     expect rig.driver.limit() <= 20_000
   }
+}
+
+type TestedSpeed = Int where 10 <= it <= 3000
+type Micros = Int where 1 <= it <= 1000
+
+// Each burst's length, and the rest after it, is drawn up to these. So the next burst can start at
+// any point of the last one's tail.
+data Bursts { speed: TestedSpeed, longest: Micros, longest_rest: Micros, seed: u32 }
+
+// Twice what the wire takes in a refill's round trip of 52 us and a packet, and a quarter more.
+fn short_limit(speed: Int) -> Int { 2 * (speed * 52 / 8 + 1500) * 5 / 4 + 1 }
+
+fn up_to(edit rng: random.Rng, micros: Micros) -> Duration { (1 + rng.below(micros)) * 1us }
+
+type Ending = expiry | withdrawal | withdrawal_and_sleep
+
+test "no run of cancelled bursts builds up a long queue" (bursts: Bursts, ending: Ending) {
+  longest_wait: Duration? = if ending is :expiry { bursts.longest * 1us } else { none }
+  var rng = random.new(bursts.seed)
+  var host =
+    Host(Line { capacity: 1 << 30, longest_wait }, hardware: Hardware { speed: bursts.speed })
+
+  for _ in 0..50 {
+    first_tag = host.is_told.size
+    host.post(300)
+    host.run_until(host.now() + up_to(edit rng, bursts.longest))
+    if ending is not :expiry { host.withdraw(first_tag, count: 300) }
+    end = host.now() + up_to(edit rng, bursts.longest_rest)
+    if ending is :withdrawal_and_sleep {
+      while host.rig.card.wait(end - host.now()) {}
+      host.poll()
+    }
+
+    host.run_until(end)
+    expect host.rig.driver.limit() <= short_limit(bursts.speed)
+  }
+}
+
+test "a sender that keeps giving up builds no long queue, and can still fill the wire" (
+  bursts: Bursts,
+) {
+  var rng = random.new(bursts.seed), rig = Rig(Options {}, Hardware { speed: bursts.speed })
+  for _ in 0..50 {
+    give_up_at = rig.card.now() + up_to(edit rng, bursts.longest)
+    end = give_up_at + up_to(edit rng, bursts.longest_rest)
+    rig.fill()
+    while rig.card.wait(end - rig.card.now()) {
+      rig.poll()
+      if rig.card.now() < give_up_at { rig.fill() }
+    }
+
+    expect rig.driver.limit() <= short_limit(bursts.speed)
+  }
+
+  _ = rig.flood(10ms)
+  expect rig.flood(100ms) >= bursts.speed * 98 / 100
 }
 
 test "an occasional pair of packets that wait for the one buffer leaves the queue short" {
