@@ -20,6 +20,7 @@
 14. Only a poll expires a packet, and never one that the card has.
 15. A withdrawn packet is never sent, and gets no second notice. So only a held packet can be withdrawn.
 16. No packet with a tag outside a withdrawal's range is withdrawn, and those that remain keep their order.
+17. A wire that goes idle for lack of traffic, of ring slots or of buffers never builds up a long queue. One that the limit starves raises it.
 
 ## Other rules
 - Empty fragments are skipped, whatever their addresses, and don't count toward the 8 pieces.
@@ -33,12 +34,11 @@
 - A reset keeps the learned limit unless it finds the link at another speed, or down.
 - After an impossible count, every packet of the card's that has had no notice fails, even one that may have left.
 - The limit rises only after a refusal, so a sender that stops at `limit()` by itself never raises it.
-- A wire that's idle for lack of traffic, or because the ring or the buffers are full, doesn't raise the limit.
 - A packet that meets both the limit and a full ring, or no free buffer, is answered `limit_reached`, but that refusal can't raise the limit.
 - Only time between two polls with the wire busy throughout counts toward slack's 100 ms. An idle spell or a reset stops that clock without starting it over, so short bursts add up.
 - A post's line is checked first, then its size and its addresses, and then the line's room. A negative line is `no_such_line` too.
 - Only held bytes count against a line's capacity. A post that fails or is refused feeds nothing, and teaches the limit nothing.
-- A held packet that the limit has refused may still raise it, even if that packet then expires or is withdrawn.
+- A held packet's refusal stops counting once a withdrawal or an expiry leaves nothing held, even if the wire had run dry before a withdrawal and no poll had seen that.
 - A packet's wait counts from its own batch's time, even if an earlier batch was given a later time.
 - The deadline doesn't come early for an expiry. So a packet can be held past its longest wait until the next poll, and a post or a withdrawal meanwhile may hand it to the card.
 - In a poll or a stop, the card's packets get their notices first, and then the held packets that fail, by line and oldest first.

@@ -99,9 +99,11 @@ Each call looks once at every held packet, whatever its range. Withdrawing a mil
 card.stet describes the card as a port, for you to provide. simulated.stet is a provider with a wire, a clock and faults to inject.
 
 ## How it learns
-The limit starts at one byte, which lets one packet through at a time. If the wire goes idle just where the limit had turned a sender away, the limit rises to a quarter more than was waiting then. If the wire always takes less than the limit between polls, for 100 ms of busy time, half of that slack is removed. A new link speed starts it over.
+The limit starts at one byte, which lets one packet through at a time. If the wire goes idle just where the limit alone had turned a sender away, the limit rises to a quarter more than was waiting then. If the wire always takes less than the limit between polls, for 100 ms of busy time, half of that slack is removed. A new link speed starts it over.
 
-Only a refusal tells the driver that you had more to send. Lines see to that, but with direct offers, offer packets until one is refused, and don't stop at `limit()` yourself.
+Only a refusal tells the driver that you had more to send. Lines see to that, but with direct offers, offer packets until one is refused, and don't stop at `limit()` yourself. Offer again after each poll. If a poll makes room under the limit, and you've added nothing by the next one that finds packets finished, you count as having given up, and your refusal raises nothing. Nor does one whose packet also lacked ring slots or a buffer, or a held packet's once nothing is held.
+
+A host that's slow to poll needs a longer queue, and gets one. So with direct offers, go on answering interrupts after you give up.
 
 Slack doesn't allow for the time that a notification takes to reach the card. If yours are slow, lengthen the patience, as in `Learning { patience: 1s }`. With 10 ms notifications at 1 Gb/s, 1,500-byte packets and the largest ring, the wire was 93.7% busy at the default of 100 ms, and 99.1% at 1 s.
 
@@ -141,7 +143,7 @@ These rules hold whatever the card answers. For a `Driver`:
 - **Outcomes.** A notice says `:sent` just when a believable count covers the chain. At a hang, a change of link or a stop, the driver goes by the count that the reset gives. If a poll reads an impossible count, every waiting packet fails.
 - **Hangs.** While packets are waiting, only a poll that gives a notice moves the deadline, and a poll at the deadline gives at least one. A renewed deadline allows the hang timeout, plus the largest packet's time at the link's speed.
 - **Resets.** A poll resets the card if it sees an impossible count or a change of link. At the deadline, with packets waiting, it also does if none of them has finished (`:hang`) or all have (`:missed_interrupt`, which fails no packet). No other poll does. The driver then goes by the speed that the reset found. A send never resets the card.
-- **The limit.** It stays within the bounds that it was given. A reset forgets it just when the speed differs. Otherwise it only rises when the wire went idle just where the limit had turned a sender away. It then exceeds the bytes that were waiting at that refusal, by at most a quarter and a byte, or reaches its upper bound. It only falls in a poll that finds packets finished and a wire that hasn't gone idle, and then by at most half.
+- **The limit.** It stays within the bounds that it was given. A reset forgets it just when the speed differs. Otherwise it only rises when the wire went idle just where the limit had refused a packet that the ring and the buffers had room for, and whose sender hadn't given up, as "How it learns" puts it. It then exceeds the bytes that were waiting at that refusal, by at most a quarter and a byte, or reaches its upper bound. It only falls in a poll that finds packets finished and a wire that hasn't gone idle, and then by at most half.
 - **No panics.** From its start to its stop, each of the driver's calls ends and none panics, until it has accepted 2^63 bytes. That takes 23 years at 100 Gb/s.
 
 A `LineDriver` has a `Driver` inside it. It hands over each packet by a direct offer, and polls and stops the card through that `Driver`, so the rules above hold for the packets that reach the card. Also:
@@ -151,6 +153,7 @@ A `LineDriver` has a `Driver` inside it. It hands over each packet by a direct o
 - **One notice.** Each accepted post is owed one notice with its tag. A poll or a withdrawal only gives notices that are owed, and loses none, and a stop gives the rest. The card's packets come first, and then the held ones that fail, by line and oldest first.
 - **Expiry.** A poll expires just the held packets that have waited their line's longest wait, even if batches' times were out of order. Expiring and feeding don't move the deadline or reset the card.
 - **Withdrawals.** A withdrawal gives notices for just the held packets in its range, by line and oldest first, and returns their number. It hands the card none of them and leaves none held, and their bytes fail in their own lines. The other packets keep their order and their ages. It doesn't read the card's status, reset it or move the deadline, and hands an idle card nothing.
+- **Cancelled bursts.** A poll or a withdrawal that leaves nothing held leaves no refusal standing, so the limit doesn't rise when the wire runs dry after the card's last packet.
 - **The account.** Each line's bytes accepted equal those completed, failed or waiting. Its held bytes are those of its held packets, and within its capacity. The driver's totals are the sums, and a poll, a withdrawal or a stop moves just the bytes that its notices report.
 - **Notifications.** When a call returns, the card has been notified of all that it was handed, and a batch, a poll or a withdrawal costs at most one notification.
 - **No panics.** Each call ends, and the only panic is the one for full totals. It's meant to come at 2^63 bytes, but with lines that number isn't proved.
@@ -171,6 +174,7 @@ The language's own rules keep `add` and `post` on the card that their `send` was
 ## What's only tested
 - The limit falls when slack has lasted, with only busy time counted, and the exact sizes of its steps.
 - From 10 Mb/s to 10 Gb/s, with a refill's round trip of up to 220 µs, it keeps the wire at least 98% busy, and settles within a quarter of what that round trip and two packets need. The ring has to hold that much, and so do the buffers if the packets are flattened.
+- However often bursts are withdrawn, expire or are given up, the limit stays within a quarter of what two round trips and two packets need. It stays as short when packets wait for ring slots or buffers.
 - On the simulated card, the wire carries the sender's bytes, a healthy card meets its deadlines, and after any run of faults the wire gets busy again, behind a short queue.
 - Which refusal comes first when several apply, and that `send` calls `fill`.
 - With lines: that a reset leaves held packets in their places, which line's bytes count as completed and which as failed, and that a call which hands nothing over costs no notification.

@@ -101,6 +101,9 @@ pub fn LineDriver.poll(
     notices.size > old notices.size
   }
 
+  // If the wire runs dry after the last packet that there is, the limit isn't to blame.
+  claim if @lines.holds_nothing() { @driver.queue.refused_backlog == 0 }
+
   // The card's packets fare just as a Driver's do, and then come the packets that have expired.
   // Neither expiring nor feeding moves the deadline, and an idle card has its full time.
   claim Driver.poll.calls.size == 1
@@ -125,6 +128,7 @@ pub fn LineDriver.poll(
   // If the card has nothing, that poll has just renewed its deadline.
   @lines.feed(edit @driver.queue)
   @driver.queue.announce()
+  if @lines.is_empty() { @driver.forget_refusal() }
   cause
 }
 
@@ -163,10 +167,14 @@ pub fn LineDriver.withdraw(
   // The deadline stands, so an idle card that was handed a packet could seem to have hung.
   claim if (old @driver).is_idle() { @driver.is_idle() }
 
+  // If the wire runs dry after the last packet that there is, the limit isn't to blame.
+  claim if @lines.holds_nothing() { @driver.queue.refused_backlog == 0 }
+
   // The other packets keep their places and their ages, until their turn comes.
   claim Lines.feed.calls.size == 1
   claim before Lines.feed(found, transmit) {
-    found.is_left_without(first, last, old @lines) and identical(transmit, old @driver.queue)
+    found.is_left_without(first, last, old @lines)
+      and transmit.has_only_forgotten_refusal(old @driver.queue)
   }
 
   claim every Lines.feed(left, _) returned _ { identical(@lines, left) }
@@ -174,6 +182,9 @@ pub fn LineDriver.withdraw(
   earlier = notices.size
   @lines.withdraw(first, last, edit notices)
   proof idle_card_stays_idle(old @lines, @lines, first, last, @driver.queue)
+
+  // If the limit still stops a packet, feeding finds that out again.
+  @driver.forget_refusal()
 
   // A packet that was waiting for the ring or a buffer may have held up others that fit.
   @lines.feed(edit @driver.queue)

@@ -216,6 +216,10 @@ pub fn Driver.poll(edit self, now: MonotonicTime, edit notices: List<Notice>) ->
     }
   }
 
+  claim if result is none {
+    @queue.has_aged_refusal(old @queue, notices.size - old notices.size)
+  }
+
   progress = Card.status()
   if not @queue.is_possible(progress.done) { return @recover(now, :bad_count, edit notices) }
   if progress.has_link_changed { return @recover(now, :link_change, edit notices) }
@@ -248,6 +252,9 @@ pub fn Driver.stop(take self, edit notices: List<Notice>) -> ignorable Totals us
   @queue.reset(:stopped, edit notices)
   @queue.totals
 }
+
+// Lines know at once when a packet that was refused has gone, so no poll has to work that out.
+internal fn Driver.forget_refusal(edit self) { @queue.forget_refusal() }
 
 // Only a card that has no work yet gets more time, or a steady sender could hide a hang. And with
 // the link down, the deadline has to come, in case the link's interrupt is lost.

@@ -118,6 +118,24 @@ test "a send between a dry wire and its poll doesn't hide the starvation" {
   expect rig.driver.limit() == 1876
 }
 
+test "a refusal counts if its sender is back before a later poll finds more finished" {
+  var rig = Rig(
+    Options { learning: Learning { min_bytes: 4500 } },
+    Hardware { ..plain, notify_delay: 100us, interrupt_delay: 0s },
+  )
+
+  rig.fill()
+  rig.step()
+  rig.poll()
+  is_in_time = each(true, false)
+  if not is_in_time { rig.step() }
+
+  // Either way, the wire runs dry before the card hears of this.
+  expect rig.send([packet([1500])]) == [:accepted]
+  rig.drain()
+  expect rig.driver.limit() == if is_in_time { 5626 } else { 4500 }
+}
+
 test "polls that find nothing finished aren't slack" {
   var rig = Rig(Options {}, plain)
   _ = rig.flood(10ms)
@@ -188,6 +206,15 @@ test "held packets teach the limit, for a host that only posts and polls" {
   while rig.driver.totals().waiting > 0 { rig.step() }
   expect rig.card.now() - start <= 12_500us
   expect rig.driver.totals().completed == 1_500_000 and rig.driver.limit() == 7501
+}
+
+test "a withdrawal only stops a dry wire from raising the limit if nothing is left held" {
+  var rig = rig_with_bulk_line()
+  rig.send(posts(line: 1, 1, 3))
+  (last, limit) = each((2, 1876), (3, 1))
+  _ = rig.withdraw(2, u64(last))
+  rig.step()
+  expect rig.driver.limit() == limit
 }
 
 test "urgent packets pass a megabyte of bulk, and the wire stays busy" {

@@ -113,12 +113,16 @@ fn Model.poll(edit self) -> Cause? {
   }
 
   @offer_held()
+  if not @packets.any(one => one.stage is :held) { @rig.driver.forget_refusal() }
   cause
 }
 
 fn Model.withdraw(edit self, first: u64, last: u64) -> Int {
   asked_for = held_in_turn(@packets).filter(one => one.post.tag >= first and one.post.tag <= last)
   for one in asked_for { @fail_held(one, :withdrawn) }
+
+  // A refusal only stands if it's repeated, since its packet may have gone.
+  @rig.driver.forget_refusal()
 
   // Even an empty batch would move an idle card's deadline, and a withdrawal mustn't.
   if @packets.any(one => one.stage is :held) { @offer_held() }

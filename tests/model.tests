@@ -119,6 +119,12 @@ fn Model.learn(edit self, rig: Rig, count: Int) {
   // Reading the status clears part of it, so this reads a copy's.
   var card = copy rig.card
   ran_dry_at = with Card = edit card { Card.status().ran_dry_at }
+
+  // A sender that has had room since its refusal, and has added nothing, has given up.
+  if count > 0 and @waiting.sum(one => one.bytes.size) < @limit {
+    @waiting[@waiting.size - 1].backlog_at_refusal = none
+  }
+
   gone = copy @waiting[..count]
   for one in gone {
     @slots_carried += slots(one.pieces)
