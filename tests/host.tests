@@ -13,6 +13,7 @@ pub data Measures {
   start: MonotonicTime,
   sent_before: Int,
   most_on_card: Int = 0,
+  highest_limit: Int = 0,
   worst_urgent_delay: Duration = 0s,
 }
 
@@ -20,6 +21,9 @@ pub data Host {
   rig: LineRig,
   seen: Measures,
   causes: List<Cause> = [],
+
+  // The host also polls whenever the card has been silent for this long.
+  timer: Duration? = none,
 
   // Whether each packet has had its notice. A packet's tag is its place in this list.
   is_told: List<Bool> = [],
@@ -38,6 +42,11 @@ pub fn Host.new(
 }
 
 pub fn Host.now(self) -> MonotonicTime { @rig.card.now() }
+
+// Forgets what has been seen so far.
+pub fn Host.measure(edit self) {
+  @seen = Measures { start: @now(), sent_before: @rig.card.sent_bytes }
+}
 
 // The bytes that line 1 holds.
 pub fn Host.held(self) -> Int { @rig.driver.line_totals(1).held }
@@ -76,9 +85,9 @@ pub fn Host.poll(edit self) {
   @observe()
 }
 
-// Waits for an interrupt or the deadline and polls, unless `end` comes first.
+// Waits for an interrupt, the deadline or the timer and polls, unless `end` comes first.
 pub fn Host.step(edit self, end: MonotonicTime = MonotonicTime.distant_future()) {
-  poll_by = @rig.driver.deadline()
+  poll_by = min(@rig.driver.deadline(), @now() + (@timer else 1h))
   if @rig.card.wait(min(poll_by, end) - @now()) or @now() >= poll_by { @poll() }
 }
 
@@ -88,6 +97,21 @@ pub fn Host.run_until(edit self, end: MonotonicTime) {
 
 pub fn Host.drain(edit self) {
   while @rig.driver.totals().waiting > 0 { @step() }
+}
+
+// Keeps line 1 nearly full, and posts an urgent packet every 50 ms or at the next wake-up.
+pub fn Host.download(edit self, length: Duration) {
+  end = @now() + length
+  var urgent_at = @now()
+  while @now() < end {
+    @post((2_990_000 - @held()) / 1500)
+    if @now() >= urgent_at {
+      @post_urgent()
+      urgent_at = @now() + 50ms
+    }
+
+    @step()
+  }
 }
 
 fn Host.observe(edit self) {
@@ -100,4 +124,5 @@ fn Host.observe(edit self) {
 
   held = @rig.driver.line_totals(0).held + @held()
   @seen.most_on_card = max(@seen.most_on_card, @rig.driver.totals().waiting - held)
+  @seen.highest_limit = max(@seen.highest_limit, @rig.driver.limit())
 }

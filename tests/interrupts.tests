@@ -1,0 +1,66 @@
+// A host's other polls mustn't hide lost interrupts, or be taken for them.
+
+import ./host { Host }
+
+test "a host that also polls on a timer recovers from lost interrupts" {
+  set_time_limit(120s)
+  var host = Host()
+  host.timer = each(1ms, 5ms, 100ms, 900ms)
+  start = host.now()
+  host.download(400ms)
+  host.rig.card.inject(:lost_interrupts)
+  host.download(start + 6s - host.now())
+  host.measure()
+  host.download(1s)
+  expect host.causes == [:missed_interrupt]
+  expect host.wire_megabits() >= 980 and host.seen.highest_limit <= 20_000
+  expect host.seen.worst_urgent_delay <= 250us
+
+  host.drain()
+  expect host.is_told.all(is_told => is_told)
+}
+
+test "so does a host that posts just before each deadline's poll" {
+  var host = Host()
+
+  // A new driver's limit holds the second packet back, and one that has been learned doesn't.
+  if each(false, true) {
+    host.download(1ms)
+    host.drain()
+  }
+
+  host.rig.card.inject(:lost_interrupts)
+  end = host.now() + 5s
+  host.post_urgent()
+  while host.causes.is_empty() and host.now() <= end {
+    expect not host.rig.card.wait(host.rig.driver.deadline() - host.now())
+    host.post_urgent()
+    host.poll()
+  }
+
+  expect host.causes == [:missed_interrupt] and host.now() <= end
+  host.post_urgent()
+  expect host.rig.card.wait(1ms)
+}
+
+test "a timer's polls don't get a healthy, busy card reset" {
+  set_time_limit(120s)
+  var host = Host()
+  host.timer = each(10us, 1ms, 100ms)
+  host.download(5s)
+  expect host.causes.is_empty() and host.rig.driver.totals().failed == 0
+  expect host.wire_megabits() >= 980
+}
+
+test "nor one that's nearly idle" {
+  set_time_limit(120s)
+  var host = Host()
+  host.timer = 10us
+  end = host.now() + 10s
+  while host.now() < end {
+    host.post_urgent()
+    host.run_until(min(host.now() + 3s, end))
+  }
+
+  expect host.causes.is_empty() and host.rig.driver.totals().completed == 400
+}
