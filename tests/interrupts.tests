@@ -1,5 +1,7 @@
 // A host's other polls mustn't hide lost interrupts, or be taken for them.
 
+import ../shortq { Learning, Options }
+import ../simulated { Hardware }
 import ./host { Host }
 
 test "a host that also polls on a timer recovers from lost interrupts" {
@@ -63,4 +65,58 @@ test "nor one that's nearly idle" {
   }
 
   expect host.causes.is_empty() and host.rig.driver.totals().completed == 400
+}
+
+type Micros = Int where 1 <= it <= 1500
+type Count = Int where 0 <= it <= 20
+
+// A host waits for at most `timer`, posts some packets and polls. Then it posts some more.
+data Habit { timer: Micros, posts_before: Count, posts_after: Count }
+type Habits = List<Habit> where 1 <= it.size <= 4
+
+fn brisk_host(hardware: Hardware = Hardware {}) -> Host {
+  options = Options { hang_timeout: 1ms, learning: Learning { patience: 1ms } }
+  Host(options: options, hardware: hardware)
+}
+
+// Goes round the habits, with at least one packet waiting at the start of each round.
+fn follow(edit host: Host, habits: [Habit], length: Duration) {
+  end = host.now() + length
+  while host.now() < end {
+    if host.held() == 0 { host.post(1) }
+    for habit in habits {
+      _ = host.rig.card.wait(min(host.rig.driver.deadline() - host.now(), habit.timer * 1us))
+      if host.held() < 100_000 { host.post(habit.posts_before) }
+      host.poll()
+      if host.held() < 100_000 { host.post(habit.posts_after) }
+    }
+  }
+}
+
+test "however a host polls and posts, lost interrupts get one reset, and the queue gets short" (
+  habits: Habits,
+  healthy_for: Micros,
+) {
+  var host = brisk_host()
+  follow(edit host, habits, healthy_for * 1us)
+  host.rig.card.inject(:lost_interrupts)
+  follow(edit host, habits, 10ms)
+  expect host.causes == [:missed_interrupt]
+
+  host.download(20ms)
+  host.measure()
+  host.download(5ms)
+  expect host.wire_megabits() >= 980 and host.seen.highest_limit <= 20_000
+}
+
+// With the 2 us that a notification takes, this is within the hang timeout.
+type InterruptDelay = Int where 0 <= it <= 998
+
+test "however a host polls and posts, a healthy card isn't reset" (
+  habits: Habits,
+  delay: InterruptDelay,
+) {
+  var host = brisk_host(Hardware { interrupt_delay: delay * 1us })
+  follow(edit host, habits, 10ms)
+  expect host.causes.is_empty()
 }
