@@ -21,6 +21,7 @@
 15. A withdrawn packet is never sent, and gets no second notice. So only a held packet can be withdrawn.
 16. No packet with a tag outside a withdrawal's range is withdrawn, and those that remain keep their order.
 17. A wire that goes idle for lack of traffic, of ring slots or of buffers never builds up a long queue. One that the limit starves raises it.
+18. Extra polls never hide lost interrupts from a host that says when the card has interrupted, and never get a healthy card reset.
 
 ## Other rules
 - Empty fragments are skipped, whatever their addresses, and don't count toward the 8 pieces.
@@ -30,6 +31,7 @@
 - A batch is announced even if its closure fails, and a batch, a poll or a withdrawal that hands nothing over costs no notification.
 - The card has hung if it holds packets and finishes none for the hang timeout (1 s by default) plus the time that the largest packet takes on the wire.
 - A host that sleeps past the deadline looks like a card that has stopped interrupting. If everything has been sent by then, the card is reset, which costs no packet.
+- An overdue interrupt comes after an impossible count and a change of link as a reset's cause, and before a hang. That poll teaches the limit nothing, and it resets even a card that's idle by then.
 - A reset fails the packets that the card had and hadn't sent, and the driver doesn't resend them. That lets a sender put urgent packets first again. Held packets keep their places and their ages.
 - A reset keeps the learned limit unless it finds the link at another speed, or down.
 - After an impossible count, every packet of the card's that has had no notice fails, even one that may have left.

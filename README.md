@@ -35,9 +35,9 @@ fn main() {
   // Poll on each interrupt, and at the driver's deadline even if there's none.
   var notices = List<Notice>()
   while driver.totals().waiting > 0 {
-    _ = card.wait(driver.deadline() - now)
+    has_interrupted = card.wait(driver.deadline() - now)
     now = card.now()
-    with Card = edit card { driver.poll(now, edit notices) }
+    with Card = edit card { driver.poll(now, edit notices, has_interrupted) }
   }
 
   sent = notices.count(notice => notice.outcome is :sent)
@@ -54,7 +54,7 @@ A host chooses at the start between a `LineDriver`, which holds what the card ca
 | `without_waiting(work)` | Gives `work` the `NoWait` that `send` needs. The compiler refuses any wait inside it, since that would hold up a batch's notification. One can serve several batches. |
 | `send(now, no_wait, fill)` | Lends `fill` the function `add`, and then notifies the card once. `add` always uses the card that its `send` was given, so two cards' batches can be nested. |
 | `add(tag, fragments)` | Returns `:accepted`, or else `:limit_reached`, `:ring_full`, `:buffers_full` or `:link_down`, and then you offer the packet again after a poll. It fails with `:empty` or `:too_large` unless the packet has 1 to 9,216 bytes, and with `:bad_address` if one of those is in the driver's buffers or past the last 64-bit address. A packet with more than 8 pieces is copied into a buffer. |
-| `poll(now, edit notices)` | Appends a notice for each finished packet, whose memory is then yours again. After a hang, a missed interrupt, a change of link or an impossible count, it resets the card, fails the packets that hadn't left and returns the cause. |
+| `poll(now, edit notices, has_interrupted)` | Appends a notice for each finished packet, whose memory is then yours again. After a hang, a missed interrupt, a change of link or an impossible count, it resets the card, fails the packets that hadn't left and returns the cause. |
 | `stop(edit notices)` | Stops the card, and gives the notices that are still owed. |
 | `totals()`, `limit()`, `speed()`, `deadline` | Read the driver's state. |
 
@@ -65,7 +65,7 @@ A `LineDriver` has the same `send`, `poll`, `stop`, `limit()` and `speed()`, and
 |-|-|
 | `LineDriver(now, buffers, lines, options)` | Takes 1 to 8 lines, numbered from 0, most urgent first. A `Line` has a `capacity` of at least 9,216 bytes, and may have a `longest_wait`, above zero. |
 | `post(line, tag, fragments)` | `send` lends this in place of `add`. It fails with `:no_such_line`, or else as `add` does. It returns `:line_full` if the line's held bytes and the packet's would exceed its capacity, and otherwise `:accepted`, even with the link down. You may then reuse the list of fragments, but not their memory until the notice. |
-| `poll(now, edit notices)` | Gives the notices for the card's packets, and then fails as `:expired` each held packet that has waited its line's longest wait since its batch, by line and oldest first. A reset fails only what the card had. |
+| `poll(now, edit notices, has_interrupted)` | Gives the notices for the card's packets, and then fails as `:expired` each held packet that has waited its line's longest wait since its batch, by line and oldest first. A reset fails only what the card had. |
 | `withdraw(first, last, edit notices)` | Fails as `:withdrawn` each held packet whose tag is from `first` to `last`, both included, by line and oldest first, and returns how many there were. |
 | `stop(edit notices)` | Gives the notices for the card's packets, and then fails every held packet as `:stopped`, by line and oldest first. |
 | `line_totals(line)` | Reads a line's bytes accepted, completed, failed and waiting, and how many of the waiting ones are held. It can fail with `:no_such_line`. |
@@ -94,6 +94,15 @@ The call itself gives their notices, so their memory is yours again, and their r
 A range that matches nothing, or whose first tag is above its last, withdraws nothing. The call isn't remembered, so later posts may use the same tags. It works with the link down, and on a packet that's overdue but that no poll has expired. It isn't a poll: it gives no other notices, expires nothing, and doesn't move the deadline or reset the card. It needs the card because the packets behind a withdrawn one may now fit.
 
 Each call looks once at every held packet, whatever its range. Withdrawing a million took about 25 ms.
+
+## Polling
+Poll on each interrupt, at the deadline, and as often as you like besides. Tell every poll whether the card has interrupted since the last one, in `has_interrupted`.
+
+If a poll with no interrupt finds a packet finished, the card owes an interrupt by the deadline which that poll sets. If none has come, the first poll from then on resets the card and returns `:missed_interrupt`. As at a hang, that fails the packets which the card hadn't sent. The limit, which may have grown meanwhile, then comes down as usual.
+
+**That rule has limits.** It takes a hang timeout, so the queue is slow for 1 to 3 s by default. Any interrupt satisfies it, so a card that only loses some isn't reset by it. And an interrupt that takes longer than the hang timeout to be reported counts as lost.
+
+If you leave `has_interrupted` out, it's true. Lost interrupts are then only noticed by a poll at the deadline that finds all of the card's packets finished, and other polls or posts can put that off for good.
 
 ## The card
 card.stet describes the card as a port, for you to provide. simulated.stet is a provider with a wire, a clock and faults to inject.
@@ -140,9 +149,10 @@ These rules hold whatever the card answers. For a `Driver`:
 - **Refusals.** No packet is accepted once the limit is reached. A valid packet is only refused for a reason that's true, and an empty queue accepts it while the link is up.
 - **Notifications.** When a call returns, the card has been notified of every packet in the queue, and a batch costs at most one notification.
 - **Notices.** Each packet gets one, in order, with its tag and size, and `stop` gives all that are owed. It comes at the first poll whose count covers the packet's whole chain, or when the card is reset, and never sooner.
-- **Outcomes.** A notice says `:sent` just when a believable count covers the chain. At a hang, a change of link or a stop, the driver goes by the count that the reset gives. If a poll reads an impossible count, every waiting packet fails.
+- **Outcomes.** A notice says `:sent` just when a believable count covers the chain. At a hang, an overdue interrupt, a change of link or a stop, the driver goes by the count that the reset gives. If a poll reads an impossible count, every waiting packet fails.
 - **Hangs.** While packets are waiting, only a poll that gives a notice moves the deadline, and a poll at the deadline gives at least one. A renewed deadline allows the hang timeout, plus the largest packet's time at the link's speed.
-- **Resets.** A poll resets the card if it sees an impossible count or a change of link. At the deadline, with packets waiting, it also does if none of them has finished (`:hang`) or all have (`:missed_interrupt`, which fails no packet). No other poll does. The driver then goes by the speed that the reset found. A send never resets the card.
+- **Lost interrupts.** When a poll with no interrupt gives a notice for the card's packets, an interrupt is due by the new deadline, unless one is due already. No other poll and no batch moves that time. Unless a poll reports an interrupt, the card has been reset once there's been a poll at or after it.
+- **Resets.** A poll resets the card if it sees an impossible count or a change of link, or else if an interrupt is overdue (`:missed_interrupt`). Otherwise, at the deadline, with packets waiting, it also does if none of them has finished (`:hang`) or all have (`:missed_interrupt`, which fails no packet). No other poll does. The driver then goes by the speed that the reset found. A send never resets the card.
 - **The limit.** It stays within the bounds that it was given. A reset forgets it just when the speed differs. Otherwise it only rises when the wire went idle just where the limit had refused a packet that the ring and the buffers had room for, and whose sender hadn't given up, as "How it learns" puts it. It then exceeds the bytes that were waiting at that refusal, by at most a quarter and a byte, or reaches its upper bound. It only falls in a poll that finds packets finished and a wire that hasn't gone idle, and then by at most half.
 - **No panics.** From its start to its stop, each of the driver's calls ends and none panics, until it has accepted 2^63 bytes. That takes 23 years at 100 Gb/s.
 
@@ -165,7 +175,7 @@ A `LineDriver` has a `Driver` inside it. It hands over each packet by a direct o
 - `send` is proved for closures that offer packets with `add` or `post`, and not for one that panics.
 - The rules for lines are proved of the code behind `post` and `line_totals`. It's only tested that those two pass on your line, fragments and batch's time unchanged, and give you that code's refusals, failures and totals.
 - The host has to poll at the deadline. Running out of memory isn't covered.
-- Recovery from lost interrupts isn't proved. They're only noticed at the deadline, so a host that also polls on a timer can hide them for good, as REVIEWS.md shows.
+- `has_interrupted` is trusted.
 - A driver may be dropped without `stop`. The card then goes on reading its packets, which never get a notice.
 
 ## What the compiler ensures
@@ -176,6 +186,7 @@ The language's own rules keep `add` and `post` on the card that their `send` was
 - From 10 Mb/s to 10 Gb/s, with a refill's round trip of up to 220 µs, it keeps the wire at least 98% busy, and settles within a quarter of what that round trip and two packets need. The ring has to hold that much, and so do the buffers if the packets are flattened.
 - However often bursts are withdrawn, expire or are given up, the limit stays within a quarter of what two round trips and two packets need. It stays as short when packets wait for ring slots or buffers.
 - On the simulated card, the wire carries the sender's bytes, a healthy card meets its deadlines, and after any run of faults the wire gets busy again, behind a short queue.
+- However a host polls and posts, if it says when the card has interrupted, lost interrupts get one reset and then a short queue, and a healthy card gets no reset.
 - Which refusal comes first when several apply, and that `send` calls `fill`.
 - With lines: that a reset leaves held packets in their places, which line's bytes count as completed and which as failed, and that a call which hands nothing over costs no notification.
 - A post or a poll doesn't look through the held packets. test/backlog.stet holds a million. If batches' times go backward, a poll also looks at those that are within that much of expiring.

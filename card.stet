@@ -3,6 +3,9 @@
 // The card sends packets from a ring of descriptors. Each descriptor points at one piece of a
 // packet, and a packet's descriptors make up its chain. The driver and the card each count
 // descriptors from the last reset, modulo 2^16, and descriptor n is in slot n % ring_size.
+//
+// The card interrupts soon after it finishes a packet, even if its status has been read meanwhile.
+// One interrupt may cover several packets.
 
 pub module
 

@@ -8,11 +8,11 @@ import ./shortq { Buffers, Driver, Fragment, Line, LineDriver, Notice, Options, 
 import ./simulated
 
 // Something that a host does, at any time that it likes.
-pub type Call = poll(MonotonicTime) | send(MonotonicTime, List<(u64, List<Fragment>)>)
+pub type Call = poll(MonotonicTime, Bool) | send(MonotonicTime, List<(u64, List<Fragment>)>)
 
 fn perform(edit driver: Driver, call: Call, edit notices: List<Notice>) {
   match call {
-    :poll(now) => driver.poll(now, edit notices)
+    :poll(now, has_interrupted) => driver.poll(now, edit notices, has_interrupted)
     :send(now, packets) => without_waiting(no_wait => driver.send(now, no_wait, add => {
       for (tag, fragments) in packets {
         _ = add(tag, fragments) catch _ {}
@@ -45,7 +45,12 @@ pub fn batch_is_owed(
 
 // Whatever the card answers and the host does meanwhile, the oldest packet has had its notice once
 // the host has polled at the deadline that it first saw.
-pub fn hang_ends(edit driver: Driver, calls: [Call], edit notices: List<Notice>) uses card.Card {
+pub fn hang_ends(
+  edit driver: Driver,
+  calls: [Call],
+  has_interrupted: Bool,
+  edit notices: List<Notice>,
+) uses card.Card {
   claim if (old driver).totals().waiting > 0 { notices.size > old notices.size }
 
   deadline = driver.deadline
@@ -59,7 +64,31 @@ pub fn hang_ends(edit driver: Driver, calls: [Call], edit notices: List<Notice>)
     perform(edit driver, call, edit notices)
   }
 
-  driver.poll(deadline, edit notices)
+  driver.poll(deadline, edit notices, has_interrupted)
+}
+
+// Whatever else the host does meanwhile, a card that owes an interrupt and never raises one has
+// been reset once the host has polled at the time that it was due, or later.
+pub fn silence_ends(
+  edit driver: Driver,
+  calls: [Call],
+  now: MonotonicTime,
+  edit notices: List<Notice>,
+) uses card.Card {
+  spec is_lost = (old driver).is_interrupt_overdue(now)
+    and every call in calls { call is not :poll(_, true) }
+
+  claim if is_lost { card.Card.reset.calls.size > 0 }
+
+  for call in calls {
+    invariant if is_lost {
+      card.Card.reset.calls.size > 0 or driver.is_interrupt_overdue(now)
+    }
+
+    perform(edit driver, call, edit notices)
+  }
+
+  driver.poll(now, edit notices, has_interrupted: false)
 }
 
 // Whatever the card answers and the host does, the driver doesn't panic from its start to its stop,
@@ -82,13 +111,13 @@ pub fn runs_without_panic(
 
 // Something that a host with lines does. Each packet comes with its line and its tag.
 pub type LineCall =
-  | poll(MonotonicTime)
+  | poll(MonotonicTime, Bool)
   | send(MonotonicTime, List<(Int, u64, List<Fragment>)>)
   | withdraw(u64, u64)
 
 fn perform_on_lines(edit driver: LineDriver, call: LineCall, edit notices: List<Notice>) {
   match call {
-    :poll(now) => driver.poll(now, edit notices)
+    :poll(now, has_interrupted) => driver.poll(now, edit notices, has_interrupted)
     :send(now, packets) => without_waiting(no_wait => driver.send(now, no_wait, post => {
       for (line, tag, fragments) in packets {
         _ = post(line, tag, fragments) catch _ {}

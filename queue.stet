@@ -31,9 +31,9 @@ BadPacket is Shown {
 pub type Admission = accepted | limit_reached | ring_full | buffers_full | link_down
 
 // Why the card was reset, or a packet failed. :bad_count means that the card claimed to have sent
-// what it was never given. :missed_interrupt means that it had sent everything, and no poll saw
-// that until the deadline. :expired means that a packet was held too long, and :withdrawn that its
-// host took it back. Neither is ever a reset's.
+// what it was never given, and :missed_interrupt that it sent packets and didn't interrupt in time.
+// :expired means that a packet was held too long, and :withdrawn that its host took it back.
+// Neither is ever a reset's.
 pub type Cause = link_change | hang | missed_interrupt | bad_count | stopped | expired | withdrawn
 
 // A packet fails unless the card gave a believable count that covers it.

@@ -28,8 +28,9 @@ pub data Options {
   ring_size: RingSize = 1024,
   learning: Learning = Learning {},
 
-  // How long the card may go without finishing a packet before it's reset, on top of the time that
-  // the largest packet takes on the wire. Allow for a notification and an interrupt to arrive.
+  // How long the card may go without finishing a packet, or interrupting for one that it has
+  // finished, before it's reset. That's on top of the time that the largest packet takes on the
+  // wire. Allow for a notification and an interrupt to arrive.
   hang_timeout: Duration = 1s,
 } where hang_timeout > 0s
 
@@ -43,6 +44,9 @@ pub unique type Driver {
 
   // Poll by this time even if there's no interrupt, since a card that has hung won't raise one.
   pub readonly deadline: MonotonicTime,
+
+  // When the card has to have interrupted by, if a poll has found packets finished before it did.
+  interrupt_due: MonotonicTime? = none,
 }
   // Between calls, the card has been notified of every packet.
   claim @queue.is_announced()
@@ -74,13 +78,18 @@ spec fn Driver.is_watching_from(self, now: MonotonicTime) -> Bool {
   @deadline == now + @hang_timeout + @longest_packet
 }
 
+// Whether the card has had its full time to interrupt for a packet that it finished.
+internal spec fn Driver.is_interrupt_overdue(self, now: MonotonicTime) -> Bool {
+  @interrupt_due is some(due) and now >= due
+}
+
 internal spec fn Driver.owed(self) -> [u64] { @queue.owed() }
 
 // Resets the card, and takes charge of it.
 pub fn Driver.new(now: MonotonicTime, buffers: Buffers, options: Options = Options {}) -> Driver
     uses card.Card {
   claim result.queue.is_set_up_with(options.ring_size, buffers, options.learning)
-  claim result.hang_timeout == options.hang_timeout
+  claim result.hang_timeout == options.hang_timeout and result.interrupt_due is none
   claim result.totals() == Totals {} and result.limit() == options.learning.min_bytes
   claim Card.reset(options.ring_size) called
   claim every Card.reset returned restart { result.speed() == restart.speed }
@@ -120,6 +129,7 @@ pub fn Driver.send<E>(
 ) fails E uses card.Card {
   claim Card.notify.calls.size <= 1 except [fill]
   claim Card.reset never called except [fill]
+  claim @interrupt_due == old @interrupt_due
   claim if old @queue.totals.waiting > 0 or old @queue.speed is none {
     @deadline == old @deadline
   } else {
@@ -152,24 +162,33 @@ pub fn Driver.send<E>(
 
 // Appends a notice for each packet that the card has finished with, and resets the card if it needs
 // that, returning why. Call it on each interrupt and at the deadline, and then offer more packets.
-pub fn Driver.poll(edit self, now: MonotonicTime, edit notices: List<Notice>) -> ignorable Cause?
-    uses card.Card {
+//
+// Say whether the card has interrupted since the last poll, or other polls can hide lost
+// interrupts.
+pub fn Driver.poll(
+  edit self,
+  now: MonotonicTime,
+  edit notices: List<Notice>,
+  has_interrupted: Bool = true,
+) -> ignorable Cause? uses card.Card {
   claim terminates
   claim @queue.has_settled(old @queue, notices, old notices)
   claim @queue.has_told_oldest(old @queue, notices, old notices)
+
+  spec is_silent = not has_interrupted and (old self).is_interrupt_overdue(now)
 
   // A packet gets its notice once the card's count covers its whole chain, or the card is reset.
   claim Card.status.calls.size == 1
   claim Card.reset.calls.size == if result is none { 0 } else { 1 }
   claim every Card.status() returned seen {
-    if result is none or result == :missed_interrupt {
+    if result is none or (result == :missed_interrupt and not is_silent) {
       (old @queue).is_completed_by(seen.done, notices, old notices.size)
     }
   }
 
   claim every Card.reset returned restart {
     result is some(cause)
-      and (cause is :missed_interrupt
+      and ((cause is :missed_interrupt and not is_silent)
         or (old @queue).is_emptied_by(restart.done, cause, notices, old notices.size))
   }
 
@@ -193,6 +212,8 @@ pub fn Driver.poll(edit self, now: MonotonicTime, edit notices: List<Notice>) ->
       result == :bad_count
     } else if seen.has_link_changed {
       result == :link_change
+    } else if is_silent {
+      result == :missed_interrupt
     } else if is_overdue and not (old @queue).covers(seen.done, 0) {
       result == :hang
     } else if is_overdue and (old @queue).covers(seen.done, (old @queue).owed().size - 1) {
@@ -202,6 +223,15 @@ pub fn Driver.poll(edit self, now: MonotonicTime, edit notices: List<Notice>) ->
     }
   }
 
+  // Only an interrupt or a reset ends the wait for an interrupt, and nothing puts it off.
+  claim if has_interrupted or result is not none {
+    @interrupt_due is none
+  } else if old @interrupt_due is none and notices.size > old notices.size {
+    @interrupt_due == @deadline
+  } else {
+    @interrupt_due == old @interrupt_due
+  }
+
   // Only a reset changes the speed, so a link that has come back is used again.
   claim if result is none { @queue.speed == old @queue.speed }
   claim every Card.reset returned restart { @queue.speed == restart.speed }
@@ -209,7 +239,8 @@ pub fn Driver.poll(edit self, now: MonotonicTime, edit notices: List<Notice>) ->
   // The limit is learned from the wire, and starts over at a new speed.
   claim every Card.status() returned seen {
     finished = notices.size - old notices.size
-    if result is none or (result == :missed_interrupt and @queue.speed == old @queue.speed) {
+    is_same_speed = @queue.speed == old @queue.speed
+    if result is none or (result == :missed_interrupt and not is_silent and is_same_speed) {
       @queue.has_learned(old @queue, finished, seen.ran_dry_at)
     } else {
       @queue.has_followed_link(old @queue)
@@ -224,6 +255,12 @@ pub fn Driver.poll(edit self, now: MonotonicTime, edit notices: List<Notice>) ->
   if not @queue.is_possible(progress.done) { return @recover(now, :bad_count, edit notices) }
   if progress.has_link_changed { return @recover(now, :link_change, edit notices) }
 
+  // Other polls and new packets can keep the deadline away for good, but they don't move this.
+  if has_interrupted { @interrupt_due = none }
+  if @interrupt_due is some(due) and now >= due {
+    return @recover(now, :missed_interrupt, edit notices)
+  }
+
   is_late = now >= @deadline and not @is_idle()
   has_moved = @queue.complete(now, progress, edit notices)
   if is_late and not has_moved { return @recover(now, :hang, edit notices) }
@@ -233,6 +270,7 @@ pub fn Driver.poll(edit self, now: MonotonicTime, edit notices: List<Notice>) ->
   if is_late and @is_idle() { return @recover(now, :missed_interrupt, edit notices) }
 
   if has_moved or @is_idle() { @restart_watchdog(now) }
+  if has_moved and not has_interrupted and @interrupt_due is none { @interrupt_due = @deadline }
   none
 }
 
@@ -270,6 +308,7 @@ fn Driver.recover(
 ) -> Cause {
   @queue.reset(cause, edit notices)
   @longest_packet = longest_packet_at(@queue.speed)
+  @interrupt_due = none
   @restart_watchdog(now)
   cause
 }

@@ -52,10 +52,10 @@ fn Host.post(edit self) {
   }
 }
 
-fn Host.collect(edit self) {
+fn Host.collect(edit self, has_interrupted: Bool) {
   now = @card.now()
   var notices = List<Notice>()
-  with Card = edit @card { @driver.poll(now, edit notices) }
+  with Card = edit @card { @driver.poll(now, edit notices, has_interrupted) }
   for notice in notices {
     if notice.tag != urgent_tag { continue }
     made = @in_flight.pop_front() else panic("each urgent packet gets one notice")
@@ -76,7 +76,8 @@ fn Host.run(edit self, length: Duration) {
 
     @post()
     wake_at = min(min(@driver.deadline(), @next_urgent_at), end)
-    if @card.wait(wake_at - @card.now()) or @card.now() >= @driver.deadline() { @collect() }
+    has_interrupted = @card.wait(wake_at - @card.now())
+    if has_interrupted or @card.now() >= @driver.deadline() { @collect(has_interrupted) }
   }
 }
 

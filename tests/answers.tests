@@ -133,6 +133,25 @@ test "after a missed interrupt, the status says what was sent and the reset says
   expect driver.limit() == if speed == 1000 { 1251 } else { 1 }
 }
 
+test "when an interrupt is overdue, the reset's count says which packets were sent" {
+  (done, sent) = each((4, 0), (6, 1), (8, 2), (0xffff, 0))
+  var driver = busy_driver(), notices = List<Notice>()
+  card = ScriptedCard {
+    progress: Progress { done: 4, ran_dry_at: none },
+    restart: Restart { done: u16(done), speed: 1000 },
+  }
+
+  with Card = card {
+    expect driver.poll(start, edit notices, has_interrupted: false) is none
+    offer(edit driver, 1)
+    expect driver.poll(driver.deadline, edit notices, has_interrupted: false) == :missed_interrupt
+  }
+
+  expect notices.map(notice => notice.outcome)
+    == List.filled(1 + sent, Outcome.sent)
+      + List.filled(2 - sent, Outcome.failed(:missed_interrupt))
+}
+
 // This is here since the scripted card takes any address.
 test "a packet may end at the last address, and not run past it" {
   var driver = started()
@@ -149,10 +168,10 @@ type Count = u16 where it <= 12
 data Answers { done: Count, ran_dry_at: Count?, has_link_changed: Bool, done_at_reset: Count }
 
 test "whatever the card answers, each packet gets one notice" (
-  rounds: List<(Answers, Speed?, Bool)>,
+  rounds: List<(Answers, Speed?, Bool, Bool)>,
 ) {
   var driver = started(), notices = List<Notice>(), accepted: u64 = 0
-  for (answers, speed, is_late) in rounds {
+  for (answers, speed, is_late, has_interrupted) in rounds {
     card = ScriptedCard {
       progress: Progress {
         done: answers.done,
@@ -170,7 +189,7 @@ test "whatever the card answers, each packet gets one notice" (
         }
       }))
 
-      driver.poll(now, edit notices)
+      driver.poll(now, edit notices, has_interrupted)
     }
   }
 

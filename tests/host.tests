@@ -80,15 +80,16 @@ pub fn Host.withdraw(edit self, first: Int, count: Int) {
   @observe()
 }
 
-pub fn Host.poll(edit self) {
-  if @rig.poll() is some(cause) { @causes.push(cause) }
+pub fn Host.poll(edit self, has_interrupted: Bool) {
+  if @rig.poll(has_interrupted) is some(cause) { @causes.push(cause) }
   @observe()
 }
 
 // Waits for an interrupt, the deadline or the timer and polls, unless `end` comes first.
 pub fn Host.step(edit self, end: MonotonicTime = MonotonicTime.distant_future()) {
   poll_by = min(@rig.driver.deadline(), @now() + (@timer else 1h))
-  if @rig.card.wait(min(poll_by, end) - @now()) or @now() >= poll_by { @poll() }
+  has_interrupted = @rig.card.wait(min(poll_by, end) - @now())
+  if has_interrupted or @now() >= poll_by { @poll(has_interrupted) }
 }
 
 pub fn Host.run_until(edit self, end: MonotonicTime) {

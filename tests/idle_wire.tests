@@ -64,7 +64,7 @@ test "no run of cancelled bursts builds up a long queue" (bursts: Bursts, ending
     end = host.now() + up_to(edit rng, bursts.longest_rest)
     if ending is :withdrawal_and_sleep {
       while host.rig.card.wait(end - host.now()) {}
-      host.poll()
+      host.poll(has_interrupted: true)
     }
 
     host.run_until(end)

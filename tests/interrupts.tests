@@ -37,7 +37,7 @@ test "so does a host that posts just before each deadline's poll" {
   while host.causes.is_empty() and host.now() <= end {
     expect not host.rig.card.wait(host.rig.driver.deadline() - host.now())
     host.post_urgent()
-    host.poll()
+    host.poll(has_interrupted: false)
   }
 
   expect host.causes == [:missed_interrupt] and host.now() <= end
@@ -85,9 +85,10 @@ fn follow(edit host: Host, habits: [Habit], length: Duration) {
   while host.now() < end {
     if host.held() == 0 { host.post(1) }
     for habit in habits {
-      _ = host.rig.card.wait(min(host.rig.driver.deadline() - host.now(), habit.timer * 1us))
+      longest = min(host.rig.driver.deadline() - host.now(), habit.timer * 1us)
+      has_interrupted = host.rig.card.wait(longest)
       if host.held() < 100_000 { host.post(habit.posts_before) }
-      host.poll()
+      host.poll(has_interrupted)
       if host.held() < 100_000 { host.post(habit.posts_after) }
     }
   }

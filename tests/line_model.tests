@@ -26,7 +26,7 @@ type Step =
   | send_bad(LineNumber)
   | withdraw(Recent, Recent)
   | wait(u8)
-  | poll
+  | poll(Bool)
   | wait_and_poll
   | change_link(Link)
   | break_card(Fault)
@@ -99,9 +99,9 @@ fn Model.fail_held(edit self, one: Packet, cause: Cause) {
   @rig.notices.push(Notice { tag: one.post.tag, size: size(one.post), outcome: :failed(cause) })
 }
 
-fn Model.poll(edit self) -> Cause? {
+fn Model.poll(edit self, has_interrupted: Bool) -> Cause? {
   now = @rig.card.now()
-  cause = @rig.poll()
+  cause = @rig.poll(has_interrupted)
   for notice in @rig.notices {
     @packets[Int(notice.tag)].stage = if notice.outcome is :sent { :sent } else { :failed }
   }
@@ -158,10 +158,12 @@ fn Model.perform(edit self, edit rig: LineRig, step: Step) {
       expect rig.driver.deadline() == deadline
     }
     :wait(micros) => expect rig.card.wait(Int(micros) * 1us) == @rig.card.wait(Int(micros) * 1us)
-    :poll => expect rig.poll() == @poll()
+    :poll(has_interrupted) => expect rig.poll(has_interrupted) == @poll(has_interrupted)
     :wait_and_poll => {
-      _ = @rig.card.wait(max(@rig.driver.deadline - @rig.card.now(), 0s))
-      expect rig.step() == @poll()
+      longest = max(@rig.driver.deadline - @rig.card.now(), 0s)
+      has_interrupted = @rig.card.wait(longest)
+      expect rig.card.wait(longest) == has_interrupted
+      expect rig.poll(has_interrupted) == @poll(has_interrupted)
     }
     :change_link(link) => {
       speed: Speed? = match link {
@@ -220,7 +222,7 @@ fn after_steps(steps: [Step]) -> (Model, LineRig) {
 // Whatever has happened, polls alone settle every packet once the link is back.
 fn finishes_as_model(steps: [Step]) {
   // The wait takes the link's own interrupt, so that each later poll has a packet to settle.
-  (finished, finished_rig) = after_steps(steps + [:change_link(:fast), :poll, :wait(255)])
+  (finished, finished_rig) = after_steps(steps + [:change_link(:fast), :poll(true), :wait(255)])
   var model = take finished, rig = take finished_rig
   for _ in 0..model.packets.size {
     if rig.driver.totals().waiting > 0 { model.perform(edit rig, :wait_and_poll) }
@@ -264,7 +266,7 @@ fn likely_step(edit rng: random.Rng) -> Step {
       :break_card(faults[rng.below(4)])
     }
     3..=14 => :wait(u8(rng.below(60)))
-    15..=29 => :poll
+    15..=29 => :poll(rng.below(4) == 0)
     30..=59 => :wait_and_poll
     60..=62 => :send_bad(LineNumber(rng.below(3)))
     63..=72 => :withdraw(Recent(rng.below(16)), Recent(rng.below(8)))

@@ -54,9 +54,9 @@ pub fn LineRig.send_at(edit self, now: MonotonicTime, batch: [Post]) -> ignorabl
   answers
 }
 
-pub fn LineRig.poll(edit self) -> ignorable Cause? {
+pub fn LineRig.poll(edit self, has_interrupted: Bool = true) -> ignorable Cause? {
   now = @card.now()
-  with Card = edit @card { @driver.poll(now, edit @notices) }
+  with Card = edit @card { @driver.poll(now, edit @notices, has_interrupted) }
 }
 
 pub fn LineRig.withdraw(edit self, first: u64, last: u64) -> Int {

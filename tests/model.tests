@@ -15,7 +15,7 @@ type Step =
   | send(List<Pieces>)
   | send_bad_address(Pieces)
   | wait(u8)
-  | poll
+  | poll(Bool)
   | wait_and_poll
   | change_link(Link)
   | break_card(Fault)
@@ -47,6 +47,9 @@ data Model {
   has_link_changed: Bool = false,
   fault: Fault? = none,
   last_moved: MonotonicTime,
+
+  // The first poll that found a packet gone since the last interrupt or reset.
+  unheard_since: MonotonicTime? = none,
 
   // How many of the card's captured packets have been accounted for.
   seen: Int = 0,
@@ -99,13 +102,20 @@ fn Model.send(edit self, edit rig: Rig, packets: [List<Fragment>]) {
 fn Model.reason_to_reset(self, now: MonotonicTime, carried: Int) -> Cause? {
   if @fault is :wrong_count(_) { return :bad_count }
   if @has_link_changed { return :link_change }
+  if @is_silent(now) { return :missed_interrupt }
   if @waiting.is_empty() or now < @hangs_at() { return none }
   if carried == 0 { :hang } else if carried == @waiting.size { :missed_interrupt } else { none }
 }
 
-fn Model.hangs_at(self) -> MonotonicTime {
-  speed = @known_speed else panic("nothing waits on a link that's down")
-  @last_moved + 1ms + (9216 * 8).ceil_div(speed) * 1us
+fn Model.is_silent(self, now: MonotonicTime) -> Bool {
+  @unheard_since is some(time) and now >= time + @allowance()
+}
+
+fn Model.hangs_at(self) -> MonotonicTime { @last_moved + @allowance() }
+
+fn Model.allowance(self) -> Duration {
+  speed = @known_speed else panic("nothing is sent on a link that's down")
+  1ms + (9216 * 8).ceil_div(speed) * 1us
 }
 
 fn busy_time(polls: [BusyPoll]) -> Duration {
@@ -147,13 +157,18 @@ fn Model.learn(edit self, rig: Rig, count: Int) {
   }
 }
 
-fn Model.poll(edit self, edit rig: Rig) {
+fn Model.poll(edit self, edit rig: Rig, has_interrupted: Bool) {
   carried = copy rig.card.captured[@seen..]
   @seen += carried.size
   expect carried == @waiting.first_items(carried.size).map(one => one.bytes)
 
+  if not carried.is_empty() { @unheard_since = @unheard_since else rig.card.now() }
+  if has_interrupted { @unheard_since = none }
   cause = @reason_to_reset(rig.card.now(), carried.size)
-  if cause is none or cause == :missed_interrupt { @learn(rig, carried.size) }
+  if cause is none or (cause == :missed_interrupt and not @is_silent(rig.card.now())) {
+    @learn(rig, carried.size)
+  }
+
   var expected = List<Notice>()
   if cause != :bad_count {
     for _ in carried { expected.push(@settle_oldest(:sent)) }
@@ -163,12 +178,13 @@ fn Model.poll(edit self, edit rig: Rig) {
     while not @waiting.is_empty() { expected.push(@settle_oldest(:failed(reason))) }
     if @true_speed != @known_speed { (@limit, @polls_with_slack) = (1, []) }
     (@known_speed, @has_link_changed, @fault, @slots_carried) = (@true_speed, false, none, 0)
+    @unheard_since = none
     @stretch += 1
   }
 
   if not carried.is_empty() { @last_moved = rig.card.now() }
   rig.notices.clear()
-  expect rig.poll() == cause
+  expect rig.poll(has_interrupted) == cause
   expect rig.notices == expected
 
   // A host that polls at each deadline would spin if this one had passed already.
@@ -201,10 +217,10 @@ fn Model.perform(edit self, edit rig: Rig, step: Step) {
       expect rig.card == untouched
     }
     :wait(micros) => _ = rig.card.wait(Int(micros) * 1us)
-    :poll => @poll(edit rig)
+    :poll(has_interrupted) => @poll(edit rig, has_interrupted)
     :wait_and_poll => {
-      _ = rig.card.wait(max(rig.driver.deadline - rig.card.now(), 0s))
-      @poll(edit rig)
+      has_interrupted = rig.card.wait(max(rig.driver.deadline - rig.card.now(), 0s))
+      @poll(edit rig, has_interrupted)
     }
     :change_link(link) => {
       @true_speed = match link {
@@ -255,7 +271,7 @@ fn likely_step(edit rng: random.Rng) -> Step {
       :break_card(faults[rng.below(4)])
     }
     3..=29 => :wait(u8(rng.below(60)))
-    30..=59 => :poll
+    30..=59 => :poll(rng.below(4) == 0)
     60..=99 => :wait_and_poll
     100..=104 => :send_bad_address(Pieces(List.filled(rng.below(13), PieceSize(10))))
     else => :send(List.filled_by(rng.below(8), _ => {

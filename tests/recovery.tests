@@ -57,6 +57,33 @@ test "a lost interrupt only delays a notice until the deadline" {
   expect rig.outcomes() == [:sent]
 }
 
+test "an interrupt is overdue at the deadline of the first poll that beat it, even on an idle card" {
+  var rig = Rig()
+  rig.card.inject(:lost_interrupts)
+  due = rig.card.now() + 1ms + 1_000_074us
+  for _ in 0..2 {
+    _ = rig.send([packet([60])])
+    rig.sleep(1ms)
+    expect rig.poll(has_interrupted: false) is none
+  }
+
+  rig.sleep(due - 1us - rig.card.now())
+  expect rig.poll(has_interrupted: false) is none
+  rig.sleep(1us)
+
+  // A host that doesn't say is taken to have had an interrupt.
+  now = rig.card.now()
+  with Card = edit rig.card {
+    if each(true, false) {
+      expect rig.driver.poll(now, edit rig.notices, has_interrupted: false) == :missed_interrupt
+    } else {
+      expect rig.driver.poll(now, edit rig.notices) is none
+    }
+  }
+
+  expect rig.outcomes() == [:sent, :sent]
+}
+
 test "a host that's late costs a working card no packets" {
   var rig = Rig(Options { ..unlimited, hang_timeout: 1ms }, plain)
   _ = rig.send(List.filled(300, packet([1250])))

@@ -65,9 +65,9 @@ pub fn Rig.send(edit self, packets: [List<Fragment>]) -> List<Admission> {
   answers
 }
 
-pub fn Rig.poll(edit self) -> ignorable Cause? {
+pub fn Rig.poll(edit self, has_interrupted: Bool = true) -> ignorable Cause? {
   now = @card.now()
-  with Card = edit @card { @driver.poll(now, edit @notices) }
+  with Card = edit @card { @driver.poll(now, edit @notices, has_interrupted) }
 }
 
 // Waits for an interrupt or the driver's deadline, and polls.
