@@ -134,7 +134,6 @@ pub fn LineDriver.poll(
   // If the card has nothing, that poll has just renewed its deadline.
   @lines.feed(edit @driver.queue)
   @driver.queue.announce()
-  if @lines.is_empty() { @driver.forget_refusal() }
   cause
 }
 

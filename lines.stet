@@ -381,7 +381,7 @@ internal fn Lines.feed(edit self, edit queue: Queue) {
   claim @is_held_up_by(queue) and @has_only_handed_over(old self) and @follows(old self, [], [])
   claim every tag: u64 { @count_of(tag) <= (old self).count_of(tag) }
   claim if (old self).is_held_up_by(old queue) { queue.totals == old queue.totals }
-  claim if @holds_nothing() and old queue.refused_backlog == 0 { queue.refused_backlog == 0 }
+  claim if @holds_nothing() { queue.refused_backlog == 0 }
 
   // Packets join the queue in just the order that they were waiting in.
   claim queue.owed() + tags_in_turn(@lines) == (old queue).owed() + tags_in_turn(old @lines)
@@ -395,17 +395,13 @@ internal fn Lines.feed(edit self, edit queue: Queue) {
       identical(self, old self) and identical(queue, old queue)
     }
 
-    invariant if old queue.refused_backlog == 0 { queue.refused_backlog == 0 }
     decreases @lines.sum(line => line.held.size)
 
     if not @hand_over(edit queue, number) { return }
   }
-}
 
-internal fn Lines.is_empty(self) -> Bool {
-  claim result == @holds_nothing()
-
-  @turn() is none
+  // Nothing is held, so a packet that the limit refused has gone one way or another.
+  queue.forget_refusal()
 }
 
 // The most urgent line that holds any packets.
@@ -429,9 +425,8 @@ fn Lines.hand_over(edit self, edit queue: Queue, number: Int) -> Bool {
 
   claim if result {
     @lines.sum(line => line.held.size) < (old @lines).sum(line => line.held.size)
-      and queue.refused_backlog == 0
   } else {
-    identical(self, old self) and @is_held_up_by(queue)
+    identical(self, old self) and @is_held_up_by(queue) and not @holds_nothing()
   }
 
   claim @has_only_handed_over(old self) and @follows(old self, [], [])

@@ -11,6 +11,11 @@ import ./simulated
 pub type Call = poll(MonotonicTime, Bool) | send(MonotonicTime, List<(u64, List<Fragment>)>)
 
 fn perform(edit driver: Driver, call: Call, edit notices: List<Notice>) {
+  claim notices.size >= old notices.size
+  claim if (old driver).totals().waiting > 0 and notices.size == old notices.size {
+    driver.totals().waiting > 0 and driver.deadline == (old driver).deadline
+  }
+
   match call {
     :poll(now, has_interrupted) => driver.poll(now, edit notices, has_interrupted)
     :send(now, packets) => without_waiting(no_wait => driver.send(now, no_wait, add => {
