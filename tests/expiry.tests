@@ -109,3 +109,16 @@ test "a packet expires on time behind one whose batch had a later time" {
   rig.drain()
   expect rig.card.captured == wire_of(batch, [0, 1, 3])
 }
+
+test "a packet with an older time expires once those ahead of it have gone" {
+  var rig = LineRig([smallest, Line { capacity: 3_000_000, longest_wait: 1s }], hardware: unplugged)
+  start = rig.card.now()
+  for at, time in [10s, 8s, 10s] { rig.send_at(start + time, [Post(line: 1, tag: at + 1)]) }
+  rig.poll_after(10s)
+  expect rig.notices.is_empty()
+  expect rig.withdraw(1, 1) == 1
+  rig.poll()
+  expect rig.told()[1..] == [(2, expired)]
+  rig.poll_after(1s)
+  expect rig.told()[2..] == [(3, expired)]
+}
