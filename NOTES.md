@@ -41,7 +41,7 @@
 - A post's line is checked first, then its size and its addresses, and then the line's room. A negative line is `no_such_line` too.
 - Only held bytes count against a line's capacity. A post that fails or is refused feeds nothing, and teaches the limit nothing.
 - A held packet's refusal stops counting once a withdrawal or an expiry leaves nothing held, even if the wire had run dry before a withdrawal and no poll had seen that.
-- A packet's wait counts from its own batch's time, even if an earlier batch was given a later time.
+- If batches' times are out of order, a packet can be held past its longest wait behind one with a later time, and may then be handed to the card straight after it.
 - The deadline doesn't come early for an expiry. So a packet can be held past its longest wait until the next poll, and a post or a withdrawal meanwhile may hand it to the card.
 - In a poll or a stop, the card's packets get their notices first, and then the held packets that fail, by line and oldest first.
 - Withdrawing a packet that was waiting for the ring or a buffer lets those behind it go in the same call, for one notification (rule 13). The card is busy then, and its deadline stands.

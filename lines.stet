@@ -14,7 +14,7 @@ pub data Line {
   // How many bytes it may hold. An empty line has room for any packet.
   capacity: Int,
 
-  // A poll fails each packet that has been held for this long.
+  // A poll fails packets from the oldest on, until it meets one that hasn't been held this long.
   longest_wait: Duration? = none,
 } where capacity >= max_packet_size and (longest_wait is not some(wait) or wait > 0s)
 
@@ -41,31 +41,13 @@ pub data LineTotals {
 type Held { tag: u64, size: u16, fragments: List<Fragment>, posted_at: MonotonicTime }
   claim @size == size_of(@fragments) and 1 <= @size <= max_packet_size
 
-type WaitingLine {
-  setup: Line,
-  held: Deque<Held> = Deque(),
-  totals: LineTotals = LineTotals {},
-
-  // A host may give a batch an earlier time than the one before, as when two threads read the clock
-  // and then take a lock. Since the line was last empty, no batch's time was after `latest`, or
-  // more than `disorder` before an earlier batch's.
-  latest: MonotonicTime = MonotonicTime.distant_past(),
-  disorder: Duration = 0s,
-}
+type WaitingLine { setup: Line, held: Deque<Held> = Deque(), totals: LineTotals = LineTotals {} }
   claim @totals.accepted == @totals.completed + @totals.failed + @totals.waiting
   claim @totals.held == bytes_of(@held.items())
   claim 0 <= @totals.held <= @totals.waiting and @totals.held <= @setup.capacity
   claim 0 <= @totals.completed and 0 <= @totals.failed
-  claim every packet in @held.items() { packet.posted_at <= @latest }
-  claim @disorder >= 0s and is_in_order(@held.items(), @disorder)
 
 spec fn bytes_of(packets: [Held]) -> Int { packets.sum(packet => packet.size) }
-
-spec fn is_in_order(packets: [Held], disorder: Duration) -> Bool {
-  every at, packet in packets {
-    every earlier in 0..at { packets[earlier].posted_at - packet.posted_at <= disorder }
-  }
-}
 
 // A packet that the card has, whose notice will count toward this line.
 type Handed { line: u8, size: u16 }
@@ -167,14 +149,18 @@ spec fn failures(packets: [Held], cause: Cause) -> [Notice] {
   packets.map(packet => Notice { tag: packet.tag, size: packet.size, outcome: :failed(cause) })
 }
 
-// What a poll at this time makes of some of a line's packets: those that stay, and the others'
-// notices.
+// How many of a line's packets come before the first that hasn't waited its longest.
+spec fn Line.expiring(self, packets: [Held], now: MonotonicTime) -> Int {
+  packets.find_where(packet => not @has_expired(packet, now)) else packets.size
+}
+
+// What a poll at this time makes of a line's packets: those that stay, and the others' notices.
 spec fn Line.spares(self, packets: [Held], now: MonotonicTime) -> [Held] {
-  packets.filter(packet => not @has_expired(packet, now))
+  packets[@expiring(packets, now)..]
 }
 
 spec fn Line.expires(self, packets: [Held], now: MonotonicTime) -> [Notice] {
-  failures(packets.filter(packet => @has_expired(packet, now)), :expired)
+  failures(packets[..@expiring(packets, now)], :expired)
 }
 
 spec fn WaitingLine.is_left_at(self, now: MonotonicTime, before: WaitingLine) -> Bool {
@@ -364,10 +350,6 @@ fn WaitingLine.hold(edit self, take packet: Held) {
   proved require @totals.accepted + packet.size <= Int.max_value()
   claim identical(@held.items(), old @held.items() + [old packet])
 
-  if @held.is_empty() { (@latest, @disorder) = (packet.posted_at, 0s) }
-  @latest = max(@latest, packet.posted_at)
-  @disorder = max(@disorder, @latest - packet.posted_at)
-
   @totals.accepted += packet.size
   @totals.waiting += packet.size
   @totals.held += packet.size
@@ -513,7 +495,7 @@ fn LineTotals.settle(edit self, size: u16, outcome: Outcome) {
   }
 }
 
-// Fails each packet that has been held for its line's longest wait, by line and oldest first.
+// Fails each line's packets from the oldest on, until one hasn't been held for the longest wait.
 internal fn Lines.expire(edit self, now: MonotonicTime, edit notices: List<Notice>) {
   claim @handed_sizes() == (old self).handed_sizes() and @lines.size == old @lines.size
   claim every number, line in @lines { line.is_left_at(now, (old @lines)[number]) }
@@ -557,70 +539,27 @@ fn WaitingLine.expire(edit self, now: MonotonicTime, edit notices: List<Notice>)
 
   wait = @setup.longest_wait else return
 
-  // This only looks as far as a packet could have expired. While times are in order, that's up to
-  // the first that hasn't.
-  var spared = List<Held>()
   spec all = @held.items()
-  spec setup = @setup
-  while @held.first() is some(first) and now - first.posted_at >= wait - @disorder {
+  while @held.first() is some(first) and now - first.posted_at >= wait {
     spec seen = all.size - @held.size
 
     invariant seen >= 0 and identical(@held.items(), all[seen..])
-    invariant identical(spared, setup.spares(all[..seen], now))
-    invariant notices == old notices + setup.expires(all[..seen], now)
-    invariant @totals.held == bytes_of(spared) + bytes_of(@held.items())
-    invariant @totals.accepted == @totals.completed + @totals.failed + @totals.waiting
+    invariant every packet in all[..seen] { now - packet.posted_at >= wait }
+    invariant notices == old notices + failures(all[..seen], :expired)
     invariant @totals.has_failed(old @totals, notices, old notices)
-    invariant @totals.held <= @totals.waiting and bytes_of(spared) >= 0
     decreases @held.size
 
-    packet = @held.remove(0)
-    if now - packet.posted_at >= wait {
-      @totals.fail_held(packet, :expired, edit notices)
-    } else {
-      spared.push(packet)
-    }
+    packet = @held.pop_front() else panic("the line has a first packet")
+    @totals.fail_held(packet, :expired, edit notices)
   }
 
-  proof spares_the_rest(setup, all, all.size - @held.size, now, @disorder)
-  while spared.pop() is some(packet) {
-    invariant identical(spared + @held.items(), setup.spares(all, now))
-    decreases spared.size
-
-    @held.push_front(packet)
-  }
-
-  prove identical(@held.items(), setup.spares(all, now))
-  proof sparing_keeps_order(setup, all, now, @disorder)
-}
-
-// Behind a packet that's further than `disorder` from expiring, none has expired.
-proof fn spares_the_rest(
-  setup: Line,
-  packets: [Held],
-  seen: Int,
-  now: MonotonicTime,
-  disorder: Duration,
-) {
-  require 0 <= seen <= packets.size and disorder >= 0s and is_in_order(packets, disorder)
-  require setup.longest_wait is some(wait)
-    and (seen == packets.size or now - packets[seen].posted_at < wait - disorder)
-  claim identical(setup.spares(packets, now), setup.spares(packets[..seen], now) + packets[seen..])
-  claim setup.expires(packets, now) == setup.expires(packets[..seen], now)
-
-  prove every packet in packets[seen..] { not setup.has_expired(packet, now) }
-  prove identical(packets, packets[..seen] + packets[seen..])
+  prove @setup.expiring(all, now) == all.size - @held.size
 }
 
 proof fn splits_tags(setup: Line, packets: [Held], now: MonotonicTime, tag: u64) {
   claim tags(setup.expires(packets, now)).count_of(tag)
       + setup.spares(packets, now).map(packet => packet.tag).count_of(tag)
     == packets.map(packet => packet.tag).count_of(tag)
-}
-
-proof fn sparing_keeps_order(setup: Line, packets: [Held], now: MonotonicTime, disorder: Duration) {
-  require is_in_order(packets, disorder)
-  claim is_in_order(setup.spares(packets, now), disorder)
 }
 
 // Fails each held packet whose tag is from `first` to `last`, by line and oldest first.
@@ -691,7 +630,6 @@ fn WaitingLine.withdraw(edit self, first: u64, last: u64, edit notices: List<Not
   }
 
   notices[earlier..].reverse()
-  proof withdrawing_keeps_order(all, first, last, @disorder)
 }
 
 proof fn withdraws_just_the_range(before: Lines, after: Lines, first: u64, last: u64, tag: u64) {
@@ -729,11 +667,6 @@ proof fn withdrawing_splits_tags(packets: [Held], first: u64, last: u64, tag: u6
   claim tags(withdrawals_of(packets, first, last)).count_of(tag)
       + outside(packets, first, last).map(packet => packet.tag).count_of(tag)
     == packets.map(packet => packet.tag).count_of(tag)
-}
-
-proof fn withdrawing_keeps_order(packets: [Held], first: u64, last: u64, disorder: Duration) {
-  require is_in_order(packets, disorder)
-  claim is_in_order(outside(packets, first, last), disorder)
 }
 
 // Fails every held packet, by line and oldest first.

@@ -93,7 +93,7 @@ test "a longest wait may be as good as forever" {
   expect rig.notices.is_empty()
 }
 
-test "a packet expires on time behind one whose batch had a later time" {
+test "no packet expires behind one whose batch had a later time, until that one has gone" {
   var rig = LineRig([brief], hardware: unplugged)
   start = rig.card.now()
   batch = posts(line: 0, 0, 4)
@@ -102,12 +102,15 @@ test "a packet expires on time behind one whose batch had a later time" {
   }
 
   rig.poll_after(5ms)
-  expect rig.told() == [(2, expired)]
-  rig.poll_after(1ms)
-  expect rig.told() == ended([2, 4], expired)
+  expect rig.notices.is_empty()
+  rig.poll_after(1h)
+  expect rig.told() == [(0, expired)]
   rig.card.change_link(1000)
   rig.drain()
-  expect rig.card.captured == wire_of(batch, [0, 1, 3])
+
+  // The poll that finds the link hands over two packets, which leaves the last two in front.
+  expect rig.card.captured == wire_of(batch, [1, 2])
+  expect rig.told()[1..] == ended([1, 2], :sent) + ended([3, 4], expired)
 }
 
 test "a packet with an older time expires once those ahead of it have gone" {

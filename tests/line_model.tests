@@ -106,8 +106,10 @@ fn Model.poll(edit self, has_interrupted: Bool) -> Cause? {
     @packets[Int(notice.tag)].stage = if notice.outcome is :sent { :sent } else { :failed }
   }
 
-  for one in held_in_turn(@packets) {
-    if lines[one.post.line].longest_wait is some(wait) and one.posted_at + wait <= now {
+  for number, line in lines {
+    wait = line.longest_wait else continue
+    for one in held_in_turn(@packets).filter(held => held.post.line == number) {
+      if one.posted_at + wait > now { break }
       @fail_held(one, :expired)
     }
   }
