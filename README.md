@@ -107,6 +107,10 @@ If you leave `has_interrupted` out, it's true. Lost interrupts are then only not
 ## The card
 card.stet describes the card as a port, for you to provide. simulated.stet is a provider with a wire, a clock and faults to inject.
 
+**A card counts a packet's descriptors only once the packet has left the wire.** One that counts them sooner, say as the packet starts, isn't supported, and the driver doesn't detect it. The wire then runs dry after a packet that has had its notice already, which teaches the limit nothing. You'd see `limit()` stuck as low as 1, a wire well below its speed and `:sent` notices for packets that are still leaving, with no cause from any poll. One such card carried 399 Mb/s of 1,000.
+
+A card also has to interrupt after it finishes a packet, even if a poll has read its status meanwhile.
+
 ## How it learns
 The limit starts at one byte, which lets one packet through at a time. If the wire goes idle just where the limit alone had turned a sender away, the limit rises to a quarter more than was waiting then. If the wire always takes less than the limit between polls, for 100 ms of busy time, half of that slack is removed. A new link speed starts it over.
 

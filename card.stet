@@ -4,6 +4,10 @@
 // packet, and a packet's descriptors make up its chain. The driver and the card each count
 // descriptors from the last reset, modulo 2^16, and descriptor n is in slot n % ring_size.
 //
+// The card counts a packet's descriptors only once the packet has left the wire. One that counts
+// them sooner isn't supported, since the driver can't tell when it starves that wire. Its host sees
+// a slow wire, a limit that may stay at 1 and early notices, and no poll returns a cause.
+//
 // The card interrupts soon after it finishes a packet, even if its status has been read meanwhile.
 // One interrupt may cover several packets.
 
@@ -25,7 +29,8 @@ pub type Speed = Int where 1 <= it <= 100_000
 pub data Descriptor { address: u64, size: u16, is_last: Bool }
 
 pub data Progress {
-  // How many descriptors the card has finished with.
+  // How many descriptors the card has finished with, which are those whose packets have left the
+  // wire.
   done: u16,
 
   // What `done` was when the wire last went idle for want of a packet, if it has done so since the
