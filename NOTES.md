@@ -1,8 +1,5 @@
 # Notes
 
-## Open question
-- Should a withdrawal also say how many packets in its range the card already has? Those can't be taken back without a reset (rule 5), so they aren't withdrawn or counted, and get their usual notices later. Today a host has to count notices to know when all of a connection's memory is free.
-
 ## Rules that always hold
 1. The card never sees part of a packet's descriptor chain.
 2. Bytes accepted always equal bytes completed, failed or still waiting, for the driver and for each of its lines.
