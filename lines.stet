@@ -579,11 +579,6 @@ internal fn Lines.withdraw(edit self, first: u64, last: u64, edit notices: List<
   claim @has_settled(old self, notices, old notices) and @follows(old self, notices, old notices)
 
   for number, edit line in @lines {
-    invariant every tag: u64 {
-      tags(notices).count_of(tag) + @lines.sum(one => one.tags().count_of(tag))
-        == tags(old notices).count_of(tag) + (old self).count_of(tag)
-    }
-
     invariant every at in 0..number { @lines[at].is_left_without(first, last, (old @lines)[at]) }
     invariant notices
       == old notices + (old @lines)[..number].flat_map(one => one.withdrawals(first, last))
