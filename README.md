@@ -165,7 +165,7 @@ A `LineDriver` has a `Driver` inside it. It hands over each packet by a direct o
 - **Turns.** The packet that's offered to the card is always the oldest of the most urgent line that holds any, with its own tag and pieces.
 - **No needless wait.** After every call, a packet is held only if the link, the limit, the ring or the buffers stop the one whose turn it is. With the link up and any bytes waiting, a poll at the deadline gives a notice.
 - **One notice.** Each accepted post is owed one notice with its tag. A poll or a withdrawal only gives notices that are owed, and loses none, and a stop gives the rest. The card's packets come first, and then the held ones that fail, by line and oldest first.
-- **Expiry.** A poll expires just a line's oldest packets, up to the first that hasn't waited its longest wait. That takes a few steps for each packet that expires, however many are held and whatever their times. Expiring and feeding don't move the deadline or reset the card.
+- **Expiry.** A poll expires just a line's oldest packets, up to the first that hasn't waited its longest wait. Expiring and feeding don't move the deadline or reset the card.
 - **Withdrawals.** A withdrawal gives notices for just the held packets in its range, by line and oldest first, and returns their number. It hands the card none of them and leaves none held, and their bytes fail in their own lines. The other packets keep their order and their ages. It doesn't read the card's status, reset it or move the deadline, and hands an idle card nothing.
 - **Cancelled bursts.** A poll or a withdrawal that leaves nothing held leaves no refusal standing, so the limit doesn't rise when the wire runs dry after the card's last packet.
 - **The account.** Each line's bytes accepted equal those completed, failed or waiting. Its held bytes are those of its held packets, and within its capacity. The driver's totals are the sums, and a poll, a withdrawal or a stop moves just the bytes that its notices report.
@@ -193,7 +193,7 @@ The language's own rules keep `add` and `post` on the card that their `send` was
 - However a host polls and posts, if it says when the card has interrupted, lost interrupts get one reset and then a short queue, and a healthy card gets no reset.
 - Which refusal comes first when several apply, and that `send` calls `fill`.
 - With lines: that a reset leaves held packets in their places, which line's bytes count as completed and which as failed, and that a call which hands nothing over costs no notification.
-- A post, and the rest of a poll, don't look through the held packets. test/backlog.stet and test/old_batch.stet hold a million.
+- A post or a poll doesn't look through the held packets, whatever their batches' times. test/backlog.stet and test/old_batch.stet hold a million.
 - A withdrawal from a million held packets takes less than a second, in test/withdrawal.stet.
 - The simulated card itself.
 

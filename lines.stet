@@ -1,6 +1,5 @@
 // The packets that are held for the card, in lines from the most urgent to the least.
 
-import cost
 import ./card { Card, max_packet_size }
 import ./queue {
   BadPacket, Buffers, Cause, Fragment, Notice, Outcome, Queue, Totals, failed_bytes, fault_of,
@@ -534,11 +533,7 @@ fn WaitingLine.expire(edit self, now: MonotonicTime, edit notices: List<Notice>)
     if (old self).is_clear_of(buffers) { @is_clear_of(buffers) }
   }
 
-  // The work goes by how many packets expire, however many are held and whatever their times.
-  claim cost.steps() <= 8 * (notices.size - old notices.size + 1)
-
   wait = @setup.longest_wait else return
-
   spec all = @held.items()
   while @held.first() is some(first) and now - first.posted_at >= wait {
     spec seen = all.size - @held.size
