@@ -1,5 +1,8 @@
 # Notes
 
+## Open question
+- Does any direct sender offer a refused packet again only after several polls? The driver can't tell it from one that has given up, so its refusals don't raise the limit, and its wire may stay below full speed. Such a host has to offer after each poll, use lines or set `min_bytes`.
+
 ## Rules that always hold
 1. The card never sees part of a packet's descriptor chain.
 2. Bytes accepted always equal bytes completed, failed or still waiting, for the driver and for each of its lines.

@@ -100,7 +100,7 @@ Poll on each interrupt, at the deadline, and as often as you like besides. Tell 
 
 If a poll with no interrupt finds a packet finished, the card owes an interrupt by the deadline which that poll sets. If none has come, the first poll from then on resets the card and returns `:missed_interrupt`. As at a hang, that fails the packets which the card hadn't sent. The limit, which may have grown meanwhile, then comes down as usual.
 
-**That rule has limits.** It takes a hang timeout, so the queue is slow for 1 to 3 s by default. Any interrupt satisfies it, so a card that only loses some isn't reset by it. And an interrupt that takes longer than the hang timeout to be reported counts as lost.
+**That rule has limits.** It takes a hang timeout, so by default the reset comes 1 to 3 s after the first packet whose interrupt was lost. Any interrupt satisfies it, so a card that only loses some isn't reset by it. And an interrupt that takes longer than the hang timeout to be reported counts as lost.
 
 If you leave `has_interrupted` out, it's true. Lost interrupts are then only noticed by a poll at the deadline that finds all of the card's packets finished, and other polls or posts can put that off for good.
 
@@ -155,7 +155,7 @@ These rules hold whatever the card answers. For a `Driver`:
 - **Notices.** Each packet gets one, in order, with its tag and size, and `stop` gives all that are owed. It comes at the first poll whose count covers the packet's whole chain, or when the card is reset, and never sooner.
 - **Outcomes.** A notice says `:sent` just when a believable count covers the chain. At a hang, an overdue interrupt, a change of link or a stop, the driver goes by the count that the reset gives. If a poll reads an impossible count, every waiting packet fails.
 - **Hangs.** While packets are waiting, only a poll that gives a notice moves the deadline, and a poll at the deadline gives at least one. A renewed deadline allows the hang timeout, plus the largest packet's time at the link's speed.
-- **Lost interrupts.** When a poll with no interrupt gives a notice for the card's packets, an interrupt is due by the new deadline, unless one is due already. No other poll and no batch moves that time. Unless a poll reports an interrupt, the card has been reset once there's been a poll at or after it.
+- **Lost interrupts.** When a poll with no interrupt gives a notice for the card's packets, an interrupt is due by the new deadline, unless one is due already. Nothing puts that time off. Unless a poll reports an interrupt, the card has been reset once there's been a poll at or after it.
 - **Resets.** A poll resets the card if it sees an impossible count or a change of link, or else if an interrupt is overdue (`:missed_interrupt`). Otherwise, at the deadline, with packets waiting, it also does if none of them has finished (`:hang`) or all have (`:missed_interrupt`, which fails no packet). No other poll does. The driver then goes by the speed that the reset found. A send never resets the card.
 - **The limit.** It stays within the bounds that it was given. A reset forgets it just when the speed differs. Otherwise it only rises when the wire went idle just where the limit had refused a packet that the ring and the buffers had room for, and whose sender hadn't given up, as "How it learns" puts it. It then exceeds the bytes that were waiting at that refusal, by at most a quarter and a byte, or reaches its upper bound. It only falls in a poll that finds packets finished and a wire that hasn't gone idle, and then by at most half.
 - **No panics.** From its start to its stop, each of the driver's calls ends and none panics, until it has accepted 2^63 bytes. That takes 23 years at 100 Gb/s.

@@ -57,7 +57,7 @@ test "a lost interrupt only delays a notice until the deadline" {
   expect rig.outcomes() == [:sent]
 }
 
-test "an interrupt is overdue at the deadline of the first poll that beat it, even on an idle card" {
+test "an interrupt is due by the deadline of the first poll that beat it, even on an idle card" {
   var rig = Rig()
   rig.card.inject(:lost_interrupts)
   due = rig.card.now() + 1ms + 1_000_074us
