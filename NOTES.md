@@ -1,8 +1,5 @@
 # Notes
 
-## Open question
-- Does any direct sender offer a refused packet again only after several polls? The driver can't tell it from one that has given up, so its refusals don't raise the limit, and its wire may stay below full speed. Such a host has to offer after each poll, use lines or set `min_bytes`.
-
 ## Rules that always hold
 1. The card never sees part of a packet's descriptor chain.
 2. Bytes accepted always equal bytes completed, failed or still waiting, for the driver and for each of its lines.
@@ -10,18 +7,16 @@
 4. No packet is left waiting for a notification that never comes.
 5. Every accepted packet gets exactly one notice, and only once the card has let go of its memory. Those that reached the card get theirs in the order that they reached it.
 6. What goes on the wire is what the sender gave, flattened or not.
-7. A hang, lost interrupts or a change of link never stop or slow the queue for good.
+7. A hang, lost interrupts or a change of link never stop or slow the queue for good. Extra polls never hide lost interrupts from a host that says when the card has interrupted, and never get a healthy card reset.
 8. No answer from the card makes the driver panic.
 9. A packet reaches only the card of the batch that it was offered or posted to, and its notice comes only from that batch's driver.
 10. A sender can't swap, replace or keep a driver's queue or lines, or offer or post a packet once its batch has ended.
 11. No accepted packet has a byte of its sender's memory inside the driver's buffers, in use or not.
 12. No packet is handed to the card while an older one of its line, or any of a more urgent line, is held.
-13. After every call, a packet is held only if the card can't take the one whose turn it is.
+13. After every call, a packet is held only if the card can't take the one whose turn it is. So withdrawing a packet that was waiting for the ring or a buffer lets those behind it go in the same call.
 14. Only a poll expires a packet, and never one that the card has.
-15. A withdrawn packet is never sent, and gets no second notice. So only a held packet can be withdrawn.
-16. No packet with a tag outside a withdrawal's range is withdrawn, and those that remain keep their order.
-17. A wire that goes idle for lack of traffic, of ring slots or of buffers never builds up a long queue. One that the limit starves raises it.
-18. Extra polls never hide lost interrupts from a host that says when the card has interrupted, and never get a healthy card reset.
+15. A withdrawal takes only held packets with tags in its range. They're never sent and get no second notice, and those that remain keep their order.
+16. A wire that goes idle for lack of traffic, of ring slots or of buffers never builds up a long queue. One that the limit starves raises it, if the sender uses lines or offers again after each poll. Any other direct sender has to set `min_bytes`.
 
 ## Other rules
 - Empty fragments are skipped, whatever their addresses, and don't count toward the 8 pieces.
@@ -44,4 +39,3 @@
 - If batches' times are out of order, a packet can be held past its longest wait behind one with a later time, and may then be handed to the card straight after it.
 - The deadline doesn't come early for an expiry. So a packet can be held past its longest wait until the next poll, and a post or a withdrawal meanwhile may hand it to the card.
 - In a poll or a stop, the card's packets get their notices first, and then the held packets that fail, by line and oldest first.
-- Withdrawing a packet that was waiting for the ring or a buffer lets those behind it go in the same call, for one notification (rule 13). The card is busy then, and its deadline stands.
