@@ -1,8 +1,9 @@
 // A host's other polls mustn't hide lost interrupts, or be taken for them.
 
-import ../shortq { Learning, Options }
+import ../shortq { Cause, Learning, Options }
 import ../simulated { Hardware }
 import ./host { Host }
+import ./line_rig { LineRig, Post, ended }
 
 test "a host that also polls on a timer recovers from lost interrupts" {
   set_time_limit(120s)
@@ -65,6 +66,30 @@ test "nor one that's nearly idle" {
   }
 
   expect host.causes.is_empty() and host.rig.driver.totals().completed == 400
+}
+
+test "an overdue interrupt fails what the card has, unless the link has changed first" {
+  var rig = LineRig()
+  start = rig.card.now()
+  rig.card.inject(:lost_interrupts)
+  rig.send([Post(line: 1, tag: 1)])
+  expect not rig.card.wait(1ms)
+  expect rig.poll(has_interrupted: false) is none
+  expect rig.told() == [(1, :sent)]
+
+  expect not rig.card.wait(start + 1_001_074us - rig.card.now())
+  rig.send([Post(line: 1, tag: 2), Post(line: 0, tag: 3), Post(1, tag: 4), Post(0, tag: 5)])
+  cause = each(Cause.missed_interrupt, Cause.link_change)
+  if cause is :link_change { rig.card.change_link(1000) }
+  notifications = rig.card.notifications
+  expect rig.poll(has_interrupted: false) == cause
+  expect rig.told()[1..] == ended([2, 3], :failed(cause))
+  expect rig.card.notifications == notifications + 1
+
+  expect rig.card.wait(1ms)
+  rig.poll()
+  expect rig.told()[3..] == ended([5, 4], :sent)
+  expect rig.driver.line_totals(0).failed == 1500 and rig.driver.line_totals(1).failed == 1500
 }
 
 type Micros = Int where 1 <= it <= 1500

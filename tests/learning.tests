@@ -1,4 +1,4 @@
-import ../shortq { Learning, Line, Options }
+import ../shortq { Buffers, Learning, Line, Options }
 import ../simulated { Hardware }
 import ./line_rig { LineRig, Post, posts, roomy, smallest }
 import ./rig { Rig, fixed_at, packet, plain }
@@ -240,4 +240,56 @@ test "urgent packets pass a megabyte of bulk, and the wire stays busy" {
 
   expect told == 200
   expect rig.card.sent_bytes * 8 >= 990_000_000
+}
+
+test "a sender that offers only once a millisecond needs a lowest limit to fill the wire" {
+  is_left_to_learn = each(true, false)
+  options = Options { learning: Learning { min_bytes: if is_left_to_learn { 1 } else { 130_000 } } }
+  var rig = Rig(options, Hardware {}, Buffers { address: 65_536, count: 2 }), sent_by_1s = 0
+  start = rig.card.now()
+  for tick in 1..=2000 {
+    rig.fill()
+    while rig.card.wait(start + tick * 1ms - rig.card.now()) { rig.poll() }
+    if tick == 1000 { sent_by_1s = rig.card.sent_bytes }
+  }
+
+  megabits = (rig.card.sent_bytes - sent_by_1s) * 8 / 1_000_000
+  if is_left_to_learn {
+    expect megabits == 72 and rig.driver.limit() == 7501
+  } else {
+    expect megabits >= 990
+  }
+}
+
+test "a held packet's refusal counts in the poll that expires it, unless it was withdrawn first" {
+  var rig = LineRig([smallest, Line { ..smallest, longest_wait: 5ms }], Options {})
+  rig.send(posts(line: 1, 1, 2))
+  while rig.card.wait(10ms) {}
+  if each(true, false) {
+    rig.poll()
+    expect rig.told() == [(1, :sent), (2, :failed(:expired))] and rig.driver.limit() == 1876
+  } else {
+    expect rig.withdraw(2, 2) == 1
+    rig.poll()
+    expect rig.told() == [(2, :failed(:withdrawn)), (1, :sent)] and rig.driver.limit() == 1
+  }
+}
+
+test "a refusal doesn't count if its packet had no buffer either" {
+  var rig = Rig(Options {}, Hardware {}, Buffers { address: 65_536, count: 1 })
+  scattered = packet(List.filled(9, 100))
+  (second, limit) = each((scattered, 1), (packet([1500]), 1126))
+  expect rig.send([scattered, second]) == [:accepted, :limit_reached]
+  rig.step()
+  expect rig.driver.limit() == limit
+}
+
+test "a refusal doesn't outlast a reset" {
+  var rig = Rig(Options {}, plain)
+  rig.card.inject(:stuck_transmitter)
+  expect rig.send([packet([1500]), packet([1500])]) == [:accepted, :limit_reached]
+  expect rig.step() == :hang
+  expect rig.send([packet([1500])]) == [:accepted]
+  rig.drain()
+  expect rig.driver.limit() == 1
 }

@@ -1,6 +1,7 @@
 import ../card { Card }
 import ../shortq { Cause, Learning, Notice, Options, Outcome, Totals }
 import ../simulated { Fault, Hardware }
+import ./line_rig { LineRig, Post }
 import ./rig { Rig, contents, packet, plain, unlimited }
 
 test "a hang fails what's waiting at the deadline, and then sending goes on" {
@@ -174,4 +175,13 @@ test "a hang timeout may be as good as forever" {
   _ = rig.send([packet([60])])
   expect rig.step() is none
   expect rig.outcomes() == [:sent]
+}
+
+test "a batch whose time is older than the card's allowance gets a healthy card reset" {
+  var rig = LineRig(options: Options { hang_timeout: 10ms })
+  _ = rig.card.wait(1s)
+  (age, is_hung) = each((10_073us, false), (10_074us, true))
+  rig.send_at(rig.card.now() - age, [Post(line: 1, tag: 1)])
+  expect rig.poll(has_interrupted: false) == if is_hung { Cause.hang } else { none }
+  expect rig.told() == if is_hung { [(1, :failed(:hang))] } else { [] }
 }

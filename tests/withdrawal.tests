@@ -146,3 +146,18 @@ test "no packet in the range slips out when the one that held it up is withdrawn
   rig.drain()
   expect rig.card.captured == wire_of(batch, [1, 4])
 }
+
+test "a withdrawal can send an overdue packet that a poll would have expired" {
+  var rig = LineRig([smallest, brief], fixed_at(100_000))
+  rig.send([1, 2, 3].map(tag => Post(line: 1, tag, List.filled(9, 100))) + [Post(line: 1, tag: 4)])
+  while rig.card.wait(500ms) {}
+  if each(true, false) {
+    expect rig.withdraw(3, 3) == 1
+    expect rig.told() == [(3, withdrawn)]
+    rig.poll_after(1ms)
+    expect rig.told()[1..] == ended([1, 2, 4], :sent)
+  } else {
+    rig.poll_after(1ms)
+    expect rig.told() == ended([1, 2], :sent) + ended([3, 4], expired)
+  }
+}
