@@ -4,7 +4,7 @@ pub module
 
 part line_driver
 
-import ./card { Card, RingSize, Speed, max_packet_size }
+import ./card { Card, Progress, RingSize, Speed, max_packet_size }
 import ./limit
 import ./lines { Lines, idle_card_stays_idle, keeps_card_busy, max_lines }
 import ./queue { Queue, tags }
@@ -160,6 +160,41 @@ pub fn Driver.send<E>(
   @queue.announce()
 }
 
+// What a poll resets the card for. If several apply, the first counts. Every packet then gets its
+// notice, which says :sent if the card's count covers it, and otherwise fails it with the cause.
+// That's the reset's count, unless the row goes by the status.
+table Trouble       | cause: Cause      | goes_by_status: Bool {
+  // The card can't have reached the count in its status, so no count covers any packet.
+  impossible_count  | :bad_count        | false
+  changed_link      | :link_change      | false
+
+  // An earlier poll found packets finished, and no interrupt has come by `interrupt_due`. Other
+  // polls and new packets can keep the deadline away for good, but they don't move that time.
+  overdue_interrupt | :missed_interrupt | false
+
+  // At the deadline, the card has finished none of its packets.
+  stuck_at_deadline | :hang             | false
+
+  // At the deadline, it has finished them all. A card that has stopped interrupting would leave the
+  // wire idle like this each time. It may be the host that was slow, so no packet fails.
+  idle_at_deadline  | :missed_interrupt | true
+}
+
+// The trouble that a poll should find, given the card's status.
+spec fn Driver.trouble_in(
+  self,
+  seen: Progress,
+  now: MonotonicTime,
+  has_interrupted: Bool,
+) -> Trouble? {
+  if not @queue.is_believable(seen.done) { return :impossible_count }
+  if seen.has_link_changed { return :changed_link }
+  if not has_interrupted and @is_interrupt_overdue(now) { return :overdue_interrupt }
+  if @queue.totals.waiting == 0 or now < @deadline { return none }
+  if not @queue.covers(seen.done, 0) { return :stuck_at_deadline }
+  if @queue.covers(seen.done, @owed().size - 1) { :idle_at_deadline } else { none }
+}
+
 // Appends a notice for each packet that the card has finished with, and resets the card if it needs
 // that, returning why. Call it on each interrupt and at the deadline, and then offer more packets.
 //
@@ -175,22 +210,46 @@ pub fn Driver.poll(
   claim @queue.has_settled(old @queue, notices, old notices)
   claim @queue.has_told_oldest(old @queue, notices, old notices)
 
-  spec is_silent = not has_interrupted and (old self).is_interrupt_overdue(now)
-
-  // A packet gets its notice once the card's count covers its whole chain, or the card is reset.
+  // The card is reset for a trouble alone, so one that works and is in time is left to work.
   claim Card.status.calls.size == 1
   claim Card.reset.calls.size == if result is none { 0 } else { 1 }
+  claim if result is not none { Card.reset called and @queue.totals.waiting == 0 }
   claim every Card.status() returned seen {
-    if result is none or (result == :missed_interrupt and not is_silent) {
-      (old @queue).is_completed_by(seen.done, notices, old notices.size)
+    match (old self).trouble_in(seen, now, has_interrupted) {
+      none => result is none
+      some(:impossible_count) => result == :bad_count
+      some(:changed_link) => result == :link_change
+      some(:stuck_at_deadline) => result == :hang
+      some(:overdue_interrupt) | some(:idle_at_deadline) => result == :missed_interrupt
     }
   }
 
-  claim every Card.reset returned restart {
-    result is some(cause)
-      and ((cause is :missed_interrupt and not is_silent)
-        or (old @queue).is_emptied_by(restart.done, cause, notices, old notices.size))
+  // Either the status gives the notices and teaches the limit, or the reset gives them. The limit
+  // starts over at a new speed.
+  claim every Card.status() returned seen {
+    if (old self).trouble_in(seen, now, has_interrupted) is none | some(:idle_at_deadline) {
+      (old @queue).is_completed_by(seen.done, notices, old notices.size)
+        and if @queue.speed == old @queue.speed {
+          @queue.has_learned(old @queue, notices.size - old notices.size, seen.ran_dry_at)
+        } else {
+          @queue.has_followed_link(old @queue)
+        }
+    } else {
+      @queue.has_followed_link(old @queue)
+        and every Card.reset returned restart {
+          result is some(cause)
+            and (old @queue).is_emptied_by(restart.done, cause, notices, old notices.size)
+        }
+    }
   }
+
+  claim if result is none {
+    @queue.has_aged_refusal(old @queue, notices.size - old notices.size)
+  }
+
+  // Only a reset changes the speed, so a link that has come back is used again.
+  claim if result is none { @queue.speed == old @queue.speed }
+  claim every Card.reset returned restart { @queue.speed == restart.speed }
 
   // Whatever the card does, a poll at the deadline gets a waiting queue moving.
   claim if now >= old @deadline and old @queue.totals.waiting > 0 {
@@ -204,25 +263,6 @@ pub fn Driver.poll(
     @is_watching_from(now)
   }
 
-  // The card is reset for these reasons alone, so one that works and is in time is left to work.
-  claim if result is not none { Card.reset called and @queue.totals.waiting == 0 }
-  claim every Card.status() returned seen {
-    is_overdue = old @queue.totals.waiting > 0 and now >= old @deadline
-    if not (old @queue).is_believable(seen.done) {
-      result == :bad_count
-    } else if seen.has_link_changed {
-      result == :link_change
-    } else if is_silent {
-      result == :missed_interrupt
-    } else if is_overdue and not (old @queue).covers(seen.done, 0) {
-      result == :hang
-    } else if is_overdue and (old @queue).covers(seen.done, (old @queue).owed().size - 1) {
-      result == :missed_interrupt
-    } else {
-      result is none
-    }
-  }
-
   // Only an interrupt or a reset ends the wait for an interrupt, and nothing puts it off.
   claim if has_interrupted or result is not none {
     @interrupt_due is none
@@ -232,46 +272,30 @@ pub fn Driver.poll(
     @interrupt_due == old @interrupt_due
   }
 
-  // Only a reset changes the speed, so a link that has come back is used again.
-  claim if result is none { @queue.speed == old @queue.speed }
-  claim every Card.reset returned restart { @queue.speed == restart.speed }
-
-  // The limit is learned from the wire, and starts over at a new speed.
-  claim every Card.status() returned seen {
-    finished = notices.size - old notices.size
-    is_same_speed = @queue.speed == old @queue.speed
-    if result is none or (result == :missed_interrupt and not is_silent and is_same_speed) {
-      @queue.has_learned(old @queue, finished, seen.ran_dry_at)
-    } else {
-      @queue.has_followed_link(old @queue)
-    }
-  }
-
-  claim if result is none {
-    @queue.has_aged_refusal(old @queue, notices.size - old notices.size)
-  }
-
   progress = Card.status()
-  if not @queue.is_possible(progress.done) { return @recover(now, :bad_count, edit notices) }
-  if progress.has_link_changed { return @recover(now, :link_change, edit notices) }
-
-  // Other polls and new packets can keep the deadline away for good, but they don't move this.
   if has_interrupted { @interrupt_due = none }
-  if @interrupt_due is some(due) and now >= due {
-    return @recover(now, :missed_interrupt, edit notices)
+  trouble = @diagnose(progress, now)
+  if trouble is some(found) and not found.goes_by_status {
+    return @recover(now, found.cause, edit notices)
   }
 
-  is_late = now >= @deadline and not @is_idle()
   has_moved = @queue.complete(now, progress, edit notices)
-  if is_late and not has_moved { return @recover(now, :hang, edit notices) }
-
-  // A card that has stopped interrupting would leave the wire idle until each deadline. It may be
-  // the host that was slow, so this waits for an empty queue, where a reset costs no packet.
-  if is_late and @is_idle() { return @recover(now, :missed_interrupt, edit notices) }
+  if trouble is some(found) { return @recover(now, found.cause, edit notices) }
 
   if has_moved or @is_idle() { @restart_watchdog(now) }
   if has_moved and not has_interrupted and @interrupt_due is none { @interrupt_due = @deadline }
   none
+}
+
+fn Driver.diagnose(self, progress: Progress, now: MonotonicTime) -> Trouble? {
+  claim result == @trouble_in(progress, now, has_interrupted: false)
+
+  if not @queue.is_possible(progress.done) { return :impossible_count }
+  if progress.has_link_changed { return :changed_link }
+  if @interrupt_due is some(due) and now >= due { return :overdue_interrupt }
+  if now < @deadline or @is_idle() { return none }
+  if not @queue.has_finished_any(progress.done) { return :stuck_at_deadline }
+  if @queue.has_finished_all(progress.done) { :idle_at_deadline } else { none }
 }
 
 // Stops the card, and appends a notice for every packet that's still owed one.
