@@ -1,9 +1,9 @@
 // The packets that are held for the card, in lines from the most urgent to the least.
 
 import ./card { Card, max_packet_size }
+import ./packet { BadPacket, Buffers, Fragment, fault_of, measure, size_of }
 import ./queue {
-  BadPacket, Buffers, Cause, Fragment, Notice, Outcome, Queue, Totals, failed_bytes, fault_of,
-  sent_bytes, size_of, tags, totals_are_full,
+  Cause, Notice, Outcome, Queue, Totals, failed_bytes, sent_bytes, tags, totals_are_full,
 }
 
 pub const max_lines = 8
@@ -332,7 +332,7 @@ internal fn Lines.post(
 
   prove every line in @lines { line.totals.accepted <= @accepted }
   edit line = @lines.get(number) else fail BadLine.no_such_line
-  size = queue.checked_size(fragments)
+  size = u16(measure(fragments, queue.buffers).size)
   if size > line.setup.capacity - line.totals.held { return :line_full }
 
   @accepted = @accepted.checked_add(size) else totals_are_full()

@@ -4,28 +4,7 @@ import ./card {
   Card, Descriptor, Progress, Restart, RingSize, Speed, max_chain_size, max_packet_size,
 }
 import ./limit { Learning, Limit }
-
-// A piece of a packet, in memory that the card can read, outside the driver's buffers. It may be
-// empty, and then its address doesn't matter.
-pub data Fragment { address: u64, size: u32 }
-
-// Memory that the card can read and only the driver uses, for packets that have to be flattened. It
-// has `count` buffers in a row, of max_packet_size bytes each.
-pub data Buffers { address: u64, count: u16 }
-  where count > 0 and address <= u64.max_value() - u64(count) * max_packet_size
-
-// A packet that can never be sent.
-pub type BadPacket = empty | too_large | bad_address
-
-BadPacket is Shown {
-  fn text(self) -> Text {
-    match self {
-      :empty => "the packet is empty"
-      :too_large => "the packet has more than {max_packet_size} bytes"
-      :bad_address => "the packet has a byte in the driver's buffers, or past the last address"
-    }
-  }
-}
+import ./packet { BadPacket, Buffers, Fragment, Shape, fault_of, measure, pieces_of, size_of }
 
 // A packet that isn't accepted stays with its sender, who can offer it again after the next poll.
 pub type Admission = accepted | limit_reached | ring_full | buffers_full | link_down
@@ -266,9 +245,6 @@ internal spec fn failed_bytes(notices: [Notice]) -> Int {
   notices.sum(notice => if notice.outcome is :failed(_) { notice.size } else { 0 })
 }
 
-internal spec fn size_of(fragments: [Fragment]) -> Int { fragments.sum(fragment => fragment.size) }
-spec fn pieces_of(fragments: [Fragment]) -> Int { fragments.count(fragment => fragment.size > 0) }
-
 // Whether a descriptor or a copy names the bytes of the nth fragment that isn't empty.
 spec fn is_piece(fragments: [Fragment], n: Int, address: u64, size: u16) -> Bool {
   pieces = fragments.filter(fragment => fragment.size > 0)
@@ -279,30 +255,6 @@ spec fn is_piece(fragments: [Fragment], n: Int, address: u64, size: u16) -> Bool
 spec fn offset_of(fragments: [Fragment], n: Int) -> Int {
   pieces = fragments.filter(fragment => fragment.size > 0)
   size_of(pieces[..n.clamp(0, pieces.size)])
-}
-
-spec fn Buffers.start_of(self, buffer: Int) -> Int { @address + buffer * max_packet_size }
-
-// Whether this is a 64-bit address outside the driver's buffers.
-spec fn Buffers.leaves_to_senders(self, byte: Int) -> Bool {
-  byte <= u64.max_value() and not (@address <= byte < @start_of(@count))
-}
-
-// Whether each piece lies wholly below the driver's buffers, or between them and the last address.
-internal spec fn Buffers.is_clear_of(self, fragments: [Fragment]) -> Bool {
-  every fragment in fragments {
-    end = fragment.address + fragment.size
-    fragment.size == 0
-      or end <= @address
-      or (fragment.address >= @start_of(@count) and end - 1 <= u64.max_value())
-  }
-}
-
-// What's wrong with a packet, if anything. Its size comes first.
-internal spec fn fault_of(fragments: [Fragment], buffers: Buffers) -> BadPacket? {
-  if size_of(fragments) == 0 { return :empty }
-  if size_of(fragments) > max_packet_size { return :too_large }
-  if buffers.is_clear_of(fragments) { none } else { :bad_address }
 }
 
 // Whether these bytes are inside the driver's buffers, and clear of those that packets still hold.
@@ -502,47 +454,6 @@ proof fn next_is_free(queue: Queue) {
   claim every entry in queue.entries.items() {
     if entry.is_flattened { entry.buffer != queue.next_buffer }
   }
-}
-
-// A packet's size, if it's one that `add` wouldn't fail.
-internal fn Queue.checked_size(self, fragments: [Fragment]) -> u16 fails BadPacket {
-  claim if fault_of(fragments, @buffers) is some(fault) { fails fault } else { succeeds }
-  claim if succeeds { result == size_of(fragments) }
-
-  u16(measure(fragments, @buffers).size)
-}
-
-// `pieces` counts the fragments that aren't empty.
-data Shape { size: Int, pieces: Int }
-
-fn measure(fragments: [Fragment], buffers: Buffers) -> Shape fails BadPacket {
-  claim if fault_of(fragments, buffers) is some(fault) { fails fault } else { succeeds }
-  claim if succeeds {
-    result.size == size_of(fragments) and result.pieces == pieces_of(fragments)
-  }
-
-  claim if succeeds { 1 <= result.pieces <= result.size }
-
-  var size = 0, pieces = 0, has_bad_address = false
-  for at, fragment in fragments {
-    invariant has_bad_address == not buffers.is_clear_of(fragments[..at])
-
-    size += fragment.size
-    pieces += Int(fragment.size > 0)
-    if size > max_packet_size { fail :too_large }
-    if fragment.size > buffers.room_at(fragment.address) { has_bad_address = true }
-  }
-
-  if size == 0 { fail :empty }
-  if has_bad_address { fail :bad_address }
-  Shape { size, pieces }
-}
-
-// How many bytes a sender may use from this address, before the buffers or the end of memory.
-fn Buffers.room_at(self, address: u64) -> u64 {
-  if address < @address { return @address - address }
-  if address < @address + u64(@count) * max_packet_size { return 0 }
-  u64.max_value() - address + 1
 }
 
 fn flatten(fragments: [Fragment], buffer: u64) {

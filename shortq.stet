@@ -7,14 +7,15 @@ part line_driver
 import ./card { Card, Progress, RingSize, Speed, max_packet_size }
 import ./limit
 import ./lines { Lines, idle_card_stays_idle, keeps_card_busy, max_lines }
+import ./packet
 import ./queue { Queue, tags }
 
 pub type Admission = queue.Admission
 pub type BadLine = lines.BadLine
-pub type BadPacket = queue.BadPacket
-pub type Buffers = queue.Buffers
+pub type BadPacket = packet.BadPacket
+pub type Buffers = packet.Buffers
 pub type Cause = queue.Cause
-pub type Fragment = queue.Fragment
+pub type Fragment = packet.Fragment
 pub type Learning = limit.Learning
 pub type LimitBytes = limit.LimitBytes
 pub type Line = lines.Line
