@@ -3,6 +3,7 @@
 import ./card {
   Card, Descriptor, Progress, Restart, RingSize, Speed, max_chain_size, max_packet_size,
 }
+import ./chain { chain_size, flatten, is_piece, offset_of, write_chain }
 import ./limit { Learning, Limit }
 import ./packet { BadPacket, Buffers, Fragment, Shape, fault_of, measure, pieces_of, size_of }
 
@@ -245,18 +246,6 @@ internal spec fn failed_bytes(notices: [Notice]) -> Int {
   notices.sum(notice => if notice.outcome is :failed(_) { notice.size } else { 0 })
 }
 
-// Whether a descriptor or a copy names the bytes of the nth fragment that isn't empty.
-spec fn is_piece(fragments: [Fragment], n: Int, address: u64, size: u16) -> Bool {
-  pieces = fragments.filter(fragment => fragment.size > 0)
-  0 <= n < pieces.size and pieces[n].address == address and pieces[n].size == size
-}
-
-// How many of the packet's bytes come before that piece.
-spec fn offset_of(fragments: [Fragment], n: Int) -> Int {
-  pieces = fragments.filter(fragment => fragment.size > 0)
-  size_of(pieces[..n.clamp(0, pieces.size)])
-}
-
 // Whether these bytes are inside the driver's buffers, and clear of those that packets still hold.
 spec fn Queue.is_free(self, address: Int, size: Int) -> Bool {
   @buffers.address <= address
@@ -266,10 +255,6 @@ spec fn Queue.is_free(self, address: Int, size: Int) -> Bool {
         or address + size <= @buffers.start_of(entry.buffer)
         or address >= @buffers.start_of(entry.buffer + 1)
     }
-}
-
-spec fn chain_size(fragments: [Fragment]) -> Int {
-  if pieces_of(fragments) > max_chain_size { 1 } else { pieces_of(fragments) }
 }
 
 // Whether the link, the ring and the buffers would all let this packet go now.
@@ -454,60 +439,6 @@ proof fn next_is_free(queue: Queue) {
   claim every entry in queue.entries.items() {
     if entry.is_flattened { entry.buffer != queue.next_buffer }
   }
-}
-
-fn flatten(fragments: [Fragment], buffer: u64) {
-  claim Card.copy_memory.calls.size == pieces_of(fragments)
-  claim before Card.copy_memory(from, target, bytes) {
-    is_piece(fragments, Card.copy_memory.calls.size, from, bytes)
-      and target == buffer + offset_of(fragments, Card.copy_memory.calls.size)
-      and buffer <= target
-      and target + bytes <= buffer + size_of(fragments)
-  }
-
-  var to = buffer
-  for at, Fragment { address, size } in fragments {
-    invariant Card.copy_memory.calls.size == pieces_of(fragments[..at])
-    invariant to == buffer + size_of(fragments[..at])
-
-    proof finds_piece(fragments, at)
-    if size == 0 { continue }
-    Card.copy_memory(address, to, u16(size))
-    to += size
-  }
-}
-
-// Writes a descriptor for each fragment that isn't empty, starting with descriptor number `first`.
-fn write_chain(fragments: [Fragment], pieces: Int, first: Int, ring_size: RingSize) {
-  proved require pieces == pieces_of(fragments) and first >= 0
-  claim Card.write.calls.size == pieces
-  claim before Card.write(slot, descriptor) {
-    Card.write.calls.size < pieces
-      and slot == (first + Card.write.calls.size) % ring_size
-      and descriptor.is_last == (Card.write.calls.size + 1 == pieces)
-      and is_piece(fragments, Card.write.calls.size, descriptor.address, descriptor.size)
-  }
-
-  var count = 0
-  for at, Fragment { address, size } in fragments {
-    invariant count == pieces_of(fragments[..at]) and count == Card.write.calls.size
-
-    proof finds_piece(fragments, at)
-    if size == 0 { continue }
-    descriptor = Descriptor { address, size: u16(size), is_last: count + 1 == pieces }
-    Card.write((first + count) & (ring_size - 1), descriptor)
-    count += 1
-  }
-}
-
-// Skipping the empty fragments one at a time finds the same pieces as leaving them all out at once.
-proof fn finds_piece(fragments: [Fragment], at: Int) {
-  require 0 <= at < fragments.size
-
-  spec pieces = fragments.filter(fragment => fragment.size > 0)
-  spec n = pieces_of(fragments[..at])
-  claim if fragments[at].size > 0 { n < pieces.size and pieces[n] == fragments[at] }
-  claim offset_of(fragments, n) == size_of(fragments[..at])
 }
 
 // Tells the card about every packet that it hasn't heard of, in one notification.
