@@ -1,10 +1,9 @@
 // The packets that are held for the card, in lines from the most urgent to the least.
 
+import ./account { Cause, Notice, Outcome, Totals, failed_bytes, sent_bytes, tags, totals_are_full }
 import ./card { Card, max_packet_size }
 import ./packet { BadPacket, Buffers, Fragment, fault_of, measure, size_of }
-import ./queue {
-  Cause, Notice, Outcome, Queue, Totals, failed_bytes, sent_bytes, tags, totals_are_full,
-}
+import ./queue { Queue }
 
 pub const max_lines = 8
 

@@ -2,8 +2,8 @@
 // the card's ring are checked against all of them. It also has the claims that are about several
 // calls. The package's users can't import it.
 
+import ./account
 import ./card
-import ./queue
 import ./shortq { Buffers, Driver, Fragment, Line, LineDriver, Notice, Options, without_waiting }
 import ./simulated
 
@@ -107,7 +107,7 @@ pub fn runs_without_panic(
   edit notices: List<Notice>,
 ) uses card.Card {
   claim terminates
-  claim never panics except [queue.totals_are_full]
+  claim never panics except [account.totals_are_full]
 
   var driver = Driver(now, buffers, options)
   for call in calls { perform(edit driver, call, edit notices) }
@@ -168,7 +168,7 @@ pub fn lines_run_without_panic(
 ) uses card.Card {
   require 1 <= lines.size <= 8
   claim terminates
-  claim never panics except [queue.totals_are_full]
+  claim never panics except [account.totals_are_full]
 
   var driver = LineDriver(now, buffers, lines, options)
   for call in calls { perform_on_lines(edit driver, call, edit notices) }

@@ -1,5 +1,6 @@
 // The packets that the card has been given, and the account of their bytes.
 
+import ./account { Cause, Notice, Outcome, Totals, tags, totals_are_full }
 import ./card {
   Card, Descriptor, Progress, Restart, RingSize, Speed, max_chain_size, max_packet_size,
 }
@@ -9,21 +10,6 @@ import ./packet { BadPacket, Buffers, Fragment, Shape, fault_of, measure, pieces
 
 // A packet that isn't accepted stays with its sender, who can offer it again after the next poll.
 pub type Admission = accepted | limit_reached | ring_full | buffers_full | link_down
-
-// Why the card was reset, or a packet failed. :bad_count means that the card claimed to have sent
-// what it was never given, and :missed_interrupt that it sent packets and didn't interrupt in time.
-// :expired means that a packet was held too long, and :withdrawn that its host took it back.
-// Neither is ever a reset's.
-pub type Cause = link_change | hang | missed_interrupt | bad_count | stopped | expired | withdrawn
-
-// A packet fails unless the card gave a believable count that covers it.
-pub type Outcome = sent | failed(Cause)
-
-// Tells a sender that the card has let go of a packet's memory.
-pub data Notice { tag: u64, size: Int, outcome: Outcome }
-
-// Counts of bytes since the driver started.
-pub data Totals { accepted: Int = 0, completed: Int = 0, failed: Int = 0, waiting: Int = 0 }
 
 type Entry {
   tag: u64,
@@ -115,17 +101,6 @@ internal spec fn Queue.has_settled(
 ) -> Bool {
   tags(notices) + @owed() == tags(earlier) + before.owed()
     and @totals.follows(before.totals, notices, earlier)
-}
-
-internal spec fn Totals.follows(
-  self,
-  before: Totals,
-  notices: [Notice],
-  earlier: [Notice],
-) -> Bool {
-  @accepted == before.accepted
-    and @completed - before.completed == sent_bytes(notices) - sent_bytes(earlier)
-    and @failed - before.failed == failed_bytes(notices) - failed_bytes(earlier)
 }
 
 // Whether the earlier notices are untouched, and each new one has the tag and the size of the
@@ -234,16 +209,6 @@ internal spec fn Queue.has_only_forgotten_refusal(self, before: Queue) -> Bool {
 // Whether a reset has kept the limit if the link's speed is the same, and else forgotten it.
 internal spec fn Queue.has_followed_link(self, before: Queue) -> Bool {
   if @speed == before.speed { @limit.bytes == before.limit.bytes } else { @limit.is_fresh() }
-}
-
-internal spec fn tags(notices: [Notice]) -> [u64] { notices.map(notice => notice.tag) }
-
-internal spec fn sent_bytes(notices: [Notice]) -> Int {
-  notices.sum(notice => if notice.outcome is :sent { notice.size } else { 0 })
-}
-
-internal spec fn failed_bytes(notices: [Notice]) -> Int {
-  notices.sum(notice => if notice.outcome is :failed(_) { notice.size } else { 0 })
 }
 
 // Whether these bytes are inside the driver's buffers, and clear of those that packets still hold.
@@ -429,9 +394,6 @@ internal fn Queue.add(edit self, tag: u64, fragments: [Fragment]) -> Admission f
 }
 
 internal fn Queue.forget_refusal(edit self) { @refused_backlog = 0 }
-
-// The fastest link takes 23 years to carry this much.
-internal fn totals_are_full() -> never { panic("the driver has accepted 2^63 bytes") }
 
 // Buffers are taken and given back in the same order, so if any is free then the next one is.
 proof fn next_is_free(queue: Queue) {

@@ -4,26 +4,27 @@ pub module
 
 part line_driver
 
+import ./account { tags }
 import ./card { Card, Progress, RingSize, Speed, max_packet_size }
 import ./limit
 import ./lines { Lines, idle_card_stays_idle, keeps_card_busy, max_lines }
 import ./packet
-import ./queue { Queue, tags }
+import ./queue { Queue }
 
 pub type Admission = queue.Admission
 pub type BadLine = lines.BadLine
 pub type BadPacket = packet.BadPacket
 pub type Buffers = packet.Buffers
-pub type Cause = queue.Cause
+pub type Cause = account.Cause
 pub type Fragment = packet.Fragment
 pub type Learning = limit.Learning
 pub type LimitBytes = limit.LimitBytes
 pub type Line = lines.Line
 pub type LineTotals = lines.LineTotals
-pub type Notice = queue.Notice
-pub type Outcome = queue.Outcome
+pub type Notice = account.Notice
+pub type Outcome = account.Outcome
 pub type Posting = lines.Posting
-pub type Totals = queue.Totals
+pub type Totals = account.Totals
 
 pub data Options {
   ring_size: RingSize = 1024,
