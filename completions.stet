@@ -22,9 +22,10 @@ internal fn Queue.complete(
     identical(self, Queue { ..old self, limit: @limit }) and notices == old notices
   }
 
-  // A sender that hasn't used the room which an earlier poll made has given up.
-  standing_refusal = if @totals.waiting < @limit.bytes { 0 } else { @refused_backlog }
   finished = @retired + @descriptors_until(progress.done)
+  @age_refusal(finished)
+
+  spec aged = self
   var drained = 0
   while @is_oldest_within(finished) {
     invariant @has_settled(old self, notices, old notices)
@@ -34,25 +35,20 @@ internal fn Queue.complete(
     invariant drained == old @totals.waiting - @totals.waiting
     invariant @has_learned(old self, notices.size - old notices.size, progress.ran_dry_at)
     invariant @limit.bytes >= old @limit.bytes
-    invariant if drained == 0 { identical(self, old self) and notices == old notices }
+    invariant if drained == 0 { identical(self, aged) and notices == old notices }
     invariant every at in old notices.size..notices.size { notices[at].outcome is :sent }
     decreases @entries.size
 
     drained += @retire(:sent, edit notices).size
     if progress.ran_dry_at == u16.wrap(@retired) {
-      backlog = @entries.first()?.refused_backlog else standing_refusal
-      prove backlog == (old self).refused_behind(notices.size - old notices.size - 1)
-      if backlog > 0 {
-        prove (old self).starved_after(notices.size - old notices.size - 1, progress.ran_dry_at)
-        @limit.note_starvation(backlog)
-      }
+      spec at = notices.size - old notices.size - 1
+      prove (@refusal_at_front()?.backlog else 0) == (old self).refused_behind(at)
+      prove if @refusal_at_front() is not none { (old self).starved_after(at, progress.ran_dry_at) }
+      @count_refusal()
     }
   }
 
   proof covers_oldest(old self, progress.done, notices.size - old notices.size)
-
-  // A poll that finds nothing new may have come before the sender's turn.
-  if drained > 0 { @refused_backlog = standing_refusal }
 
   // A wire that's idle because nobody has anything to send says nothing about the limit.
   if progress.ran_dry_at is not none {
@@ -70,47 +66,6 @@ internal spec fn Queue.is_completed_by(self, count: u16, notices: [Notice], firs
   first >= 0
     and (every at in 0..@entries.size { (first + at < notices.size) == @covers(count, at) })
     and every at in first..notices.size { notices[at].outcome is :sent }
-}
-
-// How many bytes were waiting when the limit alone turned a sender away behind the packet at this
-// place, or 0 if it didn't. That doesn't count if the sender has room by now, and hasn't used it.
-spec fn Queue.refused_behind(self, at: Int) -> Int {
-  if 0 <= at < @entries.size - 1 { return @entries[at + 1].refused_backlog }
-  if @totals.waiting >= @limit.bytes { @refused_backlog } else { 0 }
-}
-
-// Whether the wire went idle just after the packet at this place, where the limit had turned a
-// sender away.
-spec fn Queue.starved_after(self, at: Int, ran_dry_at: u16?) -> Bool {
-  0 <= at < @entries.size
-    and @refused_behind(at) > 0
-    and ran_dry_at is some(count)
-    and count == (@retired + @descriptors_of(at + 1)).floor_mod(1 << 16)
-}
-
-// Whether the limit has changed as it should, now that the oldest `finished` packets have left. It
-// rises past a backlog that starved the wire, by at most a quarter, and rises for nothing else. It
-// only falls if the wire has been busy and has finished something, and then by at most half.
-internal spec fn Queue.has_learned(self, before: Queue, finished: Int, ran_dry_at: u16?) -> Bool {
-  (every at in 0..finished {
-    if before.starved_after(at, ran_dry_at) { @limit.allows(before.refused_behind(at)) }
-  })
-    and (@limit.bytes <= before.limit.bytes or any at in 0..finished {
-      before.starved_after(at, ran_dry_at)
-        and 4 * (@limit.bytes - 1) <= 5 * before.refused_behind(at)
-    })
-    and 2 * @limit.bytes >= before.limit.bytes
-    and (@limit.bytes >= before.limit.bytes or (finished > 0 and ran_dry_at is none))
-}
-
-// Whether a refusal has lapsed just if packets have finished while its sender left room unused.
-internal spec fn Queue.has_aged_refusal(self, before: Queue, finished: Int) -> Bool {
-  has_given_up = finished > 0 and before.totals.waiting < before.limit.bytes
-  @refused_backlog == if has_given_up { 0 } else { before.refused_backlog }
-}
-
-internal spec fn Queue.has_only_forgotten_refusal(self, before: Queue) -> Bool {
-  identical(self, Queue { ..before, refused_backlog: 0 })
 }
 
 // Resets the card, and gives notice of every packet. Only the reset's own count says which of them

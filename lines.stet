@@ -368,7 +368,7 @@ internal fn Lines.feed(edit self, edit queue: Queue) {
   claim @is_held_up_by(queue) and @has_only_handed_over(old self) and @follows(old self, [], [])
   claim every tag: u64 { @count_of(tag) <= (old self).count_of(tag) }
   claim if (old self).is_held_up_by(old queue) { queue.totals == old queue.totals }
-  claim if @holds_nothing() { queue.refused_backlog == 0 }
+  claim if @holds_nothing() { queue.standing_refusal is none }
 
   // Packets join the queue in just the order that they were waiting in.
   claim queue.owed() + tags_in_turn(@lines) == (old queue).owed() + tags_in_turn(old @lines)
@@ -389,7 +389,7 @@ internal fn Lines.feed(edit self, edit queue: Queue) {
 
   // Nothing is held, so a packet that the limit refused has gone one way or another.
   queue.forget_refusal()
-  prove queue.refused_backlog == 0
+  prove queue.standing_refusal is none
 }
 
 // The most urgent line that holds any packets.

@@ -1,7 +1,7 @@
 // The packets that the card has been given, and how they join it. completions.stet has how they
 // leave.
 
-part completions
+part completions, refusals
 
 import ./account { Cause, Notice, Outcome, Totals, tags, totals_are_full }
 import ./card {
@@ -23,9 +23,8 @@ type Entry {
   // Which buffer holds the packet, if it's flattened.
   buffer: ProofOnly<u16>,
 
-  // The queue's `refused_backlog` when this packet joined it. An idle wire just before this packet
-  // is only the limit's fault if that isn't 0.
-  refused_backlog: u32,
+  // The refusal that was standing when this packet joined the queue. See refusals.stet.
+  refusal_ahead: Refusal?,
 }
   claim 1 <= @descriptors <= @size <= max_packet_size
 
@@ -46,9 +45,8 @@ internal unique type Queue {
   next_buffer: u16 = 0,
   busy_buffers: u16 = 0,
 
-  // How many bytes were waiting when the limit alone last turned a sender away. This is 0 if a
-  // packet has joined since, or that sender has given up.
-  internal readonly refused_backlog: u32 = 0,
+  // The refusal behind the newest packet. See refusals.stet.
+  internal readonly standing_refusal: Refusal? = none,
 }
   claim @totals.accepted == @totals.completed + @totals.failed + @totals.waiting
   claim @totals.waiting == @entries.items().sum(entry => entry.size)
@@ -140,11 +138,11 @@ internal fn Queue.add(edit self, tag: u64, fragments: [Fragment]) -> Admission f
 
   // A refusal only counts toward starvation if a higher limit would have let the packet go.
   claim if succeeds and result is :accepted {
-    @entries[@entries.size - 1].refused_backlog == old @refused_backlog and @refused_backlog == 0
+    @entries[@entries.size - 1].refusal_ahead == old @standing_refusal and @standing_refusal is none
   } else if succeeds and result is :limit_reached and (old self).could_send(fragments) {
-    @refused_backlog == @totals.waiting
+    @standing_refusal is some(refusal) and refusal.backlog == @totals.waiting
   } else {
-    @refused_backlog == old @refused_backlog
+    @standing_refusal == old @standing_refusal
   }
 
   // An empty queue takes any packet that can be sent, so no sender waits for a poll in vain.
@@ -208,7 +206,7 @@ internal fn Queue.add(edit self, tag: u64, fragments: [Fragment]) -> Admission f
   lacks_buffer = is_flattened and @busy_buffers == @buffers.count
   if @totals.waiting >= @limit.bytes {
     // More bytes on the card can't make up for a slot or a buffer.
-    if not lacks_slots and not lacks_buffer { @refused_backlog = u32(@totals.waiting) }
+    if not lacks_slots and not lacks_buffer { @note_refusal() }
     return :limit_reached
   }
 
@@ -222,7 +220,7 @@ internal fn Queue.add(edit self, tag: u64, fragments: [Fragment]) -> Admission f
     descriptors: u8(descriptors),
     is_flattened,
     buffer: proof_only(@next_buffer),
-    refused_backlog: replace(edit @refused_backlog, 0),
+    refusal_ahead: @fix_refusal(),
   }
 
   if is_flattened {
@@ -242,8 +240,6 @@ internal fn Queue.add(edit self, tag: u64, fragments: [Fragment]) -> Admission f
   @totals.waiting += size
   :accepted
 }
-
-internal fn Queue.forget_refusal(edit self) { @refused_backlog = 0 }
 
 // Whether these bytes are inside the driver's buffers, and clear of those that packets still hold.
 spec fn Queue.is_free(self, address: Int, size: Int) -> Bool {

@@ -63,6 +63,9 @@ claim never uses Card.copy_memory except [Queue.add]
 // A held packet only reaches the queue in its turn.
 claim never uses Queue.add except [Driver.send, Lines.hand_over]
 
+// refusals.stet says why each of these may end a refusal, and nothing else does so from outside.
+claim never uses Queue.forget_refusal except [Lines.feed, LineDriver.withdraw]
+
 // The card's counts only start again when the queue's do.
 claim never uses Card.reset except [Queue.new, Queue.reset]
 
@@ -316,9 +319,6 @@ pub fn Driver.stop(take self, edit notices: List<Notice>) -> ignorable Totals us
   @queue.reset(:stopped, edit notices)
   @queue.totals
 }
-
-// Lines know at once when a packet that was refused has gone, so no poll has to work that out.
-internal fn Driver.forget_refusal(edit self) { @queue.forget_refusal() }
 
 // Only a card that has no work yet gets more time, or a steady sender could hide a hang. And with
 // the link down, the deadline has to come, in case the link's interrupt is lost.

@@ -4,7 +4,8 @@
 import random
 import ../card { Card, Speed }
 import ../shortq {
-  Cause, Fragment, Learning, Line, LineTotals, Notice, Options, Posting, Totals, without_waiting,
+  Cause, Fragment, Learning, Line, LineTotals, Notice, Options, Posting, Totals, forget_refusal,
+  without_waiting,
 }
 import ../simulated { Fault }
 import ./line_rig { LineRig, Post, ended }
@@ -115,7 +116,7 @@ fn Model.poll(edit self, has_interrupted: Bool) -> Cause? {
   }
 
   @offer_held()
-  if not @packets.any(one => one.stage is :held) { @rig.driver.forget_refusal() }
+  if not @packets.any(one => one.stage is :held) { forget_refusal(edit @rig.driver) }
   cause
 }
 
@@ -124,7 +125,7 @@ fn Model.withdraw(edit self, first: u64, last: u64) -> Int {
   for one in asked_for { @fail_held(one, :withdrawn) }
 
   // A refusal only stands if it's repeated, since its packet may have gone.
-  @rig.driver.forget_refusal()
+  forget_refusal(edit @rig.driver)
 
   // Even an empty batch would move an idle card's deadline, and a withdrawal mustn't.
   if @packets.any(one => one.stage is :held) { @offer_held() }
