@@ -26,7 +26,7 @@ pub fn LineDriver.new(
   claim result.driver.queue.is_set_up_with(options.ring_size, buffers, options.learning)
   claim result.driver.hang_timeout == options.hang_timeout
 
-  LineDriver { driver: Driver(now, buffers, options), lines: Lines(lines) }
+  LineDriver { driver: Driver(now, buffers, options), lines: Lines(lines, buffers) }
 }
 
 // The sums over the lines.

@@ -52,6 +52,7 @@ type Handed { line: u8, size: u16 }
 
 internal unique type Lines {
   lines: List<WaitingLine>,
+  buffers: Buffers,
 
   // In the queue's order.
   handed: Deque<Handed> = Deque(),
@@ -65,6 +66,10 @@ internal unique type Lines {
   claim every number, line in @lines {
     line.totals.waiting - line.totals.held == bytes_from(@handed.items(), number)
   }
+
+  // A packet is checked before it's held, so the queue won't fail it later.
+  claim every line in @lines { line.is_clear_of(@buffers) }
+  claim every method { @buffers == old @buffers }
 
 spec fn bytes_from(handed: [Handed], number: Int) -> Int {
   handed.sum(packet => if packet.line == number { Int(packet.size) } else { 0 })
@@ -81,13 +86,9 @@ spec fn WaitingLine.is_clear_of(self, buffers: Buffers) -> Bool {
   every packet in @held.items() { packet.is_clear_of(buffers) }
 }
 
-internal spec fn Lines.is_clear_of(self, buffers: Buffers) -> Bool {
-  every line in @lines { line.is_clear_of(buffers) }
-}
-
-// Whether the queue has just what it was handed, and wouldn't fail any packet that's held.
+// Whether the queue has just what it was handed, and the buffers that packets were checked against.
 internal spec fn Lines.is_feeding(self, queue: Queue) -> Bool {
-  @handed_sizes() == queue.sizes() and @is_clear_of(queue.buffers)
+  @handed_sizes() == queue.sizes() and @buffers == queue.buffers
 }
 
 // Whether this line holds a packet, and no more urgent one does.
@@ -238,11 +239,11 @@ internal spec fn Lines.is_new_with(self, setups: [Line]) -> Bool {
   }
 }
 
-internal fn Lines.new(setups: [Line]) -> Lines {
+internal fn Lines.new(setups: [Line], buffers: Buffers) -> Lines {
   proved require setups.size <= max_lines
   claim result.is_new_with(setups) and every tag: u64 { result.count_of(tag) == 0 }
 
-  Lines { lines: setups.map(setup => WaitingLine { setup }) }
+  Lines { lines: setups.map(setup => WaitingLine { setup }), buffers }
 }
 
 internal fn Lines.totals_of(self, number: Int) -> LineTotals fails BadLine {
@@ -331,7 +332,7 @@ internal fn Lines.post(
 
   prove every line in @lines { line.totals.accepted <= @accepted }
   edit line = @lines.get(number) else fail BadLine.no_such_line
-  size = u16(measure(fragments, queue.buffers).size)
+  size = u16(measure(fragments, @buffers).size)
   if size > line.setup.capacity - line.totals.held { return :line_full }
 
   @accepted = @accepted.checked_add(size) else totals_are_full()
@@ -476,9 +477,6 @@ internal fn Lines.settle(edit self, notices: [Notice]) {
   claim every now: MonotonicTime { @expiries(now) == (old self).expiries(now) }
   claim @stop_notices() == (old self).stop_notices()
   claim every tag: u64 { @count_of(tag) == (old self).count_of(tag) }
-  claim every buffers: Buffers {
-    if (old self).is_clear_of(buffers) { @is_clear_of(buffers) }
-  }
 
   for at, notice in notices {
     invariant @handed.items() == (old @handed.items())[at..]
@@ -504,9 +502,6 @@ fn LineTotals.settle(edit self, size: u16, outcome: Outcome) {
 internal fn Lines.expire(edit self, now: MonotonicTime, edit notices: List<Notice>) {
   claim @handed_sizes() == (old self).handed_sizes() and @lines.size == old @lines.size
   claim every number, line in @lines { line.is_left_at(now, (old @lines)[number]) }
-  claim every buffers: Buffers {
-    if (old self).is_clear_of(buffers) { @is_clear_of(buffers) }
-  }
 
   claim notices == old notices + (old self).expiries(now)
   claim @has_settled(old self, notices, old notices) and @follows(old self, notices, old notices)
@@ -535,9 +530,6 @@ fn WaitingLine.expire(edit self, now: MonotonicTime, edit notices: List<Notice>)
   }
 
   claim @totals.has_failed(old @totals, notices, old notices)
-  claim every buffers: Buffers {
-    if (old self).is_clear_of(buffers) { @is_clear_of(buffers) }
-  }
 
   wait = @setup.longest_wait else return
   spec all = @held.items()
@@ -566,9 +558,6 @@ proof fn splits_tags(setup: Line, packets: [Held], now: MonotonicTime, tag: u64)
 // Fails each held packet whose tag is from `first` to `last`, by line and oldest first.
 internal fn Lines.withdraw(edit self, first: u64, last: u64, edit notices: List<Notice>) {
   claim @handed_sizes() == (old self).handed_sizes() and @is_left_without(first, last, old self)
-  claim every buffers: Buffers {
-    if (old self).is_clear_of(buffers) { @is_clear_of(buffers) }
-  }
 
   claim every tag: u64 {
     @count_of(tag) == if first <= tag <= last { 0 } else { (old self).count_of(tag) }
@@ -600,9 +589,6 @@ fn WaitingLine.withdraw(edit self, first: u64, last: u64, edit notices: List<Not
   }
 
   claim @totals.has_failed(old @totals, notices, old notices)
-  claim every buffers: Buffers {
-    if (old self).is_clear_of(buffers) { @is_clear_of(buffers) }
-  }
 
   // Each packet leaves the back once, so those that rejoin at the front end up in the same order.
   // Going the other way, as `retain` does, would stop a post's `push_back` from being inlined.
