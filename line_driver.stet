@@ -118,7 +118,7 @@ pub fn LineDriver.poll(
 
   claim every Driver.poll(left, _, told, _) returned cause {
     result == cause
-      and notices == told + (old @lines).expiries(now)
+      and notices == told + (old @lines).notices_of(:expiry(now))
       and @driver.deadline == left.deadline
       and @driver.interrupt_due == left.interrupt_due
       and (not left.is_idle() or @driver.is_watching_from(now))
@@ -129,7 +129,7 @@ pub fn LineDriver.poll(
   cause = @driver.poll(now, edit notices, has_interrupted)
   proof counts_match(tags(notices), @driver.owed(), tags(old notices), (old @driver).owed())
   @lines.settle(notices[first..])
-  @lines.expire(now, edit notices)
+  @lines.remove(:expiry(now), edit notices)
 
   // If the card has nothing, that poll has just renewed its deadline.
   @lines.feed(edit @driver.queue)
@@ -149,7 +149,7 @@ pub fn LineDriver.withdraw(
   claim Card.notify.calls.size <= 1 and Card.reset never called and Card.status never called
   claim @deadline() == (old self).deadline() and @driver.interrupt_due == old @driver.interrupt_due
 
-  claim notices == old notices + (old @lines).withdrawals(first, last)
+  claim notices == old notices + (old @lines).notices_of(:withdrawal(first, last))
   claim result == notices.size - old notices.size
   claim @totals().follows((old self).totals(), notices, old notices)
 
@@ -178,15 +178,15 @@ pub fn LineDriver.withdraw(
   // The other packets keep their places and their ages, until their turn comes.
   claim Lines.feed.calls.size == 1
   claim before Lines.feed(found, transmit) {
-    found.is_left_without(first, last, old @lines)
+    found.is_left_by(:withdrawal(first, last), old @lines)
       and transmit.has_only_forgotten_refusal(old @driver.queue)
   }
 
   claim every Lines.feed(left, _) returned _ { identical(@lines, left) }
 
   earlier = notices.size
-  @lines.withdraw(first, last, edit notices)
-  proof idle_card_stays_idle(old @lines, @lines, first, last, @driver.queue)
+  @lines.remove(:withdrawal(first, last), edit notices)
+  proof idle_card_stays_idle(old @lines, @lines, :withdrawal(first, last), @driver.queue)
 
   // If the limit still stops a packet, feeding finds that out again.
   @driver.queue.forget_refusal()
@@ -206,7 +206,7 @@ pub fn LineDriver.stop(take self, edit notices: List<Notice>) -> ignorable Total
     identical(found, old @driver) and earlier == old notices
   }
 
-  claim every Driver.stop(_, told) returned _ { notices == told + (old @lines).stop_notices() }
+  claim every Driver.stop(_, told) returned _ { notices == told + (old @lines).notices_of(:stop) }
   claim every tag: u64 {
     tags(notices).count_of(tag) == tags(old notices).count_of(tag) + (old self).owes(tag)
   }
@@ -218,7 +218,7 @@ pub fn LineDriver.stop(take self, edit notices: List<Notice>) -> ignorable Total
   (take @driver).stop(edit notices)
   proof counts_match(tags(notices), [], tags(old notices), (old @driver).owed())
   @lines.settle(notices[first..])
-  @lines.stop(edit notices)
+  @lines.remove(:stop, edit notices)
   @lines.totals()
 }
 

@@ -1,5 +1,7 @@
 // The packets that are held for the card, in lines from the most urgent to the least.
 
+part removal
+
 import ./account { Cause, Notice, Outcome, Totals, failed_bytes, sent_bytes, tags, totals_are_full }
 import ./card { Card, max_packet_size }
 import ./packet { BadPacket, Buffers, Fragment, fault_of, measure, size_of }
@@ -138,99 +140,6 @@ spec fn Lines.has_only_handed_over(self, before: Lines) -> Bool {
       and line.held.size <= was.held.size
       and identical(line.held.items(), was.held.items()[was.held.size - line.held.size..])
   }
-}
-
-spec fn Line.has_expired(self, packet: Held, now: MonotonicTime) -> Bool {
-  @longest_wait is some(wait) and now - packet.posted_at >= wait
-}
-
-spec fn failures(packets: [Held], cause: Cause) -> [Notice] {
-  packets.map(packet => Notice { tag: packet.tag, size: packet.size, outcome: :failed(cause) })
-}
-
-// How many of a line's packets come before the first that hasn't waited its longest.
-spec fn Line.expiring(self, packets: [Held], now: MonotonicTime) -> Int {
-  packets.find_where(packet => not @has_expired(packet, now)) else packets.size
-}
-
-// What a poll at this time makes of a line's packets: those that stay, and the others' notices.
-spec fn Line.spares(self, packets: [Held], now: MonotonicTime) -> [Held] {
-  packets[@expiring(packets, now)..]
-}
-
-spec fn Line.expires(self, packets: [Held], now: MonotonicTime) -> [Notice] {
-  failures(packets[..@expiring(packets, now)], :expired)
-}
-
-spec fn WaitingLine.is_left_at(self, now: MonotonicTime, before: WaitingLine) -> Bool {
-  @setup == before.setup and identical(@held.items(), @setup.spares(before.held.items(), now))
-}
-
-spec fn WaitingLine.expiries(self, now: MonotonicTime) -> [Notice] {
-  @setup.expires(@held.items(), now)
-}
-
-internal spec fn Lines.expiries(self, now: MonotonicTime) -> [Notice] {
-  @lines.flat_map(line => line.expiries(now))
-}
-
-// What a withdrawal makes of some of a line's packets: those that stay, and the others' notices.
-spec fn outside(packets: [Held], first: u64, last: u64) -> [Held] {
-  packets.filter(packet => packet.tag < first or packet.tag > last)
-}
-
-spec fn withdrawals_of(packets: [Held], first: u64, last: u64) -> [Notice] {
-  failures(packets.filter(packet => packet.tag >= first and packet.tag <= last), :withdrawn)
-}
-
-spec fn WaitingLine.withdrawals(self, first: u64, last: u64) -> [Notice] {
-  withdrawals_of(@held.items(), first, last)
-}
-
-internal spec fn Lines.withdrawals(self, first: u64, last: u64) -> [Notice] {
-  @lines.flat_map(line => line.withdrawals(first, last))
-}
-
-// Whether just the packets in this range have gone, and their bytes have failed in their own line.
-spec fn WaitingLine.is_left_without(self, first: u64, last: u64, before: WaitingLine) -> Bool {
-  @setup == before.setup
-    and identical(@held.items(), outside(before.held.items(), first, last))
-    and @totals.has_failed(before.totals, before.withdrawals(first, last), [])
-}
-
-internal spec fn Lines.is_left_without(self, first: u64, last: u64, before: Lines) -> Bool {
-  @lines.size == before.lines.size
-    and every number, line in @lines { line.is_left_without(first, last, before.lines[number]) }
-}
-
-spec fn WaitingLine.stop_notices(self) -> [Notice] { failures(@held.items(), :stopped) }
-
-internal spec fn Lines.stop_notices(self) -> [Notice] {
-  @lines.flat_map(line => line.stop_notices())
-}
-
-// Whether there's one new notice for each packet that has left the lines, and no other.
-spec fn Lines.has_settled(self, before: Lines, notices: [Notice], earlier: [Notice]) -> Bool {
-  every tag: u64 {
-    tags(notices).count_of(tag) + @count_of(tag)
-      == tags(earlier).count_of(tag) + before.count_of(tag)
-  }
-}
-
-// Whether the new notices are all failures, and just their bytes have gone from held to failed.
-spec fn LineTotals.has_failed(
-  self,
-  before: LineTotals,
-  notices: [Notice],
-  earlier: [Notice],
-) -> Bool {
-  bytes = failed_bytes(notices) - failed_bytes(earlier)
-  sent_bytes(notices) == sent_bytes(earlier)
-    and @accepted == before.accepted
-    and @completed == before.completed
-    and @failed == before.failed + bytes
-    and @waiting == before.waiting - bytes
-    and @held == before.held - bytes
 }
 
 internal spec fn Lines.is_new_with(self, setups: [Line]) -> Bool {
@@ -474,8 +383,7 @@ internal fn Lines.settle(edit self, notices: [Notice]) {
   claim never panics
   claim @follows(old self, notices, [])
   claim @handed_sizes() == (old self).handed_sizes()[notices.size..]
-  claim every now: MonotonicTime { @expiries(now) == (old self).expiries(now) }
-  claim @stop_notices() == (old self).stop_notices()
+  claim every removal: Removal { @notices_of(removal) == (old self).notices_of(removal) }
   claim every tag: u64 { @count_of(tag) == (old self).count_of(tag) }
 
   for at, notice in notices {
@@ -496,203 +404,4 @@ fn LineTotals.settle(edit self, size: u16, outcome: Outcome) {
     :sent => @completed += size
     :failed(_) => @failed += size
   }
-}
-
-// Fails each line's packets from the oldest on, until one hasn't been held for the longest wait.
-internal fn Lines.expire(edit self, now: MonotonicTime, edit notices: List<Notice>) {
-  claim @handed_sizes() == (old self).handed_sizes() and @lines.size == old @lines.size
-  claim every number, line in @lines { line.is_left_at(now, (old @lines)[number]) }
-
-  claim notices == old notices + (old self).expiries(now)
-  claim @has_settled(old self, notices, old notices) and @follows(old self, notices, old notices)
-
-  for number, edit line in @lines {
-    invariant every tag: u64 {
-      tags(notices).count_of(tag) + @lines.sum(one => one.tags().count_of(tag))
-        == tags(old notices).count_of(tag) + (old self).count_of(tag)
-    }
-
-    invariant every at in 0..number { @lines[at].is_left_at(now, (old @lines)[at]) }
-    invariant notices == old notices + (old @lines)[..number].flat_map(one => one.expiries(now))
-
-    line.expire(now, edit notices)
-  }
-}
-
-fn WaitingLine.expire(edit self, now: MonotonicTime, edit notices: List<Notice>) {
-  claim never panics
-  claim @is_left_at(now, old self) and notices == old notices + (old self).expiries(now)
-  claim every tag: u64 {
-    tags(notices).count_of(tag) + @tags().count_of(tag)
-      == tags(old notices).count_of(tag) + (old self).tags().count_of(tag)
-  } by {
-    splits_tags(old @setup, old @held.items(), now, tag)
-  }
-
-  claim @totals.has_failed(old @totals, notices, old notices)
-
-  wait = @setup.longest_wait else return
-  spec all = @held.items()
-  while @held.first() is some(first) and now - first.posted_at >= wait {
-    spec seen = all.size - @held.size
-
-    invariant seen >= 0 and identical(@held.items(), all[seen..])
-    invariant every packet in all[..seen] { now - packet.posted_at >= wait }
-    invariant notices == old notices + failures(all[..seen], :expired)
-    invariant @totals.has_failed(old @totals, notices, old notices)
-    decreases @held.size
-
-    packet = @held.pop_front() else panic("the line has a first packet")
-    @totals.fail_held(packet, :expired, edit notices)
-  }
-
-  prove @setup.expiring(all, now) == all.size - @held.size
-}
-
-proof fn splits_tags(setup: Line, packets: [Held], now: MonotonicTime, tag: u64) {
-  claim tags(setup.expires(packets, now)).count_of(tag)
-      + setup.spares(packets, now).map(packet => packet.tag).count_of(tag)
-    == packets.map(packet => packet.tag).count_of(tag)
-}
-
-// Fails each held packet whose tag is from `first` to `last`, by line and oldest first.
-internal fn Lines.withdraw(edit self, first: u64, last: u64, edit notices: List<Notice>) {
-  claim @handed_sizes() == (old self).handed_sizes() and @is_left_without(first, last, old self)
-
-  claim every tag: u64 {
-    @count_of(tag) == if first <= tag <= last { 0 } else { (old self).count_of(tag) }
-  } by {
-    withdraws_just_the_range(old self, self, first, last, tag)
-  }
-
-  claim notices == old notices + (old self).withdrawals(first, last)
-  claim @has_settled(old self, notices, old notices) and @follows(old self, notices, old notices)
-
-  for number, edit line in @lines {
-    invariant every at in 0..number { @lines[at].is_left_without(first, last, (old @lines)[at]) }
-    invariant notices
-      == old notices + (old @lines)[..number].flat_map(one => one.withdrawals(first, last))
-
-    line.withdraw(first, last, edit notices)
-  }
-}
-
-fn WaitingLine.withdraw(edit self, first: u64, last: u64, edit notices: List<Notice>) {
-  claim never panics
-  claim @is_left_without(first, last, old self)
-  claim notices == old notices + (old self).withdrawals(first, last)
-  claim every tag: u64 {
-    tags(notices).count_of(tag) + @tags().count_of(tag)
-      == tags(old notices).count_of(tag) + (old self).tags().count_of(tag)
-  } by {
-    withdrawing_splits_tags(old @held.items(), first, last, tag)
-  }
-
-  claim @totals.has_failed(old @totals, notices, old notices)
-
-  // Each packet leaves the back once, so those that rejoin at the front end up in the same order.
-  // Going the other way, as `retain` does, would stop a post's `push_back` from being inlined.
-  earlier = notices.size
-  count = @held.size
-  spec all = @held.items()
-  for done in 0..count {
-    spec seen = all[count - done..]
-
-    invariant identical(@held.items(), outside(seen, first, last) + all[..count - done])
-    invariant notices == old notices + withdrawals_of(seen, first, last).reversed()
-    invariant @totals.held == bytes_of(@held.items())
-    invariant @totals.has_failed(old @totals, withdrawals_of(seen, first, last), [])
-
-    packet = @held.pop_back() else panic("the line has a packet for each pass")
-    if first <= packet.tag <= last {
-      @totals.fail_held(packet, :withdrawn, edit notices)
-    } else {
-      @held.push_front(packet)
-    }
-  }
-
-  notices[earlier..].reverse()
-}
-
-proof fn withdraws_just_the_range(before: Lines, after: Lines, first: u64, last: u64, tag: u64) {
-  require after.is_left_without(first, last, before)
-  claim after.count_of(tag) == if first <= tag <= last { 0 } else { before.count_of(tag) }
-
-  prove every number, line in after.lines {
-    line.tags().count_of(tag)
-      == if first <= tag <= last { 0 } else { before.lines[number].tags().count_of(tag) }
-  } by {
-    counts_outside(before.lines[number].held.items(), first, last, tag)
-  }
-}
-
-proof fn counts_outside(packets: [Held], first: u64, last: u64, tag: u64) {
-  claim outside(packets, first, last).map(packet => packet.tag).count_of(tag)
-    == if first <= tag <= last { 0 } else { packets.map(packet => packet.tag).count_of(tag) }
-}
-
-// An empty queue only holds packets up while the link is down, and no withdrawal changes that.
-internal proof fn idle_card_stays_idle(
-  before: Lines,
-  after: Lines,
-  first: u64,
-  last: u64,
-  queue: Queue,
-) {
-  require before.is_held_up_by(queue) and after.is_left_without(first, last, before)
-  claim if queue.totals.waiting == 0 { after.is_held_up_by(queue) }
-
-  if before.turn() is some(number) { prove before.is_turn_of(number) }
-}
-
-proof fn withdrawing_splits_tags(packets: [Held], first: u64, last: u64, tag: u64) {
-  claim tags(withdrawals_of(packets, first, last)).count_of(tag)
-      + outside(packets, first, last).map(packet => packet.tag).count_of(tag)
-    == packets.map(packet => packet.tag).count_of(tag)
-}
-
-// Fails every held packet, by line and oldest first.
-internal fn Lines.stop(edit self, edit notices: List<Notice>) {
-  claim notices == old notices + (old self).stop_notices()
-  claim @has_settled(old self, notices, old notices) and every tag: u64 { @count_of(tag) == 0 }
-  claim @follows(old self, notices, old notices)
-  claim if @handed_sizes().size == 0 { @totals().waiting == 0 } by {
-    prove every line in @lines { line.totals.waiting == 0 }
-  }
-
-  claim @handed_sizes() == (old self).handed_sizes()
-    and every line in @lines { line.held.size == 0 }
-
-  for number, edit line in @lines {
-    invariant every at in 0..number { @lines[at].held.size == 0 }
-    invariant @follows(old self, notices, old notices)
-    invariant every tag: u64 {
-      tags(notices).count_of(tag) + @lines.sum(one => one.tags().count_of(tag))
-        == tags(old notices).count_of(tag) + (old self).count_of(tag)
-    }
-
-    invariant notices == old notices + (old @lines)[..number].flat_map(one => one.stop_notices())
-
-    line.stop(edit notices)
-  }
-}
-
-fn WaitingLine.stop(edit self, edit notices: List<Notice>) {
-  claim never panics
-  claim @held.size == 0 and notices == old notices + (old self).stop_notices()
-  claim tags(notices) == tags(old notices) + (old self).tags()
-  claim @totals.has_failed(old @totals, notices, old notices)
-
-  while @held.pop_front() is some(packet) {
-    invariant notices + failures(@held.items(), :stopped) == old notices + (old self).stop_notices()
-
-    @totals.fail_held(packet, :stopped, edit notices)
-  }
-}
-
-// Tells the sender of a packet that has left its line without reaching the card.
-fn LineTotals.fail_held(edit self, packet: Held, cause: Cause, edit notices: List<Notice>) {
-  @held -= packet.size
-  @settle(packet.size, :failed(cause))
-  notices.push(Notice { tag: packet.tag, size: packet.size, outcome: :failed(cause) })
 }
