@@ -276,15 +276,21 @@ internal fn Lines.feed(edit self, edit queue: Queue) {
   proved require @is_feeding(queue)
   claim @is_feeding(queue) and queue.speed == old queue.speed
   claim @is_held_up_by(queue) and @has_only_handed_over(old self) and @follows(old self, [], [])
-  claim every tag: u64 { @count_of(tag) <= (old self).count_of(tag) }
   claim if (old self).is_held_up_by(old queue) { queue.totals == old queue.totals }
   claim if @holds_nothing() { queue.standing_refusal is none }
 
   // Packets join the queue in just the order that they were waiting in.
   claim queue.owed() + tags_in_turn(@lines) == (old queue).owed() + tags_in_turn(old @lines)
+
+  // These counts follow from that order. The prover needs them even so, since without them it can't
+  // show that a post, a poll or a withdrawal loses no tag.
   claim every tag: u64 {
-    queue.owed().count_of(tag) + @count_of(tag)
-      == (old queue).owed().count_of(tag) + (old self).count_of(tag)
+    @count_of(tag) <= (old self).count_of(tag)
+      and queue.owed().count_of(tag) + @count_of(tag)
+        == (old queue).owed().count_of(tag) + (old self).count_of(tag)
+  } by {
+    counts_in_turn(@lines, tag)
+    counts_in_turn(old @lines, tag)
   }
 
   while @turn() is some(number) {
@@ -300,6 +306,10 @@ internal fn Lines.feed(edit self, edit queue: Queue) {
   // Nothing is held, so a packet that the limit refused has gone one way or another.
   queue.forget_refusal()
   prove queue.standing_refusal is none
+}
+
+proof fn counts_in_turn(lines: [WaitingLine], tag: u64) {
+  claim tags_in_turn(lines).count_of(tag) == lines.sum(line => line.tags().count_of(tag))
 }
 
 // The most urgent line that holds any packets.
@@ -321,6 +331,7 @@ fn Lines.hand_over(edit self, edit queue: Queue, number: Int) -> Bool {
     result == (answer is :accepted) and identical(queue, left)
   }
 
+  claim if (old self).is_held_up_by(old queue) { not result }
   claim if result {
     @lines.sum(line => line.held.size) < (old @lines).sum(line => line.held.size)
   } else {
@@ -328,12 +339,7 @@ fn Lines.hand_over(edit self, edit queue: Queue, number: Int) -> Bool {
   }
 
   claim @has_only_handed_over(old self) and @follows(old self, [], [])
-  claim every tag: u64 { @count_of(tag) <= (old self).count_of(tag) }
   claim queue.owed() + tags_in_turn(@lines) == (old queue).owed() + tags_in_turn(old @lines)
-  claim every tag: u64 {
-    queue.owed().count_of(tag) + @count_of(tag)
-      == (old queue).owed().count_of(tag) + (old self).count_of(tag)
-  }
 
   edit line = @lines[number]
   packet = line.held[0]
