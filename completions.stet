@@ -23,9 +23,7 @@ internal fn Queue.complete(
   }
 
   finished = @retired + @descriptors_until(progress.done)
-  @age_refusal(finished)
-
-  spec aged = self
+  has_given_up = @has_sender_given_up()
   var drained = 0
   while @is_oldest_within(finished) {
     invariant @has_settled(old self, notices, old notices)
@@ -35,20 +33,23 @@ internal fn Queue.complete(
     invariant drained == old @totals.waiting - @totals.waiting
     invariant @has_learned(old self, notices.size - old notices.size, progress.ran_dry_at)
     invariant @limit.bytes >= old @limit.bytes
-    invariant if drained == 0 { identical(self, aged) and notices == old notices }
+    invariant if drained == 0 { identical(self, old self) and notices == old notices }
     invariant every at in old notices.size..notices.size { notices[at].outcome is :sent }
     decreases @entries.size
 
     drained += @retire(:sent, edit notices).size
     if progress.ran_dry_at == u16.wrap(@retired) {
       spec at = notices.size - old notices.size - 1
-      prove (@refusal_at_front()?.backlog else 0) == (old self).refused_behind(at)
-      prove if @refusal_at_front() is not none { (old self).starved_after(at, progress.ran_dry_at) }
-      @count_refusal()
+      spec backlog = @refusal_at_front(has_given_up).backlog
+      prove backlog == (old self).refused_behind(at)
+      prove if backlog > 0 { (old self).starved_after(at, progress.ran_dry_at) }
+      @count_refusal(has_given_up)
     }
   }
 
   proof covers_oldest(old self, progress.done, notices.size - old notices.size)
+
+  if drained > 0 and has_given_up { @forget_refusal() }
 
   // A wire that's idle because nobody has anything to send says nothing about the limit.
   if progress.ran_dry_at is not none {

@@ -104,7 +104,7 @@ pub fn LineDriver.poll(
   }
 
   // If the wire runs dry after the last packet that there is, the limit isn't to blame.
-  claim if @lines.holds_nothing() { @driver.queue.standing_refusal is none }
+  claim if @lines.holds_nothing() { @driver.queue.standing_refusal == no_refusal }
 
   // The card's packets fare just as a Driver's do, and then come the packets that have expired.
   // Neither expiring nor feeding moves the deadline, and an idle card has its full time.
@@ -173,7 +173,7 @@ pub fn LineDriver.withdraw(
   claim if (old @driver).is_idle() { @driver.is_idle() }
 
   // If the wire runs dry after the last packet that there is, the limit isn't to blame.
-  claim if @lines.holds_nothing() { @driver.queue.standing_refusal is none }
+  claim if @lines.holds_nothing() { @driver.queue.standing_refusal == no_refusal }
 
   // The other packets keep their places and their ages, until their turn comes.
   claim Lines.feed.calls.size == 1

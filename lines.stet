@@ -5,7 +5,7 @@ part removal
 import ./account { Cause, Notice, Outcome, Totals, failed_bytes, sent_bytes, tags, totals_are_full }
 import ./card { Card, max_packet_size }
 import ./packet { BadPacket, Buffers, Fragment, fault_of, measure, size_of }
-import ./queue { Queue }
+import ./queue { Queue, no_refusal }
 
 pub const max_lines = 8
 
@@ -277,7 +277,7 @@ internal fn Lines.feed(edit self, edit queue: Queue) {
   claim @is_feeding(queue) and queue.speed == old queue.speed
   claim @is_held_up_by(queue) and @has_only_handed_over(old self) and @follows(old self, [], [])
   claim if (old self).is_held_up_by(old queue) { queue.totals == old queue.totals }
-  claim if @holds_nothing() { queue.standing_refusal is none }
+  claim if @holds_nothing() { queue.standing_refusal == no_refusal }
 
   // Packets join the queue in just the order that they were waiting in.
   claim queue.owed() + tags_in_turn(@lines) == (old queue).owed() + tags_in_turn(old @lines)
@@ -305,7 +305,7 @@ internal fn Lines.feed(edit self, edit queue: Queue) {
 
   // Nothing is held, so a packet that the limit refused has gone one way or another.
   queue.forget_refusal()
-  prove queue.standing_refusal is none
+  prove queue.standing_refusal == no_refusal
 }
 
 proof fn counts_in_turn(lines: [WaitingLine], tag: u64) {

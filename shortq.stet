@@ -9,7 +9,7 @@ import ./card { Card, Progress, RingSize, Speed, max_packet_size }
 import ./limit
 import ./lines { Lines, idle_card_stays_idle, keeps_card_busy, max_lines }
 import ./packet
-import ./queue { Queue }
+import ./queue { Queue, no_refusal }
 
 pub type Admission = queue.Admission
 pub type BadLine = lines.BadLine
@@ -63,8 +63,8 @@ claim never uses Card.copy_memory except [Queue.add]
 // A held packet only reaches the queue in its turn.
 claim never uses Queue.add except [Driver.send, Lines.hand_over]
 
-// refusals.stet says why each of these may end a refusal, and nothing else does so from outside.
-claim never uses Queue.forget_refusal except [Lines.feed, LineDriver.withdraw]
+// These are all the occasions that end a refusal, as refusals.stet lists them.
+claim never uses Queue.forget_refusal except [Queue.complete, Lines.feed, LineDriver.withdraw]
 
 // The card's counts only start again when the queue's do.
 claim never uses Card.reset except [Queue.new, Queue.reset]
