@@ -1,5 +1,6 @@
 import ../card { Card }
 import ../shortq { Fragment, Options, Totals }
+import ./polling { Polling }
 import ./rig { Rig }
 
 fn piece(address: u64, size: u32) -> Fragment { Fragment { address, size } }

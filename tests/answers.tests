@@ -1,5 +1,6 @@
 // The simulated card's answers always agree with each other. These tests choose each one, since a
-// card can move on, or break, between its status and its reset.
+// card can move on, or break, between its status and its reset. This card has no interrupts, so
+// the host doesn't say whether one came, except where a test passes `has_interrupted`.
 
 import ../card { Card, Descriptor, Progress, Restart, RingSize, Speed }
 import ../shortq { Cause, Driver, Fragment, Notice, Outcome, without_waiting }

@@ -1,6 +1,7 @@
 import ../shortq { Line, LineTotals, Outcome }
 import ../simulated { Hardware }
 import ./line_rig { LineRig, Post, ended, posts, roomy, smallest, wire_of }
+import ./polling { Polling, either_host }
 
 const brief = Line { ..smallest, longest_wait: 5ms }
 const unplugged = Hardware { ..roomy, speed: none }
@@ -8,6 +9,7 @@ const expired = Outcome.failed(:expired)
 
 test "a held packet expires at its longest wait, and the card's packets and deadline stay" {
   var rig = LineRig([brief, smallest])
+  rig.host_kind = either_host()
   rig.card.inject(:stuck_transmitter)
   deadline = rig.card.now() + 1_000_074us
   batch = posts(line: 0, 1, 3) + [Post(line: 1, tag: 4)]
@@ -46,6 +48,7 @@ test "the poll that finds the link up expires packets before it feeds the card" 
 
 test "a reset's notices come before those of the packets that expire, which go by line" {
   var rig = LineRig([brief, brief])
+  rig.host_kind = either_host()
   rig.card.inject(:stuck_transmitter)
   rig.send(posts(line: 1, 1, 4) + posts(line: 0, 5, 6))
   expect rig.step() == :hang
@@ -55,6 +58,7 @@ test "a reset's notices come before those of the packets that expire, which go b
 
 test "a packet's age counts from its own batch, and a reset doesn't start it over" {
   var rig = LineRig([brief], hardware: unplugged)
+  rig.host_kind = either_host()
   rig.send([Post(line: 0, tag: 1)])
   rig.poll_after(2ms)
   rig.send([Post(line: 0, tag: 2)])
@@ -68,15 +72,17 @@ test "a packet's age counts from its own batch, and a reset doesn't start it ove
 
 test "a post expires nothing, even to make room" {
   var rig = LineRig([brief], hardware: unplugged)
+  rig.host_kind = either_host()
   rig.send([Post(line: 0, tag: 1, [9216])])
   _ = rig.card.wait(1h)
   expect rig.send([Post(line: 0, tag: 2)]) == [:line_full]
-  rig.poll()
+  rig.poll(has_interrupted: false)
   expect rig.send([Post(line: 0, tag: 2)]) == [:accepted]
 }
 
 test "held packets alone never make a hang, and without a longest wait they stay" {
   var rig = LineRig([smallest], hardware: unplugged)
+  rig.host_kind = either_host()
   rig.send([Post(line: 0, tag: 1)])
   for _ in 0..5 { expect rig.step() is none }
   expect rig.notices.is_empty()
@@ -88,6 +94,7 @@ test "held packets alone never make a hang, and without a longest wait they stay
 test "a longest wait may be as good as forever" {
   line = Line { ..smallest, longest_wait: Duration.from_seconds(Int.max_value()) }
   var rig = LineRig([line], hardware: unplugged)
+  rig.host_kind = either_host()
   rig.send([Post(line: 0, tag: 1)])
   rig.poll_after(1_000_000h)
   expect rig.notices.is_empty()
@@ -95,6 +102,7 @@ test "a longest wait may be as good as forever" {
 
 test "no packet expires behind one whose batch had a later time, until that one has gone" {
   var rig = LineRig([brief], hardware: unplugged)
+  rig.host_kind = either_host()
   start = rig.card.now()
   batch = posts(line: 0, 0, 4)
   for at, time in [start + 2ms, MonotonicTime.distant_future(), start, start + 3ms, start + 1ms] {
@@ -115,12 +123,13 @@ test "no packet expires behind one whose batch had a later time, until that one 
 
 test "a packet with an older time expires once those ahead of it have gone" {
   var rig = LineRig([smallest, Line { capacity: 3_000_000, longest_wait: 1s }], hardware: unplugged)
+  rig.host_kind = either_host()
   start = rig.card.now()
   for at, time in [10s, 8s, 10s] { rig.send_at(start + time, [Post(line: 1, tag: at + 1)]) }
   rig.poll_after(10s)
   expect rig.notices.is_empty()
   expect rig.withdraw(1, 1) == 1
-  rig.poll()
+  rig.poll(has_interrupted: false)
   expect rig.told()[1..] == [(2, expired)]
   rig.poll_after(1s)
   expect rig.told()[2..] == [(3, expired)]

@@ -1,4 +1,5 @@
 import ../shortq { Buffers, Options }
+import ./polling { Polling }
 import ./rig { Rig, contents, packet, unlimited }
 
 test "eight pieces keep their descriptors, and nine share one" {
@@ -19,7 +20,7 @@ test "a buffer isn't reused until its packet has left" {
   packets = List.filled_by(5, n => packet(List.filled(9, 1024), start: 100 * n))
   expect rig.send(packets[..4]) == [:accepted, :accepted, :accepted, :buffers_full]
   expect rig.card.wait(1ms)
-  rig.poll()
+  rig.poll(has_interrupted: true)
   expect rig.notices.size == 1
   expect rig.send(packets[3..]) == [:accepted, :buffers_full]
   rig.drain()

@@ -4,6 +4,7 @@ import ../card { Card }
 import ../shortq { Cause, Fragment, Line, Options, without_waiting }
 import ../simulated { Hardware }
 import ./line_rig { LineRig, smallest }
+import ./polling { Polling }
 
 pub const plain_packet = [Fragment { address: 0, size: 1500 }]
 const urgent_packet = [Fragment { address: 0, size: 100 }]
@@ -41,15 +42,17 @@ pub fn Host.new(
   Host { seen: Measures { start: rig.card.now(), sent_before: 0 }, rig }
 }
 
-pub fn Host.now(self) -> MonotonicTime { @rig.card.now() }
-
 // Forgets what has been seen so far.
 pub fn Host.measure(edit self) {
   @seen = Measures { start: @now(), sent_before: @rig.card.sent_bytes }
 }
 
 // The bytes that line 1 holds.
-pub fn Host.held(self) -> Int { @rig.driver.line_totals(1).held }
+pub fn Host.held(self) -> Int { @held_in(1) }
+
+fn Host.held_in(self, line: Int) -> Int {
+  @rig.driver.line_totals(line).held catch _ { panic("a host has two lines") }
+}
 
 pub fn Host.wire_megabits(self) -> Int {
   (@rig.card.sent_bytes - @seen.sent_before) * 8 / (@now() - @seen.start).micros()
@@ -80,24 +83,17 @@ pub fn Host.withdraw(edit self, first: Int, count: Int) {
   @observe()
 }
 
-pub fn Host.poll(edit self, has_interrupted: Bool) {
-  if @rig.poll(has_interrupted) is some(cause) { @causes.push(cause) }
-  @observe()
-}
+pub Host is Polling {
+  fn now(self) -> MonotonicTime { @rig.now() }
+  fn poll_by(self) -> MonotonicTime { min(@rig.poll_by(), @now() + (@timer else 1h)) }
+  fn wait(edit self, longest: Duration) -> Bool { @rig.wait(longest) }
 
-// Waits for an interrupt, the deadline or the timer and polls, unless `end` comes first.
-pub fn Host.step(edit self, end: MonotonicTime = MonotonicTime.distant_future()) {
-  poll_by = min(@rig.driver.deadline(), @now() + (@timer else 1h))
-  has_interrupted = @rig.card.wait(min(poll_by, end) - @now())
-  if has_interrupted or @now() >= poll_by { @poll(has_interrupted) }
-}
-
-pub fn Host.run_until(edit self, end: MonotonicTime) {
-  while @now() < end { @step(end) }
-}
-
-pub fn Host.drain(edit self) {
-  while @rig.driver.totals().waiting > 0 { @step() }
+  fn poll(edit self, has_interrupted: Bool) -> ignorable Cause? {
+    cause = @rig.poll(has_interrupted)
+    if cause is some(found) { @causes.push(found) }
+    @observe()
+    cause
+  }
 }
 
 // Keeps line 1 nearly full, and posts an urgent packet every 50 ms or at the next wake-up.
@@ -123,7 +119,7 @@ fn Host.observe(edit self) {
     }
   }
 
-  held = @rig.driver.line_totals(0).held + @held()
+  held = @held_in(0) + @held_in(1)
   @seen.most_on_card = max(@seen.most_on_card, @rig.driver.totals().waiting - held)
   @seen.highest_limit = max(@seen.highest_limit, @rig.driver.limit())
 }

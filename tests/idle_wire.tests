@@ -4,6 +4,7 @@ import random
 import ../shortq { Buffers, Line, Options }
 import ../simulated { Hardware }
 import ./host { Host }
+import ./polling { Polling, either_host }
 import ./rig { Rig, packet }
 
 test "downloads that are withdrawn or expire leave the queue short" {
@@ -18,8 +19,7 @@ test "downloads that are withdrawn or expire leave the queue short" {
     host.run_until(start + 10ms)
     if longest_wait is none { host.withdraw(first_tag, count: 2000) }
     host.drain()
-    host.run_until(host.now() + 100ms)
-    expect host.rig.driver.limit() <= 20_000
+    expect host.rig.driver.totals().waiting == 0 and host.rig.driver.limit() <= 20_000
   }
 
   expect host.seen.worst_urgent_delay <= 250us and host.causes.is_empty()
@@ -56,17 +56,14 @@ test "no run of cancelled bursts builds up a long queue" (bursts: Bursts, ending
   var host =
     Host(Line { capacity: 1 << 30, longest_wait }, hardware: Hardware { speed: bursts.speed })
 
+  host.rig.host_kind = either_host()
   for _ in 0..50 {
     first_tag = host.is_told.size
     host.post(300)
     host.run_until(host.now() + up_to(edit rng, bursts.longest))
     if ending is not :expiry { host.withdraw(first_tag, count: 300) }
     end = host.now() + up_to(edit rng, bursts.longest_rest)
-    if ending is :withdrawal_and_sleep {
-      while host.rig.card.wait(end - host.now()) {}
-      host.poll(has_interrupted: true)
-    }
-
+    if ending is :withdrawal_and_sleep { host.poll_after(end - host.now()) }
     host.run_until(end)
     expect host.rig.driver.limit() <= short_limit(bursts.speed)
   }
@@ -81,7 +78,7 @@ test "a sender that keeps giving up builds no long queue, and can still fill the
     end = give_up_at + up_to(edit rng, bursts.longest_rest)
     rig.fill()
     while rig.card.wait(end - rig.card.now()) {
-      rig.poll()
+      rig.poll(has_interrupted: true)
       if rig.card.now() < give_up_at { rig.fill() }
     }
 

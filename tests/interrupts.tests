@@ -4,6 +4,7 @@ import ../shortq { Cause, Learning, Options }
 import ../simulated { Hardware }
 import ./host { Host }
 import ./line_rig { LineRig, Post, ended }
+import ./polling { Polling }
 
 test "a host that also polls on a timer recovers from lost interrupts" {
   set_time_limit(120s)
@@ -87,7 +88,7 @@ test "an overdue interrupt fails what the card has, unless the link has changed 
   expect rig.card.notifications == notifications + 1
 
   expect rig.card.wait(1ms)
-  rig.poll()
+  rig.poll(has_interrupted: true)
   expect rig.told()[3..] == ended([5, 4], :sent)
   expect rig.driver.line_totals(0).failed == 1500 and rig.driver.line_totals(1).failed == 1500
 }

@@ -1,6 +1,7 @@
 import ../shortq { Buffers, Learning, Line, Options }
 import ../simulated { Hardware }
 import ./line_rig { LineRig, Post, posts, roomy, smallest }
+import ./polling { HostKind, Polling, either_host }
 import ./rig { Rig, fixed_at, packet, plain }
 
 test "a packet may cross the limit, and none follows it" {
@@ -69,8 +70,9 @@ type Pause = idle | hang | link_flap
 type Traffic = List<(BurstSize, Pause)> where it.size <= 10
 
 // The limit after each burst, when the wire then stands still for `length`.
-fn limits_with_pauses(traffic: Traffic, length: Duration) -> List<Int> {
+fn limits_with_pauses(traffic: Traffic, length: Duration, host_kind: HostKind) -> List<Int> {
   var rig = Rig(Options { hang_timeout: length, learning: Learning { patience: 1ms } }, plain)
+  rig.host_kind = host_kind
   var limits = List<Int>()
   for (size, pause) in traffic {
     _ = rig.flood(size * 12us)
@@ -92,16 +94,17 @@ fn limits_with_pauses(traffic: Traffic, length: Duration) -> List<Int> {
 }
 
 test "what's learned doesn't depend on how long the wire stands still" (traffic: Traffic) {
-  expect limits_with_pauses(traffic, 200us) == limits_with_pauses(traffic, 1h)
+  host_kind = either_host()
+  expect limits_with_pauses(traffic, 200us, host_kind) == limits_with_pauses(traffic, 1h, host_kind)
 }
 
 test "a wire that runs dry later than where the limit refused a packet hasn't starved" {
   var rig = Rig(Options { learning: Learning { min_bytes: 3000 } }, plain)
+  rig.host_kind = either_host()
   _ = rig.send([packet([1250])])
   _ = rig.card.wait(20us)
   expect rig.send(List.filled(3, packet([1250]))) == [:accepted, :accepted, :limit_reached]
-  _ = rig.card.wait(15us)
-  rig.poll()
+  rig.poll_after(15us)
 
   // This arrives in time to follow the packet that the limit had made the last.
   expect rig.send([packet([1250])]) == [:accepted]
@@ -114,7 +117,7 @@ test "a send between a dry wire and its poll doesn't hide the starvation" {
   rig.fill()
   rig.sleep(1ms)
   rig.fill()
-  rig.poll()
+  rig.poll(has_interrupted: true)
   expect rig.driver.limit() == 1876
 }
 
@@ -124,9 +127,10 @@ test "a refusal counts if its sender is back before a later poll finds more fini
     Hardware { ..plain, notify_delay: 100us, interrupt_delay: 0s },
   )
 
+  rig.host_kind = either_host()
   rig.fill()
   rig.step()
-  rig.poll()
+  rig.poll(has_interrupted: false)
   is_in_time = each(true, false)
   if not is_in_time { rig.step() }
 
@@ -138,6 +142,7 @@ test "a refusal counts if its sender is back before a later poll finds more fini
 
 test "polls that find nothing finished aren't slack" {
   var rig = Rig(Options {}, plain)
+  rig.host_kind = either_host()
   _ = rig.flood(10ms)
   rig.drain()
   learned = rig.driver.limit()
@@ -155,8 +160,7 @@ test "a slow host raises the limit, which comes down again when the host speeds 
   var rig = Rig(Options {}, plain)
   for _ in 0..40 {
     rig.fill()
-    rig.sleep(2ms)
-    rig.poll()
+    rig.poll_after(2ms)
   }
 
   expect 250_000 <= rig.driver.limit() <= 320_000
@@ -168,8 +172,7 @@ test "bursts that are each too short to lower the limit do so together" {
   var rig = Rig(Options { learning: Learning { patience: 5ms } }, plain)
   for _ in 0..40 {
     rig.fill()
-    rig.sleep(2ms)
-    rig.poll()
+    rig.poll_after(2ms)
   }
 
   expect rig.driver.limit() >= 250_000
@@ -229,7 +232,7 @@ test "urgent packets pass a megabyte of bulk, and the wire stays busy" {
 
     expect rig.send(batch).all(answer => answer is :accepted)
     wake_at = min(rig.driver.deadline(), start + posted_at.size * 5ms)
-    if rig.card.wait(wake_at - rig.card.now()) { rig.poll() }
+    if rig.card.wait(wake_at - rig.card.now()) { rig.poll(has_interrupted: true) }
     for notice in replace(edit rig.notices, []) {
       expect notice.outcome is :sent
       if notice.tag == 1000 { continue }
@@ -249,7 +252,7 @@ test "a sender that offers only once a millisecond needs a lowest limit to fill 
   start = rig.card.now()
   for tick in 1..=2000 {
     rig.fill()
-    while rig.card.wait(start + tick * 1ms - rig.card.now()) { rig.poll() }
+    rig.run_until(start + tick * 1ms)
     if tick == 1000 { sent_by_1s = rig.card.sent_bytes }
   }
 
@@ -264,13 +267,13 @@ test "a sender that offers only once a millisecond needs a lowest limit to fill 
 test "a held packet's refusal counts in the poll that expires it, unless it was withdrawn first" {
   var rig = LineRig([smallest, Line { ..smallest, longest_wait: 5ms }], Options {})
   rig.send(posts(line: 1, 1, 2))
-  while rig.card.wait(10ms) {}
+  rig.sleep(10ms)
   if each(true, false) {
-    rig.poll()
+    rig.poll(has_interrupted: true)
     expect rig.told() == [(1, :sent), (2, :failed(:expired))] and rig.driver.limit() == 1876
   } else {
     expect rig.withdraw(2, 2) == 1
-    rig.poll()
+    rig.poll(has_interrupted: true)
     expect rig.told() == [(2, :failed(:withdrawn)), (1, :sent)] and rig.driver.limit() == 1
   }
 }
@@ -286,6 +289,7 @@ test "a refusal doesn't count if its packet had no buffer either" {
 
 test "a refusal doesn't outlast a reset" {
   var rig = Rig(Options {}, plain)
+  rig.host_kind = either_host()
   rig.card.inject(:stuck_transmitter)
   expect rig.send([packet([1500]), packet([1500])]) == [:accepted, :limit_reached]
   expect rig.step() == :hang

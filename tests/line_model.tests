@@ -9,6 +9,7 @@ import ../shortq {
 }
 import ../simulated { Fault }
 import ./line_rig { LineRig, Post, ended }
+import ./polling { Polling }
 import ./rig { Rig }
 
 type PieceSize = Int where 0 <= it <= 700

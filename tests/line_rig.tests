@@ -6,9 +6,16 @@ import ../shortq {
   without_waiting,
 }
 import ../simulated { Hardware, SimulatedCard }
+import ./polling { HostKind, Polling }
 import ./rig { capturing, contents, fixed_at, packet, patterned_card }
 
-pub data LineRig { card: SimulatedCard, driver: LineDriver, notices: List<Notice> = [] }
+pub data LineRig {
+  card: SimulatedCard,
+  driver: LineDriver,
+  notices: List<Notice> = [],
+  host_kind: HostKind = :says,
+}
+
 pub data Post { line: Int, tag: u64, fragments: List<Fragment> }
 
 pub const smallest = Line { capacity: 9216 }
@@ -54,31 +61,24 @@ pub fn LineRig.send_at(edit self, now: MonotonicTime, batch: [Post]) -> ignorabl
   answers
 }
 
-pub fn LineRig.poll(edit self, has_interrupted: Bool = true) -> ignorable Cause? {
-  now = @card.now()
-  with Card = edit @card { @driver.poll(now, edit @notices, has_interrupted) }
+pub LineRig is Polling {
+  fn now(self) -> MonotonicTime { @card.now() }
+  fn poll_by(self) -> MonotonicTime { @driver.deadline() }
+  fn wait(edit self, longest: Duration) -> Bool { @card.wait(longest) }
+
+  fn poll(edit self, has_interrupted: Bool) -> ignorable Cause? {
+    now = @card.now()
+    with Card = edit @card {
+      match @host_kind {
+        :says => @driver.poll(now, edit @notices, has_interrupted)
+        :does_not_say => @driver.poll(now, edit @notices)
+      }
+    }
+  }
 }
 
 pub fn LineRig.withdraw(edit self, first: u64, last: u64) -> Int {
   with Card = edit @card { @driver.withdraw(first, last, edit @notices) }
-}
-
-// Waits for an interrupt or the driver's deadline, and polls.
-pub fn LineRig.step(edit self) -> ignorable Cause? {
-  _ = @card.wait(max(@driver.deadline() - @card.now(), 0s))
-  @poll()
-}
-
-// Lets time pass, ignoring any interrupts, and polls.
-pub fn LineRig.poll_after(edit self, length: Duration) -> ignorable Cause? {
-  end = @card.now() + length
-  while @card.wait(end - @card.now()) {}
-  @poll()
-}
-
-// Answers interrupts until the card goes quiet.
-pub fn LineRig.drain(edit self) {
-  while @card.wait(100ms) { @poll() }
 }
 
 // Returns the last totals, and the tag and the outcome of each notice that there has been.

@@ -3,6 +3,7 @@ import tasks
 import ../card { Card }
 import ../shortq { Fragment, Line, LineTotals, Options, Posting, Totals, without_waiting }
 import ./line_rig { LineRig, Post, ended, posts, smallest, wire_of }
+import ./polling { Polling, either_host }
 import ./rig { fixed_at }
 
 test "an urgent packet passes those that are held, and not those that the card has" {
@@ -48,9 +49,9 @@ test "nothing goes in place of a packet that the ring has no room for" {
   ]
 
   rig.send(batch)
-  while rig.card.wait(1ms) {}
+  rig.sleep(1ms)
   expect rig.card.captured == wire_of(batch, [1])
-  rig.poll()
+  rig.poll(has_interrupted: true)
   rig.drain()
   expect rig.card.captured == wire_of(batch, [1, 2, 3])
 }
@@ -72,9 +73,9 @@ test "a packet that waits for a buffer keeps its own fragments, and only holds u
     }))
   }
 
-  while rig.card.wait(1ms) {}
+  rig.sleep(1ms)
   expect rig.card.captured == wire_of(batch, [1, 2, 5])
-  rig.poll()
+  rig.poll(has_interrupted: true)
   rig.drain()
   expect rig.card.captured == wire_of(batch, [1, 2, 5, 3, 4])
 }
@@ -88,9 +89,10 @@ test "each of eight lines waits for those above it" {
 
 test "a batch or a poll only notifies the card if it hands something over" {
   var rig = LineRig()
+  rig.host_kind = either_host()
   rig.send(posts(line: 1, 1, 2))
   rig.send(posts(line: 1, 3, 4))
-  rig.poll()
+  rig.poll(has_interrupted: false)
   expect rig.card.notifications == 1
   rig.step()
   expect rig.card.notifications == 2

@@ -1,5 +1,6 @@
 import ../shortq { Learning, Options }
 import ../simulated { Hardware }
+import ./polling { Polling, either_host }
 import ./rig { Rig, packet, plain, unlimited }
 
 test "a change of speed fails what hadn't left, and sending goes on" {
@@ -39,6 +40,7 @@ test "the limit keeps its bounds at a new speed" {
 
 test "a hang doesn't cost what has been learned" {
   var rig = Rig(Options {}, plain)
+  rig.host_kind = either_host()
   _ = rig.flood(10ms)
   learned = rig.driver.limit()
   rig.card.inject(:stuck_transmitter)
@@ -48,6 +50,7 @@ test "a hang doesn't cost what has been learned" {
 
 test "nothing is accepted while the link is down, and its return needs no interrupt" {
   var rig = Rig(unlimited, Hardware { ..plain, speed: none })
+  rig.host_kind = either_host()
   expect rig.send([packet([60])]) == [:link_down]
   expect rig.step() is none
 

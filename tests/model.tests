@@ -5,6 +5,7 @@ import random
 import ../card { Card }
 import ../shortq { Admission, Cause, Fragment, Learning, Notice, Options, Outcome, Totals }
 import ../simulated { Fault }
+import ./polling { Polling }
 import ./rig { Rig, buffers, contents, packet }
 
 type PieceSize = Int where 0 <= it <= 700

@@ -2,10 +2,12 @@ import ../card { Card }
 import ../shortq { Cause, Learning, Notice, Options, Outcome, Totals }
 import ../simulated { Fault, Hardware }
 import ./line_rig { LineRig, Post }
+import ./polling { Polling, either_host }
 import ./rig { Rig, contents, packet, plain, unlimited }
 
 test "a hang fails what's waiting at the deadline, and then sending goes on" {
   var rig = Rig()
+  rig.host_kind = either_host()
   start = rig.card.now()
   rig.card.inject(each(Fault.stuck_transmitter, Fault.lost_notifications))
   scattered = packet(List.filled(10, 10))
@@ -22,6 +24,7 @@ test "a hang fails what's waiting at the deadline, and then sending goes on" {
 
 test "packets that left before a hang aren't reported as failed" {
   var rig = Rig()
+  rig.host_kind = either_host()
   _ = rig.send(List.filled(3, packet([1250])))
   _ = rig.card.wait(25us)
   rig.card.inject(:stuck_transmitter)
@@ -32,26 +35,29 @@ test "packets that left before a hang aren't reported as failed" {
 
 test "a steady sender can't hide a hang" {
   var rig = Rig()
+  rig.host_kind = either_host()
   rig.card.inject(:stuck_transmitter)
   for _ in 0..10 {
-    expect rig.poll() is none
+    expect rig.poll(has_interrupted: false) is none
     _ = rig.send([packet([60])])
     _ = rig.card.wait(101ms)
   }
 
-  expect rig.poll() == :hang
+  expect rig.poll(has_interrupted: false) == :hang
 }
 
 test "a long silence isn't a hang, and doesn't shorten the next packet's time" {
   var rig = Rig()
+  rig.host_kind = either_host()
   expect rig.step() is none
   _ = rig.card.wait(1h)
   _ = rig.send([packet([1500])])
-  expect rig.poll() is none
+  expect rig.poll(has_interrupted: false) is none
 }
 
 test "a lost interrupt only delays a notice until the deadline" {
   var rig = Rig()
+  rig.host_kind = either_host()
   rig.card.inject(:lost_interrupts)
   _ = rig.send([packet([60])])
   expect rig.step() == :missed_interrupt
@@ -73,14 +79,9 @@ test "an interrupt is due by the deadline of the first poll that beat it, even o
   rig.sleep(1us)
 
   // A host that doesn't say is taken to have had an interrupt.
-  now = rig.card.now()
-  with Card = edit rig.card {
-    if each(true, false) {
-      expect rig.driver.poll(now, edit rig.notices, has_interrupted: false) == :missed_interrupt
-    } else {
-      expect rig.driver.poll(now, edit rig.notices) is none
-    }
-  }
+  rig.host_kind = either_host()
+  expect rig.poll(has_interrupted: false)
+    == if rig.host_kind is :says { Cause.missed_interrupt } else { none }
 
   expect rig.outcomes() == [:sent, :sent]
 }
@@ -89,20 +90,22 @@ test "a host that's late costs a working card no packets" {
   var rig = Rig(Options { ..unlimited, hang_timeout: 1ms }, plain)
   _ = rig.send(List.filled(300, packet([1250])))
   (delay, is_all_sent) = each((2ms, false), (4ms, true))
-  rig.sleep(delay)
-  expect rig.poll() == if is_all_sent { Cause.missed_interrupt } else { none }
+  expect rig.poll_after(delay) == if is_all_sent { Cause.missed_interrupt } else { none }
   rig.drain()
   expect rig.outcomes() == List.filled(300, Outcome.sent)
 }
 
+// A host that said that no interrupts come would have this card reset for them.
 test "a host that only polls at the deadline still learns to fill the wire" {
   var rig = Rig(Options { hang_timeout: 1ms }, Hardware { ..plain, interrupt_delay: 1h })
+  rig.host_kind = :does_not_say
   _ = rig.flood(30ms)
   expect rig.flood(30ms) >= 995
 }
 
 test "a card that stops interrupting is back at full speed after one deadline" {
   var rig = Rig(Options {}, plain)
+  rig.host_kind = either_host()
   _ = rig.flood(10ms)
   rig.card.inject(:lost_interrupts)
   _ = rig.flood(1s)
@@ -117,6 +120,7 @@ type Mishaps = List<(Mishap, u8)> where it.size <= 6
 
 test "whatever has gone wrong, the wire gets busy again, behind a short queue" (mishaps: Mishaps) {
   var rig = Rig(Options { hang_timeout: 1ms, learning: Learning { patience: 1ms } }, plain)
+  rig.host_kind = either_host()
   var speed = 1000
   for (mishap, micros) in mishaps {
     match mishap {
@@ -139,11 +143,12 @@ test "whatever has gone wrong, the wire gets busy again, behind a short queue" (
 
 test "a count that's ahead of the driver's, or has gone backward, resets the card" {
   var rig = Rig()
+  rig.host_kind = either_host()
   _ = rig.send([packet([60])])
   rig.drain()
   _ = rig.send([packet([60])])
   rig.card.inject(:wrong_count(each(0, 3, 0xffff)))
-  expect rig.poll() == :bad_count
+  expect rig.poll(has_interrupted: false) == :bad_count
   _ = rig.send([packet([60])])
   rig.drain()
   expect rig.outcomes() == [:sent, :failed(:bad_count), :sent]
@@ -154,7 +159,7 @@ test "a count in the middle of a chain doesn't free its packet" {
   _ = rig.send([packet([10, 10]), packet([10, 10])])
   _ = rig.card.wait(1ms)
   rig.card.inject(:wrong_count(3))
-  expect rig.poll() is none
+  expect rig.poll(has_interrupted: true) is none
   expect rig.outcomes() == [:sent]
 }
 
@@ -179,6 +184,7 @@ test "a hang timeout may be as good as forever" {
 
 test "a batch whose time is older than the card's allowance gets a healthy card reset" {
   var rig = LineRig(options: Options { hang_timeout: 10ms })
+  rig.host_kind = either_host()
   _ = rig.card.wait(1s)
   (age, is_hung) = each((10_073us, false), (10_074us, true))
   rig.send_at(rig.card.now() - age, [Post(line: 1, tag: 1)])

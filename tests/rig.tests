@@ -5,8 +5,15 @@ import ../shortq {
   Admission, Buffers, Cause, Driver, Fragment, Learning, Notice, Options, Outcome, without_waiting,
 }
 import ../simulated { Hardware, SimulatedCard }
+import ./polling { HostKind, Polling }
 
-pub data Rig { card: SimulatedCard, driver: Driver, notices: List<Notice> = [], next_tag: u64 = 0 }
+pub data Rig {
+  card: SimulatedCard,
+  driver: Driver,
+  notices: List<Notice> = [],
+  next_tag: u64 = 0,
+  host_kind: HostKind = :says,
+}
 
 // Packets come from the start of memory, and the driver's buffers follow them.
 const packet_memory = 1 << 15
@@ -65,29 +72,23 @@ pub fn Rig.send(edit self, packets: [List<Fragment>]) -> List<Admission> {
   answers
 }
 
-pub fn Rig.poll(edit self, has_interrupted: Bool = true) -> ignorable Cause? {
-  now = @card.now()
-  with Card = edit @card { @driver.poll(now, edit @notices, has_interrupted) }
-}
+pub Rig is Polling {
+  fn now(self) -> MonotonicTime { @card.now() }
+  fn poll_by(self) -> MonotonicTime { @driver.deadline }
+  fn wait(edit self, longest: Duration) -> Bool { @card.wait(longest) }
 
-// Waits for an interrupt or the driver's deadline, and polls.
-pub fn Rig.step(edit self) -> ignorable Cause? {
-  _ = @card.wait(max(@driver.deadline - @card.now(), 0s))
-  @poll()
-}
-
-// Lets time pass, and ignores any interrupts.
-pub fn Rig.sleep(edit self, length: Duration) {
-  end = @card.now() + length
-  while @card.wait(end - @card.now()) {}
+  fn poll(edit self, has_interrupted: Bool) -> ignorable Cause? {
+    now = @card.now()
+    with Card = edit @card {
+      match @host_kind {
+        :says => @driver.poll(now, edit @notices, has_interrupted)
+        :does_not_say => @driver.poll(now, edit @notices)
+      }
+    }
+  }
 }
 
 pub fn Rig.outcomes(self) -> List<Outcome> { @notices.map(notice => notice.outcome) }
-
-// Answers interrupts until the card goes quiet.
-pub fn Rig.drain(edit self) {
-  while @card.wait(100ms) { @poll() }
-}
 
 // Offers packets of one size until one is refused.
 pub fn Rig.fill(edit self, size: Int = 1500) {

@@ -1,4 +1,5 @@
 import ../shortq { Fragment, Notice, Options, Totals }
+import ./polling { Polling, either_host }
 import ./rig { Rig, contents, packet, unlimited }
 
 test "packets reach the wire whole, and their senders are told in order" {
@@ -15,12 +16,11 @@ test "packets reach the wire whole, and their senders are told in order" {
 
 test "no notice comes before the packet has left" {
   var rig = Rig()
+  rig.host_kind = either_host()
   _ = rig.send([packet([1250])])
-  _ = rig.card.wait(11us)
-  rig.poll()
+  rig.poll_after(11us)
   expect rig.notices.is_empty()
-  _ = rig.card.wait(1us)
-  rig.poll()
+  rig.poll_after(1us)
   expect rig.notices.size == 1
 }
 
@@ -63,7 +63,7 @@ test "the card's 16-bit counts wrap around, with the largest ring full" {
   for _ in 0..3 {
     expect rig.send(batch).count(answer => answer is :accepted) == 4096
     while rig.card.wait(1ms) {}  // One poll then sees the whole ring finish.
-    rig.poll()
+    rig.poll(has_interrupted: true)
     expect rig.driver.totals().waiting == 0
   }
 

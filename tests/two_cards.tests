@@ -3,6 +3,7 @@
 import ../card { Card }
 import ../shortq { Admission, Fragment, Learning, Notice, Options, without_waiting }
 import ./line_rig { LineRig, Post, ended, posts, wire_of }
+import ./polling { Polling, either_host }
 import ./rig { Rig, contents, packet }
 
 type Side = outer | inner
@@ -90,7 +91,9 @@ type Pieces = List<PieceSize> where it.size <= 12
 
 test "each card and its driver do just what they would alone" (rounds: List<List<(Side, Pieces)>>) {
   options = Options { ring_size: 16, learning: Learning { min_bytes: 5000 } }
-  var nested = [Rig(options), Rig(options)], alone = [Rig(options), Rig(options)]
+  host_kind = either_host()
+  var nested = [Rig { ..Rig(options), host_kind }, Rig { ..Rig(options), host_kind }]
+  var alone = [Rig { ..Rig(options), host_kind }, Rig { ..Rig(options), host_kind }]
   for round in rounds {
     var offers = List<Offer>()
     for at, (side, pieces) in round {

@@ -1,6 +1,7 @@
 import ../shortq { Line, LineTotals, Notice, Options, Outcome, Posting, Totals }
 import ../simulated { Hardware }
 import ./line_rig { LineRig, Post, ended, posts, roomy, smallest, wire_of }
+import ./polling { Polling, either_host }
 import ./rig { fixed_at }
 
 const brief = Line { ..smallest, longest_wait: 5ms }
@@ -77,6 +78,7 @@ test "every tag can be withdrawn with the link down, and a stop then owes nothin
 
 test "a withdrawal takes an overdue packet, expires none, and keeps ages and the deadline" {
   var rig = LineRig([brief, smallest])
+  rig.host_kind = either_host()
   rig.card.inject(:stuck_transmitter)
   deadline = rig.card.now() + 1_000_074us
   rig.send(posts(line: 0, 1, 4))
@@ -87,7 +89,7 @@ test "a withdrawal takes an overdue packet, expires none, and keeps ages and the
 
   expect rig.withdraw(3, 3) == 1
   expect rig.told() == [(3, withdrawn)] and rig.driver.deadline() == deadline
-  rig.poll()
+  rig.poll(has_interrupted: false)
   expect rig.told()[1..] == [(4, expired)]
   rig.poll_after(1999us)
   expect rig.notices.size == 2
@@ -97,13 +99,14 @@ test "a withdrawal takes an overdue packet, expires none, and keeps ages and the
 
 test "packets that the card has aren't withdrawn, whether or not they've left" {
   var rig = LineRig()
+  rig.host_kind = either_host()
   batch = posts(line: 1, 1, 4)
   rig.send(batch)
-  _ = rig.card.wait(each(0s, 1ms))
+  has_interrupted = rig.card.wait(each(0s, 1ms))
   expect rig.withdraw(1, 3) == 1
   expect rig.told() == [(3, withdrawn)]
 
-  rig.poll()
+  rig.poll(has_interrupted)
   rig.drain()
   expect rig.card.captured == wire_of(batch, [1, 2, 4])
   expect rig.told()[1..] == ended([1, 2, 4], :sent)
@@ -111,12 +114,13 @@ test "packets that the card has aren't withdrawn, whether or not they've left" {
 
 test "a withdrawal past the deadline leaves a hung card to the next poll" {
   var rig = LineRig()
+  rig.host_kind = either_host()
   rig.card.inject(:stuck_transmitter)
   rig.send(posts(line: 1, 1, 3))
   _ = rig.card.wait(2s)
   expect rig.withdraw(1, 3) == 1
   expect rig.told() == [(3, withdrawn)]
-  expect rig.poll() == :hang
+  expect rig.poll(has_interrupted: false) == :hang
   expect rig.told()[1..] == ended([1, 2], :failed(:hang))
 }
 
@@ -128,12 +132,12 @@ test "withdrawing a packet that waits for the ring or a buffer lets those behind
   batch = [1, 2, 3].map(tag => Post(line: 0, tag, pieces)) + [Post(1, tag: 4), Post(0, tag: 5)]
   rig.send(batch)
   deadline = rig.driver.deadline()
-  while rig.card.wait(1ms) {}
+  rig.sleep(1ms)
   expect rig.card.captured == wire_of(batch, [1, 2])
 
   expect rig.withdraw(3, 3) == 1
   expect rig.card.notifications == 2 and rig.driver.deadline() == deadline
-  while rig.card.wait(1ms) {}
+  rig.sleep(1ms)
   expect rig.card.captured == wire_of(batch, [1, 2, 5, 4])
   expect rig.told() == [(3, withdrawn)]
 }
@@ -149,8 +153,9 @@ test "no packet in the range slips out when the one that held it up is withdrawn
 
 test "a withdrawal can send an overdue packet that a poll would have expired" {
   var rig = LineRig([smallest, brief], fixed_at(100_000))
+  rig.host_kind = either_host()
   rig.send([1, 2, 3].map(tag => Post(line: 1, tag, List.filled(9, 100))) + [Post(line: 1, tag: 4)])
-  while rig.card.wait(500ms) {}
+  rig.sleep(500ms)
   if each(true, false) {
     expect rig.withdraw(3, 3) == 1
     expect rig.told() == [(3, withdrawn)]
