@@ -1,11 +1,6 @@
-import ../shortq { Line, LineTotals, Outcome }
-import ../simulated { Hardware }
-import ./line_rig { LineRig, Post, ended, posts, roomy, smallest, wire_of }
+import ../shortq { Line, LineTotals }
+import ./line_rig { LineRig, Post, brief, ended, expired, posts, smallest, unplugged, wire_of }
 import ./polling { Polling, either_host }
-
-const brief = Line { ..smallest, longest_wait: 5ms }
-const unplugged = Hardware { ..roomy, speed: none }
-const expired = Outcome.failed(:expired)
 
 test "a held packet expires at its longest wait, and the card's packets and deadline stay" {
   var rig = LineRig([brief, smallest])

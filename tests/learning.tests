@@ -1,6 +1,6 @@
 import ../shortq { Buffers, Learning, Line, Options }
 import ../simulated { Hardware }
-import ./line_rig { LineRig, Post, posts, roomy, smallest }
+import ./line_rig { LineRig, Post, brief, expired, posts, roomy, smallest }
 import ./polling { HostKind, Polling, either_host }
 import ./rig { Rig, fixed_at, packet, plain }
 
@@ -265,12 +265,12 @@ test "a sender that offers only once a millisecond needs a lowest limit to fill 
 }
 
 test "a held packet's refusal counts in the poll that expires it, unless it was withdrawn first" {
-  var rig = LineRig([smallest, Line { ..smallest, longest_wait: 5ms }], Options {})
+  var rig = LineRig([smallest, brief], Options {})
   rig.send(posts(line: 1, 1, 2))
   rig.sleep(10ms)
   if each(true, false) {
     rig.poll(has_interrupted: true)
-    expect rig.told() == [(1, :sent), (2, :failed(:expired))] and rig.driver.limit() == 1876
+    expect rig.told() == [(1, :sent), (2, expired)] and rig.driver.limit() == 1876
   } else {
     expect rig.withdraw(2, 2) == 1
     rig.poll(has_interrupted: true)

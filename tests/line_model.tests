@@ -2,7 +2,7 @@
 // offers to a card of its own. model.tests checks those offers in their turn.
 
 import random
-import ../card { Card, Speed }
+import ../card { Card }
 import ../shortq {
   Cause, Fragment, Learning, Line, LineTotals, Notice, Options, Posting, Totals, forget_refusal,
   without_waiting,
@@ -10,12 +10,9 @@ import ../shortq {
 import ../simulated { Fault }
 import ./line_rig { LineRig, Post, ended }
 import ./polling { Polling }
-import ./rig { Rig }
+import ./rig { Link, PieceSize, Pieces, Rig }
 
-type PieceSize = Int where 0 <= it <= 700
-type Pieces = List<PieceSize> where it.size <= 12
 type LineNumber = Int where 0 <= it <= 2
-type Link = down | slow | fast
 
 // A batch's time is this many microseconds behind the clock.
 type Lag = u8
@@ -170,14 +167,8 @@ fn Model.perform(edit self, edit rig: LineRig, step: Step) {
       expect rig.poll(has_interrupted) == @poll(has_interrupted)
     }
     :change_link(link) => {
-      speed: Speed? = match link {
-        :down => none
-        :slow => 100
-        :fast => 10_000
-      }
-
-      rig.card.change_link(speed)
-      @rig.card.change_link(speed)
+      rig.card.change_link(link.speed)
+      @rig.card.change_link(link.speed)
     }
     :break_card(fault) => {
       // A wrong count that's believable would have either driver write over what the card has.

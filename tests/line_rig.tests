@@ -19,7 +19,10 @@ pub data LineRig {
 pub data Post { line: Int, tag: u64, fragments: List<Fragment> }
 
 pub const smallest = Line { capacity: 9216 }
+pub const brief = Line { ..smallest, longest_wait: 5ms }
 pub const roomy = Hardware { ..capturing, memory_size: 1 << 17 }
+pub const unplugged = Hardware { ..roomy, speed: none }
+pub const expired = Outcome.failed(:expired)
 
 // The buffers start at 65,536, so two of them end at 83,967.
 pub fn LineRig.new(

@@ -6,11 +6,7 @@ import ../card { Card }
 import ../shortq { Admission, Cause, Fragment, Learning, Notice, Options, Outcome, Totals }
 import ../simulated { Fault }
 import ./polling { Polling }
-import ./rig { Rig, buffers, contents, packet }
-
-type PieceSize = Int where 0 <= it <= 700
-type Pieces = List<PieceSize> where it.size <= 12
-type Link = down | slow | fast
+import ./rig { Link, PieceSize, Pieces, Rig, buffers, contents, packet }
 
 type Step =
   | send(List<Pieces>)
@@ -224,14 +220,9 @@ fn Model.perform(edit self, edit rig: Rig, step: Step) {
       @poll(edit rig, has_interrupted)
     }
     :change_link(link) => {
-      @true_speed = match link {
-        :down => none
-        :slow => 100
-        :fast => 10_000
-      }
-
+      @true_speed = link.speed
       @has_link_changed = true
-      rig.card.change_link(@true_speed.map(speed => speed))
+      rig.card.change_link(link.speed)
     }
     :break_card(fault) => if @fault is none {
       // No driver could see through a wrong count that's believable, so this one is just too high.

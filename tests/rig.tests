@@ -1,6 +1,6 @@
 // A driver and its simulated card, with the notices that it has given so far.
 
-import ../card { Card }
+import ../card { Card, Speed }
 import ../shortq {
   Admission, Buffers, Cause, Driver, Fragment, Learning, Notice, Options, Outcome, without_waiting,
 }
@@ -124,6 +124,16 @@ pub fn Rig.burst(edit self, count: Int) -> ignorable Duration {
   }
 
   @card.now() - start
+}
+
+// What the tests with generated steps draw from.
+pub type PieceSize = Int where 0 <= it <= 700
+pub type Pieces = List<PieceSize> where it.size <= 12
+
+pub table Link | speed: Speed? {
+  down         | none
+  slow         | 100
+  fast         | 10_000
 }
 
 // A packet whose fragments have these sizes, with gaps between them.

@@ -4,7 +4,7 @@ import ../card { Card }
 import ../shortq { Admission, Fragment, Learning, Notice, Options, without_waiting }
 import ./line_rig { LineRig, Post, ended, posts, wire_of }
 import ./polling { Polling, either_host }
-import ./rig { Rig, contents, packet }
+import ./rig { Pieces, Rig, contents, packet }
 
 type Side = outer | inner
 data Offer { side: Side, tag: u64, fragments: List<Fragment> }
@@ -85,9 +85,6 @@ test "a failure that ends both batches leaves each one announced" {
   expect a.card.captured == [contents(packet([100]))]
   expect b.card.captured == [contents(packet([200]))]
 }
-
-type PieceSize = Int where 0 <= it <= 700
-type Pieces = List<PieceSize> where it.size <= 12
 
 test "each card and its driver do just what they would alone" (rounds: List<List<(Side, Pieces)>>) {
   options = Options { ring_size: 16, learning: Learning { min_bytes: 5000 } }

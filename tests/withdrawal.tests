@@ -1,13 +1,9 @@
 import ../shortq { Line, LineTotals, Notice, Options, Outcome, Posting, Totals }
-import ../simulated { Hardware }
-import ./line_rig { LineRig, Post, ended, posts, roomy, smallest, wire_of }
+import ./line_rig { LineRig, Post, brief, ended, expired, posts, smallest, unplugged, wire_of }
 import ./polling { Polling, either_host }
 import ./rig { fixed_at }
 
-const brief = Line { ..smallest, longest_wait: 5ms }
-const unplugged = Hardware { ..roomy, speed: none }
 const withdrawn = Outcome.failed(:withdrawn)
-const expired = Outcome.failed(:expired)
 
 test "withdrawn packets get their notices at once, count as failed and are never sent" {
   var rig = LineRig()
