@@ -1,10 +1,68 @@
-// A host's other polls mustn't hide lost interrupts, or be taken for them.
+// Lost interrupts get the card reset. A host's other polls mustn't hide them, or be taken for them.
 
-import ../shortq { Cause, Learning, Options }
+import ../shortq { Cause, Learning, Options, Outcome }
 import ../simulated { Hardware }
 import ./host { Host }
 import ./line_rig { LineRig, Post, ended }
-import ./polling { Polling }
+import ./polling { Polling, either_host }
+import ./rig { Rig, packet, plain, unlimited }
+
+test "a lost interrupt only delays a notice until the deadline" {
+  var rig = Rig()
+  rig.host_kind = either_host()
+  rig.card.inject(:lost_interrupts)
+  _ = rig.send([packet([60])])
+  expect rig.step() == :missed_interrupt
+  expect rig.outcomes() == [:sent]
+}
+
+test "an interrupt is due by the deadline of the first poll that beat it, even on an idle card" {
+  var rig = Rig()
+  rig.card.inject(:lost_interrupts)
+  due = rig.card.now() + 1ms + 1_000_074us
+  for _ in 0..2 {
+    _ = rig.send([packet([60])])
+    rig.sleep(1ms)
+    expect rig.poll(has_interrupted: false) is none
+  }
+
+  rig.sleep(due - 1us - rig.card.now())
+  expect rig.poll(has_interrupted: false) is none
+  rig.sleep(1us)
+
+  // A host that doesn't say is taken to have had an interrupt.
+  rig.host_kind = either_host()
+  expect rig.poll(has_interrupted: false)
+    == if rig.host_kind is :says { Cause.missed_interrupt } else { none }
+
+  expect rig.outcomes() == [:sent, :sent]
+}
+
+test "a host that's late costs a working card no packets" {
+  var rig = Rig(Options { ..unlimited, hang_timeout: 1ms }, plain)
+  _ = rig.send(List.filled(300, packet([1250])))
+  (delay, is_all_sent) = each((2ms, false), (4ms, true))
+  expect rig.poll_after(delay) == if is_all_sent { Cause.missed_interrupt } else { none }
+  rig.drain()
+  expect rig.outcomes() == List.filled(300, Outcome.sent)
+}
+
+// A host that said that no interrupts come would have this card reset for them.
+test "a host that only polls at the deadline still learns to fill the wire" {
+  var rig = Rig(Options { hang_timeout: 1ms }, Hardware { ..plain, interrupt_delay: 1h })
+  rig.host_kind = :does_not_say
+  _ = rig.flood(30ms)
+  expect rig.flood(30ms) >= 995
+}
+
+test "a card that stops interrupting is back at full speed after one deadline" {
+  var rig = Rig(Options {}, plain)
+  rig.host_kind = either_host()
+  _ = rig.flood(10ms)
+  rig.card.inject(:lost_interrupts)
+  _ = rig.flood(1s)
+  expect rig.flood(10ms) >= 995
+}
 
 test "a host that also polls on a timer recovers from lost interrupts" {
   set_time_limit(120s)
