@@ -2,13 +2,9 @@
 // through the line would take seconds.
 
 import random
-import shortq { Buffers, Fragment, Line, LineDriver, Notice, without_waiting }
-import shortq/card { Card }
-import shortq/simulated { Hardware, SimulatedCard }
+import shortq { Line }
+import ./rig { Backlog, million, notice }
 
-const backlog = 1_000_000
-const packet = [Fragment { address: 0, size: 1 }]
-const buffers = Buffers { address: 65_536, count: 16 }
 const lines = [Line { capacity: 9216 }, Line { capacity: 3_000_000, longest_wait: 1s }]
 
 fn main() {
@@ -17,61 +13,40 @@ fn main() {
 }
 
 fn hold_one_old_batch() {
-  var card = SimulatedCard(Hardware { speed: none }), notices = List<Notice>()
-  start = card.now()
-  with Card = edit card {
-    var driver = LineDriver(start, buffers, lines)
-    without_waiting(no_wait => {
-      driver.send(start + 10s, no_wait, post => {
-        for tag in 0..backlog { _ = post(1, u64(tag), packet) }
-      })
+  var backlog = Backlog(lines)
+  start = backlog.card.now()
+  backlog.post(start + 10s, line: 1, first: 0, count: million)
+  backlog.post(start + 8s, line: 1, first: million, count: 1)
 
-      driver.send(start + 8s, no_wait, post => _ = post(1, backlog, packet))
-    })
-
-    time_polls(edit driver, start + 10s, edit notices)
-    driver.poll(start + 11s - 1us, edit notices, has_interrupted: false)
-    if not notices.is_empty() { panic("nothing should expire before the oldest packet does") }
-    driver.poll(start + 11s, edit notices, has_interrupted: false)
-  }
-
-  expected = List.filled_by(backlog + 1, tag => Notice {
-    tag: u64(tag),
-    size: 1,
-    outcome: :failed(:expired),
-  })
-
-  if notices != expected { panic("every packet should expire, in order") }
+  time_polls(edit backlog, start + 10s)
+  backlog.poll(start + 11s - 1us)
+  if not backlog.notices.is_empty() { panic("nothing should expire before the oldest packet does") }
+  backlog.poll(start + 11s)
+  expected = List.filled_by(million + 1, tag => notice(tag, :failed(:expired)))
+  if backlog.notices != expected { panic("every packet should expire, in order") }
 }
 
 // Each batch's time is drawn from within `spread`, and the polls come as those times fall due.
 fn hold_drawn_batches(seed: u32, spread: Duration) {
-  var card = SimulatedCard(Hardware { speed: none }), notices = List<Notice>()
-  var rng = random.new(seed)
-  start = card.now()
-  with Card = edit card {
-    var driver = LineDriver(start, buffers, lines)
-    for _ in 0..1000 {
-      time = start + rng.below(spread.micros()) * 1us
-      without_waiting(no_wait => driver.send(time, no_wait, post => {
-        for _ in 0..backlog / 1000 { _ = post(1, 0, packet) }
-      }))
-    }
-
-    for quarter in 0..=4 {
-      // The first poll may have many packets to expire, and the others have none.
-      now = start + 1s + spread * quarter / 4
-      driver.poll(now, edit notices, has_interrupted: false)
-      time_polls(edit driver, now, edit notices)
-    }
+  var backlog = Backlog(lines), rng = random.new(seed)
+  start = backlog.card.now()
+  for first in 0..million by 1000 {
+    backlog.post(start + rng.below(spread.micros()) * 1us, line: 1, first, count: 1000)
   }
 
-  if notices.size != backlog { panic("every packet should expire in the end") }
+  for quarter in 0..=4 {
+    // The first poll may have many packets to expire, and the others have none.
+    now = start + 1s + spread * quarter / 4
+    backlog.poll(now)
+    time_polls(edit backlog, now)
+  }
+
+  if backlog.notices.size != million { panic("every packet should expire in the end") }
 }
 
-fn time_polls(edit driver: LineDriver, now: MonotonicTime, edit notices: List<Notice>) {
+fn time_polls(edit backlog: Backlog, now: MonotonicTime) {
   began = Clock.monotonic()
-  for _ in 0..100 { driver.poll(now, edit notices, has_interrupted: false) }
+  for _ in 0..100 { backlog.poll(now) }
   took = Clock.monotonic() - began
   if took >= 100ms {
     panic("a hundred polls took {took}, and should take less than 0.1 s")
