@@ -20,22 +20,13 @@
 
 ## Other rules
 - Empty fragments are skipped, whatever their addresses, and don't count toward the 8 pieces.
-- A packet's size is checked first, and its addresses next. Then a direct offer is refused for the first of these that applies: the link is down, the limit is reached, the ring is full, no buffer is free.
+- A post's line is checked first, then a packet's size, and then its addresses. Only after those can it be refused. A negative line is `no_such_line` too.
+- A direct offer is refused for the first of these that applies: the link is down, the limit is reached, the ring is full, no buffer is free.
 - One packet may cross the limit. It's handed over while the card has fewer bytes than the limit, whatever its size, or one that's larger than the limit could never go.
-- A packet that's bad or refused isn't counted in any total, and gets no notice.
-- A batch is announced even if its closure fails, and a batch, a poll or a withdrawal that hands nothing over costs no notification.
-- The card has hung if it holds packets and finishes none for the hang timeout (1 s by default) plus the time that the largest packet takes on the wire.
-- A host that sleeps past the deadline looks like a card that has stopped interrupting. If everything has been sent by then, the card is reset, which costs no packet.
-- An overdue interrupt comes after an impossible count and a change of link as a reset's cause, and before a hang. That poll teaches the limit nothing, and it resets even a card that's idle by then.
-- A reset fails the packets that the card had and hadn't sent, and the driver doesn't resend them. That lets a sender put urgent packets first again. Held packets keep their places and their ages.
-- A reset keeps the learned limit unless it finds the link at another speed, or down.
-- After an impossible count, every packet of the card's that has had no notice fails, even one that may have left.
-- The limit rises only after a refusal, so a sender that stops at `limit()` by itself never raises it.
-- A packet that meets both the limit and a full ring, or no free buffer, is answered `limit_reached`, but that refusal can't raise the limit.
-- Only time between two polls with the wire busy throughout counts toward slack's 100 ms. An idle spell or a reset stops that clock without starting it over, so short bursts add up.
-- A post's line is checked first, then its size and its addresses, and then the line's room. A negative line is `no_such_line` too.
-- Only held bytes count against a line's capacity. A post that fails or is refused feeds nothing, and teaches the limit nothing.
-- A held packet's refusal stops counting once a withdrawal or an expiry leaves nothing held, even if the wire had run dry before a withdrawal and no poll had seen that.
-- If batches' times are out of order, a packet can be held past its longest wait behind one with a later time, and may then be handed to the card straight after it.
-- The deadline doesn't come early for an expiry. So a packet can be held past its longest wait until the next poll, and a post or a withdrawal meanwhile may hand it to the card.
-- In a poll or a stop, the card's packets get their notices first, and then the held packets that fail, by line and oldest first.
+- A packet that's refused isn't counted in any total, and gets no notice.
+- A batch is announced even if its closure fails.
+- A poll that finds an interrupt overdue teaches the limit nothing, and resets even a card that's idle by then.
+- An idle spell or a reset stops slack's clock of 100 ms without starting it over, so short bursts add up.
+- A withdrawal that leaves nothing held ends a refusal even if the wire had already run dry. An expiry doesn't, since its poll has learned from the wire first.
+- If batches' times are out of order, a packet that's held past its longest wait behind one with a later time may be handed to the card straight after it.
+- In a poll or a stop, the card's packets get their notices first. Held packets that fail, there or in a withdrawal, get theirs by line and oldest first.

@@ -1,8 +1,14 @@
 # shortq
 
-A transmit driver for an invented network card. A packet in the card's ring can't be overtaken, so the driver learns how few bytes keep the wire busy, and gives the card no more. The rest wait in lines, where urgent ones can still go first.
+This package is a transmit driver for an invented network card. A packet in the card's ring can't be overtaken, so a full ring delays everything urgent. The driver learns how few bytes keep the wire busy, which is its *limit*, and gives the card no more. The other packets wait in lines, where urgent ones can still go first.
+
+It's proved that the card never sees part of a packet, that every accepted packet gets exactly one notice, that no packet is added once the limit is reached, and that none waits for a notification that never comes. That the learned limit keeps the wire busy and the queue short is only tested, on a simulated card. [What's proved](#whats-proved) has the details.
+
+## A first program
+The program that uses the driver is its *host*. This host posts 999 bulk packets and then an urgent one, on the simulated card. Save it as src/main.stet in a project of your own, and run these there:
 
     stet add PATH/TO/shortq local/shortq
+    stet run src/main.stet
 
 ```stet
 import local/shortq { Buffers, Fragment, Line, LineDriver, Notice, without_waiting }
@@ -45,82 +51,70 @@ fn main() {
 }
 ```
 
-A host chooses at the start between a `LineDriver`, which holds what the card can't take yet, and a `Driver`, which takes direct offers and leaves a refused packet with its sender.
+It prints `1000 sent, starting with [0, 999, 1]`. The urgent packet has passed all but the one that the card already had.
 
-## Direct offers
-| Call | What it does |
-|-|-|
-| `Driver(now, buffers, options)` | Resets the card. `Options` sets the ring's size, the time that counts as a hang, and the limit's bounds and patience. |
-| `without_waiting(work)` | Gives `work` the `NoWait` that `send` needs. The compiler refuses any wait inside it, since that would hold up a batch's notification. One can serve several batches. |
-| `send(now, no_wait, fill)` | Lends `fill` the function `add`, and then notifies the card once. `add` always uses the card that its `send` was given, so two cards' batches can be nested. |
-| `add(tag, fragments)` | Returns `:accepted`, or else `:limit_reached`, `:ring_full`, `:buffers_full` or `:link_down`, and then you offer the packet again after a poll. It fails with `:empty` or `:too_large` unless the packet has 1 to 9,216 bytes, and with `:bad_address` if one of those is in the driver's buffers or past the last 64-bit address. A packet with more than 8 pieces is copied into a buffer. |
-| `poll(now, edit notices, has_interrupted)` | Appends a notice for each finished packet, whose memory is then yours again. After a hang, a missed interrupt, a change of link or an impossible count, it resets the card, fails the packets that hadn't left and returns the cause. |
-| `stop(edit notices)` | Stops the card, and gives the notices that are still owed. |
-| `totals()`, `limit()`, `speed()`, `deadline` | Read the driver's state. |
+For a real card, provide the port in card.stet in place of `SimulatedCard`. Read [What a host must do](#what-a-host-must-do) before you write your own host.
 
-## Lines
-A `LineDriver` has the same `send`, `poll`, `stop`, `limit()` and `speed()`, and these differences. A packet is *held* until it's handed to the card, and only bytes that the card has count against the limit.
+## Sending through lines
+`LineDriver(now, buffers, lines, options)` resets the card and takes charge of it. It has 1 to 8 lines, numbered from 0, with the most urgent first. Each `Line` has a `capacity` of at least 9,216 bytes, and may have a `longest_wait` above zero. `Options` sets the ring's size, the hang timeout, and the limit's bounds and patience.
 
-| Call | What it does |
-|-|-|
-| `LineDriver(now, buffers, lines, options)` | Takes 1 to 8 lines, numbered from 0, most urgent first. A `Line` has a `capacity` of at least 9,216 bytes, and may have a `longest_wait`, above zero. |
-| `post(line, tag, fragments)` | `send` lends this in place of `add`. It fails with `:no_such_line`, or else as `add` does. It returns `:line_full` if the line's held bytes and the packet's would exceed its capacity, and otherwise `:accepted`, even with the link down. You may then reuse the list of fragments, but not their memory until the notice. |
-| `poll(now, edit notices, has_interrupted)` | Gives the notices for the card's packets, and then, line by line, fails held packets as `:expired` from the oldest on. It stops at the first that hasn't waited the line's longest wait since its own batch's time. A reset fails only what the card had. |
-| `withdraw(first, last, edit notices)` | Fails as `:withdrawn` each held packet whose tag is from `first` to `last`, both included, by line and oldest first, and returns how many there were. |
-| `stop(edit notices)` | Gives the notices for the card's packets, and then fails every held packet as `:stopped`, by line and oldest first. |
-| `line_totals(line)` | Reads a line's bytes accepted, completed, failed and waiting, and how many of the waiting ones are held. It can fail with `:no_such_line`. |
-| `totals()`, `deadline()` | Read the sums over the lines, and the time to poll by. |
+`send` opens a batch and lends your closure the function `post`. The card is notified once, when the closure ends. A wait would hold that up, so `send` needs the `NoWait` that `without_waiting` gives. One of those can serve several batches, and two cards' batches can be nested.
 
-After each accepted post, and last in each poll or withdrawal, the driver hands the card the oldest packet of the most urgent line that holds any, until nothing is held or one is refused. Nothing goes in place of that one. A batch, a poll or a withdrawal costs at most one notification.
+A packet has 1 to 9,216 bytes, and one with more than 8 pieces is copied into one of the driver's buffers. `post(line, tag, fragments)` fails with `:no_such_line`, `:empty` or `:too_large`, or with `:bad_address` if a byte is in those buffers or past the last 64-bit address. It returns `:line_full` if the line's held bytes and the packet's would exceed its capacity. Otherwise it returns `:accepted`, even with the link down. The line copies the list of fragments, at 16 bytes for each that isn't empty, so you may reuse the list.
 
-**A busy line starves those below it.** They send nothing for as long as it holds a packet, so limit the rate of what you post to an urgent line.
+A packet is *held* until it's handed to the card, and only bytes that the card has count against the limit. After each accepted post, and last in each poll or withdrawal, the driver hands over the oldest packet of the most urgent line that holds any. It goes on until nothing is held or a packet is refused, and nothing goes in place of that one.
 
-A line copies a packet's list of fragments, at 16 bytes for each that isn't empty, and not the packet itself.
+Each poll fails held packets as `:expired`, from a line's oldest on. It stops at the first that hasn't waited the line's longest wait since its own batch's time.
 
-Only a poll expires packets, and the deadline doesn't come early for that. While the card is silent, poll sooner if you need them back on time.
+`totals()` gives the bytes that are accepted, completed, failed and waiting. `line_totals(line)` gives those of one line, and how many of them are held. `stop(edit notices)` stops the card, and fails every packet that hasn't left as `:stopped`.
 
 ### Taking packets back
-When a connection closes, withdraw its packets, outside a batch. Several packets may share a tag, so number each connection's packets together, and one call finds them in every line.
+When a connection closes, withdraw its packets, outside a batch. Several packets may share a tag, and one call finds a range of tags in every line, with both ends included.
 
 ```stet
 // Connection 7 has the tags whose upper half is 7.
 count = with Card = edit card { driver.withdraw(7 << 32, (8 << 32) - 1, edit notices) }
 ```
 
-The call itself gives their notices, so their memory is yours again, and their room in the line is free. The other packets keep their places and their ages.
+The call fails the held ones as `:withdrawn`, gives their notices at once and returns their number. The other packets keep their places and their ages, and go to the card if they now fit. A range that's backward or matches nothing withdraws nothing, and later posts may use the same tags. A withdrawal works with the link down, and on a packet that's overdue. It gives no other notices, expires nothing, and doesn't move the deadline or reset the card.
 
-**Packets that the card already has aren't withdrawn,** or counted. They get their usual notices later, so keep their memory until then.
+## Sending by direct offers
+A host that keeps its own queue can use `Driver(now, buffers, options)` instead. It has no lines, and its `send` lends `add(tag, fragments)`, which fails for a bad packet as `post` does. It returns `:accepted`, or else `:link_down`, `:limit_reached`, `:ring_full` or `:buffers_full`, and then the packet stays with you.
 
-A range that matches nothing, or whose first tag is above its last, withdraws nothing. The call isn't remembered, so later posts may use the same tags. It works with the link down, and on a packet that's overdue but that no poll has expired. It isn't a poll: it gives no other notices, expires nothing, and doesn't move the deadline or reset the card. It needs the card because the packets behind a withdrawn one may now fit.
+A direct sender has to offer a refused packet again after each poll, because otherwise the driver can't tell it from one that has given up. If yours can't, use lines or set `min_bytes` in `Learning`. At 1 Gb/s, a host that polled at each interrupt but offered 1,500-byte packets only once a millisecond carried 72 Mb/s, with its limit stuck at 7,501 bytes. With `min_bytes` at 130,000, it carried at least 990 Mb/s.
 
-Each call looks once at every held packet, whatever its range. Withdrawing a million took about 25 ms.
+## Polling and resets
+`poll(now, edit notices, has_interrupted)` appends a notice for each packet that the card has finished. The driver's *deadline* allows the card the hang timeout, 1 s by default, plus the time that the largest packet takes on the wire. It's renewed when a packet finishes, and while the card is idle.
 
-## Polling
-Poll on each interrupt, at the deadline, and as often as you like besides. Tell every poll whether the card has interrupted since the last one, in `has_interrupted`.
+A poll resets the card and returns a cause for the first of these that applies:
+1. The card's count of finished descriptors is impossible (`:bad_count`).
+2. The link has gone up or down, or changed speed (`:link_change`).
+3. An interrupt is overdue (`:missed_interrupt`). When a poll with no interrupt finds a packet finished, one is due by the deadline that this poll sets. By default, the reset comes 1 to 3 s after the first packet whose interrupt was lost. Any interrupt will do, so a card that only loses some isn't reset.
+4. The deadline has come, and the card has finished none of its packets (`:hang`).
+5. The deadline has come, and it has finished them all (`:missed_interrupt`). This reset fails no packet.
 
-If a poll with no interrupt finds a packet finished, the card owes an interrupt by the deadline which that poll sets. If none has come, the first poll from then on resets the card and returns `:missed_interrupt`. As at a hang, that fails the packets which the card hadn't sent. The limit, which may have grown meanwhile, then comes down as usual.
+A reset fails, with its cause, the packets that the card had and hadn't sent. After an impossible count it fails all that the card had, even one that may have left. The driver doesn't resend them, and held packets keep their places and their ages.
 
-**That rule has limits.** It takes a hang timeout, so by default the reset comes 1 to 3 s after the first packet whose interrupt was lost. Any interrupt satisfies it, so a card that only loses some isn't reset by it. And an interrupt that takes longer than the hang timeout to be reported counts as lost.
-
-If you leave `has_interrupted` out, it's true. Lost interrupts are then only noticed by a poll at the deadline that finds all of the card's packets finished, and other polls or posts can put that off for good.
-
-## The card
-card.stet describes the card as a port, for you to provide. simulated.stet is a provider with a wire, a clock and faults to inject.
-
-**A card counts a packet's descriptors only once the packet has left the wire.** One that counts them sooner, say as the packet starts, isn't supported, and the driver doesn't detect it. The wire then runs dry after a packet that has had its notice already, which teaches the limit nothing. You'd see `limit()` stuck as low as 1, a wire well below its speed and `:sent` notices for packets that are still leaving, with no cause from any poll. One such card carried 399 Mb/s of 1,000.
-
-A card also has to interrupt after it finishes a packet, even if a poll has read its status meanwhile.
+## What a host must do
+- **Poll at each interrupt and at the deadline.** A host that's slow to poll needs a longer queue, and gets one, so go on answering interrupts after you stop sending. One that sleeps past the deadline, or reports an interrupt more than a hang timeout late, can have a healthy card reset. You may poll as often as you like besides.
+- **Tell each poll whether the card has interrupted since the last one.** If you leave `has_interrupted` out, it's true. Lost interrupts are then only noticed at the deadline, and other polls or posts can put that off for good.
+- **Give each batch the current time.** A batch whose time is older than the hang timeout can get a healthy card reset, which fails its packets as `:hang`.
+- **Leave a packet's memory alone until its notice,** or the wire may carry other bytes. That goes for the packets that a withdrawal finds on the card too, which it neither takes back nor counts.
+- **Provide the same card for each of a driver's calls.** Nothing checks that, and with another card a poll can report packets as sent that haven't left.
+- **Call `stop` before you drop a driver.** Otherwise the card goes on reading its packets, which never get a notice.
+- **Limit the rate of what you post to an urgent line.** The lines below it send nothing for as long as it holds a packet.
+- **Keep packets to a modest number of pieces.** A held packet of very many pieces slows every post while it's the one whose turn it is, to about 20 µs behind 9,216 pieces.
+- **Poll sooner if you need expired packets back on time.** The deadline doesn't come early for them, and until the next poll a post or a withdrawal may still send them.
+- **With direct offers, offer until a packet is refused, and again after each poll.** Only a refusal can raise the limit, so a sender that stops at `limit()` by itself leaves the wire slow.
+- **Lengthen the patience if notifications are slow,** as in `Learning { patience: 1s }`, or the limit falls too far. With 10 ms notifications at 1 Gb/s and the largest ring, the wire was 93.7% busy at the default of 100 ms, and 99.1% at 1 s.
+- **Use a card that counts a packet only once it has left the wire.** One that counts it sooner isn't detected. You'd see `limit()` stuck as low as 1, a slow wire and early `:sent` notices, and one such card carried 399 Mb/s of 1,000. A card also has to interrupt after it finishes a packet, even if a poll has read its status meanwhile, or it's reset.
 
 ## How it learns
-The limit starts at one byte, which lets one packet through at a time. If the wire goes idle just where the limit alone had turned a sender away, the limit rises to a quarter more than was waiting then. If the wire always takes less than the limit between polls, for 100 ms of busy time, half of that slack is removed. A new link speed starts it over.
+The limit starts at one byte, which lets one packet through at a time. If the wire goes idle just where the limit alone had turned a sender away, the limit rises to a quarter more than was waiting then. If the wire always takes less than the limit between polls, for 100 ms of busy time, half of that slack is removed. A reset keeps the limit, unless it finds the link down or at another speed.
 
-Only a refusal tells the driver that you had more to send. Lines see to that, but with direct offers, offer packets until one is refused, and don't stop at `limit()` yourself. Offer again after each poll. If a poll makes room under the limit, and you've added nothing by the next one that finds packets finished, you count as having given up, and your refusal raises nothing. Nor does one whose packet also lacked ring slots or a buffer, or a held packet's once nothing is held.
+A refusal raises nothing if its sender has given up. That's when a poll makes room under the limit, and the sender has added nothing by the next poll that finds packets finished. Nor does a refusal count if its packet also lacked ring slots or a buffer, or if lines no longer hold anything.
 
-A host that's slow to poll needs a longer queue, and gets one. So with direct offers, go on answering interrupts after you give up.
-
-Slack doesn't allow for the time that a notification takes to reach the card. If yours are slow, lengthen the patience, as in `Learning { patience: 1s }`. With 10 ms notifications at 1 Gb/s, 1,500-byte packets and the largest ring, the wire was 93.7% busy at the default of 100 ms, and 99.1% at 1 s.
-
-demo/main.stet posts urgent packets to one line while a download keeps a megabyte in another, on the simulated card. The delay is the median time from making an urgent packet to its notice.
+demo/main.stet posts urgent packets to one line while a download keeps a megabyte in another. The delay is the median time from making an urgent packet to its notice.
 
     stet build demo/main.stet -o tmp/demo && tmp/demo
 
@@ -138,66 +132,41 @@ With a learned limit        wire, Mb/s bytes on card  bytes failed  urgent delay
   sped up to 10 Gb/s              9994        73,500         1,500       0.075ms
 ```
 
-bench/main.stet times direct offers against a card that costs almost nothing. In batches of 32, a packet took about 12 ns with one piece, and 20 to 30 ns with eight. bench/lines.stet times posts, which took three to five times as long, since each packet's list of fragments is copied. Going from no held packets to a million added a quarter to a half.
+## Speed
+bench/main.stet times direct offers against a card that costs almost nothing. In batches of 32, a packet took about 12 ns with one piece, and 20 to 30 ns with eight. bench/lines.stet times posts, which took three to five times as long, and a quarter to a half more with a million packets held. A withdrawal looks once at every held packet, whatever its range, and withdrawing a million took about 25 ms.
 
 ## What's proved
-A packet's *chain* is its descriptors in the card's ring. The card's *count* says how many descriptors it has finished. A count is *impossible* if it goes back before the last notice or past what the card was told of, and otherwise it's *believable*.
+What each call does is proved, whatever the card answers. How well the limit and the resets work over time is only tested. `stet prove --thorough` checks the proofs, and `stet test --thorough --scripts` runs the tests.
 
-These rules hold whatever the card answers. For a `Driver`:
-- **The start.** A new driver has reset the card and goes by the speed that it found, with nothing counted and the lowest limit. It keeps the `Options` and `Buffers` that it was given.
-- **Offers.** What's said below of a packet holds for each call of `add`. After a batch, the driver owes new notices for just the packets that `add` accepted.
-- **Whole chains.** A packet's whole chain is written to free slots, with only its last descriptor marked as the end, or none of it is. The card is only told of whole chains.
-- **The sender's bytes.** A chain names the sender's pieces in order, or else a buffer that they're all copied to, end to end. No copy leaves the driver's buffers, or touches one whose packet hasn't had its notice. No accepted packet has a byte of its sender's memory in those buffers.
-- **Bad packets.** An offer fails just when its size or an address is bad, and the failure says which, with the size first. That comes before any refusal, changes nothing in the queue or its limit, and causes no write or copy.
-- **The account.** Bytes accepted equal bytes completed, failed or waiting. The waiting bytes are those of the packets that are owed a notice, and a poll or a stop moves just the bytes that its notices report.
-- **Refusals.** No packet is accepted once the limit is reached. A valid packet is only refused for a reason that's true, and an empty queue accepts it while the link is up.
-- **Notifications.** When a call returns, the card has been notified of every packet in the queue, and a batch costs at most one notification.
-- **Notices.** Each packet gets one, in order, with its tag and size, and `stop` gives all that are owed. It comes at the first poll whose count covers the packet's whole chain, or when the card is reset, and never sooner.
-- **Outcomes.** A notice says `:sent` just when a believable count covers the chain. At a hang, an overdue interrupt, a change of link or a stop, the driver goes by the count that the reset gives. If a poll reads an impossible count, every waiting packet fails.
-- **Hangs.** While packets are waiting, only a poll that gives a notice moves the deadline, and a poll at the deadline gives at least one. A renewed deadline allows the hang timeout, plus the largest packet's time at the link's speed.
-- **Lost interrupts.** When a poll with no interrupt gives a notice for the card's packets, an interrupt is due by the new deadline, unless one is due already. Nothing puts that time off. Unless a poll reports an interrupt, the card has been reset once there's been a poll at or after it.
-- **Resets.** A poll resets the card if it sees an impossible count or a change of link, or else if an interrupt is overdue (`:missed_interrupt`). Otherwise, at the deadline, with packets waiting, it also does if none of them has finished (`:hang`) or all have (`:missed_interrupt`, which fails no packet). No other poll does. The driver then goes by the speed that the reset found. A send never resets the card.
-- **The limit.** It stays within the bounds that it was given. A reset forgets it just when the speed differs. Otherwise it only rises when the wire went idle just where the limit had refused a packet that the ring and the buffers had room for, and whose sender hadn't given up, as "How it learns" puts it. It then exceeds the bytes that were waiting at that refusal, by at most a quarter and a byte, or reaches its upper bound. It only falls in a poll that finds packets finished and a wire that hasn't gone idle, and then by at most half.
-- **No panics.** From its start to its stop, each of the driver's calls ends and none panics, until it has accepted 2^63 bytes. That takes 23 years at 100 Gb/s.
+These hold for every packet that reaches the card, by either kind of driver:
+- **Whole packets.** A packet's whole chain of descriptors is written to free slots, or none of it is. The chain names the sender's pieces in order, or a free buffer that they're copied to. No accepted packet has a byte in the driver's buffers.
+- **Offers.** An offer fails just when its size or an address is bad, and then changes nothing. None is accepted once the limit is reached, and none is refused for a reason that's false.
+- **Notifications.** When a call returns, the card has been notified of all that it was handed, by at most one notification.
+- **Notices.** Each packet gets one, in order, with its tag and size. It comes at the first poll whose count covers the packet, or at a reset or a stop, and says `:sent` just when a possible count covers it.
+- **The account.** Bytes accepted equal bytes completed, failed or waiting, and a call moves just the bytes that its notices report.
+- **Resets.** A poll resets the card for just the five reasons above, and a send never does. A poll at the deadline gives a notice if packets are waiting, and only a notice puts that deadline off. Nothing puts off an interrupt that's due.
+- **The limit.** It stays within its bounds, and starts over at a new speed. Otherwise it only rises as "How it learns" says, to at most a quarter and a byte more than was waiting. It only falls while the wire is busy, and by at most half.
+- **No panics.** Each call ends, and none panics until the driver has accepted 2^63 bytes, which takes 23 years at 100 Gb/s. With lines, that number isn't proved.
 
-A `LineDriver` has a `Driver` inside it. It hands over each packet by a direct offer, and polls and stops the card through that `Driver`, so the rules above hold for the packets that reach the card. Also:
-- **Posts.** A post fails just when its line, its size or an address is bad, in that order, and is refused just when its line lacks the room. Neither changes anything. Any other counts toward its own line at once.
-- **Turns.** The packet that's offered to the card is always the oldest of the most urgent line that holds any, with its own tag and pieces.
-- **No needless wait.** After every call, a packet is held only if the link, the limit, the ring or the buffers stop the one whose turn it is. With the link up and any bytes waiting, a poll at the deadline gives a notice.
-- **One notice.** Each accepted post is owed one notice with its tag. A poll or a withdrawal only gives notices that are owed, and loses none, and a stop gives the rest. The card's packets come first, and then the held ones that fail, by line and oldest first.
-- **Expiry.** A poll expires just a line's oldest packets, up to the first that hasn't waited its longest wait. Expiring and feeding don't move the deadline or reset the card.
-- **Withdrawals.** A withdrawal gives notices for just the held packets in its range, by line and oldest first, and returns their number. It hands the card none of them and leaves none held, and their bytes fail in their own lines. The other packets keep their order and their ages. It doesn't read the card's status, reset it or move the deadline, and hands an idle card nothing.
-- **Cancelled bursts.** A poll or a withdrawal that leaves nothing held leaves no refusal standing, so the limit doesn't rise when the wire runs dry after the card's last packet.
-- **The account.** Each line's bytes accepted equal those completed, failed or waiting. Its held bytes are those of its held packets, and within its capacity. The driver's totals are the sums, and a poll, a withdrawal or a stop moves just the bytes that its notices report.
-- **Notifications.** When a call returns, the card has been notified of all that it was handed, and a batch, a poll or a withdrawal costs at most one notification.
-- **No panics.** Each call ends, and the only panic is the one for full totals. It's meant to come at 2^63 bytes, but with lines that number isn't proved.
+These hold for lines as well:
+- **Posts.** A post fails just when its line, its size or an address is bad, and is refused just when its line lacks the room. Neither changes anything.
+- **Turns.** Packets reach the card in their turn, and are only held while the card can't take the one whose turn it is.
+- **Notices.** Each accepted post gets one notice with its tag. Each line's account balances, and its held bytes are within its capacity.
+- **Expiry and withdrawals.** Each fails just the packets that are described above, and the others keep their order and their ages. If that leaves nothing held, no refusal is left standing to raise the limit.
 
-### Where the proofs stop
-- They're about the calls that the driver makes to the card, and not what the card does with them. Only the driver may use the card, whose operations have to return without panicking. A count that's wrong but believable is trusted.
-- A sender has to leave a packet's memory alone until its notice. Every 64-bit address outside the driver's buffers is trusted, since the driver doesn't know what memory the card can read.
-- The host has to provide the same card for each of a driver's own calls, and nothing checks that.
-- `send` is proved for closures that offer packets with `add` or `post`, and not for one that panics.
-- The rules for lines are proved of the code behind `post` and `line_totals`. It's only tested that those two pass on your line, fragments and batch's time unchanged, and give you that code's refusals, failures and totals.
-- The host has to poll at the deadline. Running out of memory isn't covered.
-- `has_interrupted` is trusted.
-- A driver may be dropped without `stop`. The card then goes on reading its packets, which never get a notice.
+The proofs are about the driver's calls to the card, and not what the card does with them. They suppose that only the driver uses the card, that the host does what it must, and that memory doesn't run out. They don't cover a card or a closure that panics. The driver trusts `has_interrupted`, any address outside its buffers, and a count that's wrong but possible.
 
-## What the compiler ensures
-The language's own rules keep `add` and `post` on the card that their `send` was given, and stop a sender from swapping them, keeping them, reaching the queue or the lines, or waiting or withdrawing in a batch. tests/two_cards.tests and test/misuse.sh try those.
+The compiler keeps `add` and `post` on their own batch's card. It also stops a sender from swapping or keeping them, reaching the queue or the lines, or waiting or withdrawing in a batch. `Options`, `Learning`, `Buffers` and the lines are checked as they're made, and a bad one panics.
 
-## What's only tested
-- The limit falls when slack has lasted, with only busy time counted, and the exact sizes of its steps.
-- From 10 Mb/s to 10 Gb/s, with a refill's round trip of up to 220 µs, it keeps the wire at least 98% busy, and settles within a quarter of what that round trip and two packets need. The ring has to hold that much, and so do the buffers if the packets are flattened.
-- However often bursts are withdrawn, expire or are given up, the limit stays within a quarter of what two round trips and two packets need. It stays as short when packets wait for ring slots or buffers.
-- On the simulated card, the wire carries the sender's bytes, a healthy card meets its deadlines, and after any run of faults the wire gets busy again, behind a short queue.
-- However a host polls and posts, if it says when the card has interrupted, lost interrupts get one reset and then a short queue, and a healthy card gets no reset.
-- Which refusal comes first when several apply, and that `send` calls `fill`.
-- With lines: that a reset leaves held packets in their places, which line's bytes count as completed and which as failed, and that a call which hands nothing over costs no notification.
-- A post or a poll doesn't look through the held packets, whatever their batches' times. test/backlog.stet and test/old_batch.stet hold a million.
-- A withdrawal from a million held packets takes less than a second, in test/withdrawal.stet.
-- The simulated card itself.
+### What's only tested
+- The limit falls when slack has lasted, and its steps have the sizes above.
+- From 10 Mb/s to 10 Gb/s, with a refill's round trip of up to 220 µs, the wire stays at least 98% busy. The limit settles within a quarter of what that round trip and two packets need, if the ring and the buffers can hold that much.
+- The limit stays short however often bursts are withdrawn, expire or are given up, and when packets wait for ring slots or buffers.
+- On the simulated card, the wire carries the sender's bytes, and gets busy again after any run of faults. However a host that reports its interrupts polls and posts, lost interrupts get one reset and a healthy card gets none.
+- Refusals come in the order that NOTES.md gives, and `send` calls its closure.
+- `post` and `line_totals` pass your arguments to the proved code behind them unchanged, and give you its answers.
+- With lines, a reset leaves held packets in place, completed and failed bytes count toward the right line, and a call that hands nothing over costs no notification.
+- Posts, polls and withdrawals stay fast with a million packets held.
+- The simulated card works, and panics if a driver breaks one of its rules.
 
-tests/model.tests compares the driver with a plain list that learns its own limit, over generated steps and faults. tests/line_model.tests compares lines with a host that keeps a plain list and makes direct offers. tests/answers.tests gives the driver answers that disagree with each other.
-
-## What's checked at run time
-`Options`, `Learning`, `Buffers`, each `Line` and the number of lines are checked as they're made, and the simulated card panics if a driver breaks one of its rules. The build keeps some checks of indexes and overflow in the driver, though they're proved never to fail.
+tests/model.tests and tests/line_model.tests also compare both drivers with plain lists, over generated steps and faults.
