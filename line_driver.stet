@@ -216,7 +216,6 @@ pub fn LineDriver.stop(take self, edit notices: List<Notice>) -> ignorable Total
 
   first = notices.size
   (take @driver).stop(edit notices)
-  proof counts_match(tags(notices), [], tags(old notices), (old @driver).owed())
   @lines.settle(notices[first..])
   @lines.remove(:stop, edit notices)
   @lines.totals()

@@ -179,11 +179,7 @@ fn WaitingLine.withdraw(edit self, first: u64, last: u64, edit notices: List<Not
 fn WaitingLine.stop(edit self, edit notices: List<Notice>) {
   claim @is_left_by(:stop, old self) and notices == old notices + (old self).notices_of(:stop)
 
-  while @held.pop_front() is some(packet) {
-    invariant notices + failures(@held.items(), :stop) == old notices + (old self).notices_of(:stop)
-
-    @totals.fail_held(packet, :stopped, edit notices)
-  }
+  while @held.pop_front() is some(packet) { @totals.fail_held(packet, :stopped, edit notices) }
 }
 
 // Tells the sender of a packet that has left its line without reaching the card.
